@@ -1,0 +1,33 @@
+import ./samples { logs_of }
+
+// Gives each stretch's name and the numbers of its first and last lines.
+fn stretches_of(texts: [Str]) -> Text {
+  logs = logs_of(texts)
+  trial = Trial.read(logs)
+  trial.stretches
+    .map(each => "{each.name}:{trial.lines[each.first].number}-{trial.lines[each.last].number}")
+    .join(" ")
+}
+
+test "a log is split where its time goes back, but not at a tie" {
+  expect stretches_of(["t=5\nt=5\nt=9\nt=8\nt=20\nt=0\n"]) == "a#1:1-3 a#2:4-5 a#3:6-6"
+}
+
+test "a boot line starts one stretch, whatever its time" {
+  expect stretches_of(["t=1 event=boot\nt=2\nt=7 event=boot\nt=1 event=boot"])
+    == "a#1:1-2 a#2:3-3 a#3:4-4"
+}
+
+test "two logs never share a stretch, and an empty one has none" {
+  expect stretches_of(["t=1", "", "# nothing\n\n", "t=2"]) == "a#1:1-1 d#1:1-1"
+}
+
+test "a line keeps its text and number, without its line ending or a byte-order mark" {
+  logs = logs_of(["\u{feff}t=1 a \r\n\r\n# note\n  t=2"])
+  lines = Trial.read(logs).lines
+  expect lines.map(line => "{line.number}:{line.text.utf8_lossy()}") == ["1:t=1 a ", "4:  t=2"]
+}
+
+test "a bad line is named" {
+  expect stretches_of(["t=1", "t=1\n\noops"]) fails BadLine { log: 1, number: 3, problem: :no_time }
+}
