@@ -10,18 +10,70 @@ pub data Bound { earlier: Size, later: Size, gap: Offset }
 // ends, the first starts where the last ends, and their gaps add up to more than zero.
 pub data Loop { steps: List<Size> }
 
-// Returns some offsets that meet every bound, or fails with a Loop if there are none.
-pub fn solve(bounds: [Bound], clocks: Size) -> List<Offset?> {
+// The offset that was chosen for a clock, and the least and the most that it could be.
+// A limit is none if the bounds set none.
+pub data Estimate { offset: Offset, low: Offset?, high: Offset? }
+
+// The most that the chosen offset can be wrong by, or none if there's no limit.
+pub fn Estimate.uncertainty(self) -> Offset? { max(@offset - try @low, try @high - @offset) }
+
+// Returns none if some offsets meet every bound.
+pub fn conflict(bounds: [Bound], clocks: Size) -> Loop? {
   var offsets = List<Offset?>.filled(clocks, 0)
   raise(bounds, edit offsets)
+}
+
+// Estimates each clock's offset, given that the reference's is zero. The bounds can't conflict.
+pub fn estimate(bounds: [Bound], clocks: Size, reference: Size?) -> List<Estimate> {
+  var known = List<Offset?>.filled(clocks, none)
+  if reference is some(clock) { known[clock] = 0 }
+  lows = lowest(bounds, known)
+  highs = highest(bounds, known)
+
+  // The lows meet the bounds together, and so do the highs, so the points halfway between do too.
+  middles = List<Offset?>.filled_by(clocks, clock => halfway(lows[clock], highs[clock]))
+  offsets = fill_in(bounds, middles)
+  List.filled_by(clocks, at => Estimate { offset: offsets[at], low: lows[at], high: highs[at] })
+}
+
+// This has to round the same way on both sides of zero, or it could break a bound by one.
+fn halfway(low: Offset?, high: Offset?) -> Offset? { (try low + try high).floor_div(2) }
+
+// Puts each unknown offset as near as the bounds allow to those that are known by then.
+fn fill_in(bounds: [Bound], known: [Offset?]) -> List<Offset> {
+  var offsets = lowest(bounds, known)
+  while offsets.find_where(offset => offset is none) is some(unknown) {
+    var extended = highest(bounds, offsets)
+
+    // Nothing ties the rest to the known ones, so one of them can start anywhere.
+    if extended == offsets { extended[unknown] = 0 }
+    offsets = lowest(bounds, extended)
+  }
+
+  offsets.map(offset => offset else panic("the loop ends when every offset is known"))
+}
+
+// Adds the lower limits that the known offsets put on the others.
+fn lowest(bounds: [Bound], known: [Offset?]) -> List<Offset?> {
+  var offsets = copy known
+  if raise(bounds, edit offsets) is not none { panic("the bounds were checked for conflicts") }
   offsets
 }
 
+// Adds the upper limits, which are the lower ones if time runs backward.
+fn highest(bounds: [Bound], known: [Offset?]) -> List<Offset?> {
+  mirrored = bounds.map(bound => Bound { ..bound, earlier: bound.later, later: bound.earlier })
+  negated(lowest(mirrored, negated(known)))
+}
+
+fn negated(offsets: [Offset?]) -> List<Offset?> { offsets.map(known => known.map(ms => -ms)) }
+
 // Raises each offset as far as the bounds force it up, and no further. An offset that's none is
 // unknown, and stays so unless a chain of bounds leads to it from a known one.
+// It stops early if it finds a Loop.
 //
 // This is the Bellman-Ford algorithm. graph's version takes 32-bit costs, which hold only 24 days.
-fn raise(bounds: [Bound], edit offsets: List<Offset?>) {
+fn raise(bounds: [Bound], edit offsets: List<Offset?>) -> Loop? {
   var raised_by = List<Size?>.filled(offsets.size, none), is_backward = false
   loop {
     var has_changed = false
@@ -36,8 +88,8 @@ fn raise(bounds: [Bound], edit offsets: List<Offset?>) {
       has_changed = true
     }
 
-    if not has_changed { return }
-    if find_loop(bounds, raised_by) is some(steps) { fail Loop { steps } }
+    if not has_changed { return none }
+    if find_loop(bounds, raised_by) is some(steps) { return Loop { steps } }
     is_backward = not is_backward
   }
 }

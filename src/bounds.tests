@@ -8,19 +8,34 @@ fn widened(small: [SmallBound]) -> List<Bound> {
   small.map(each => Bound { earlier: each.earlier, later: each.later, gap: each.gap })
 }
 
-fn meets_all(bounds: [Bound], offsets: [Offset?]) -> Bool {
-  bounds.all(
-    bound => offsets[bound.earlier] is some(earlier)
-      and offsets[bound.later] is some(later)
-      and later >= earlier + bound.gap
-  )
+// The Floyd-Warshall algorithm: gaps[a][b] is the most that any chain of bounds puts b after a.
+fn longest_gaps(bounds: [Bound]) -> List<List<Offset?>> {
+  var gaps = List.filled(clock_count, List<Offset?>.filled(clock_count, none))
+  for clock in 0..clock_count { gaps[clock][clock] = 0 }
+  for bound in bounds {
+    gaps[bound.earlier][bound.later] =
+      max(gaps[bound.earlier][bound.later] else bound.gap, bound.gap)
+  }
+
+  for via in 0..clock_count {
+    for a in 0..clock_count {
+      for b in 0..clock_count {
+        first = gaps[a][via] else continue
+        second = gaps[via][b] else continue
+        gaps[a][b] = max(gaps[a][b] else (first + second), first + second)
+      }
+    }
+  }
+
+  gaps
 }
 
 test "finds offsets that meet the bounds, or a loop that shows why there are none" (
   small: List<SmallBound>,
+  reference: SmallClock?,
 ) {
   bounds = widened(small)
-  offsets = solve(bounds, clock_count) catch found {
+  if conflict(bounds, clock_count) is some(found) {
     steps = found.steps.map(at => bounds[at])
     for at, step in steps { expect step.later == steps[(at + 1) % steps.size].earlier }
     expect steps.sum(step => Int(step.gap)) > 0
@@ -28,17 +43,56 @@ test "finds offsets that meet the bounds, or a loop that shows why there are non
     return
   }
 
-  expect meets_all(bounds, offsets)
+  offsets = estimate(bounds, clock_count, reference).map(each => each.offset)
+  for bound in bounds {
+    expect offsets[bound.later] >= offsets[bound.earlier] + bound.gap
+  }
+}
+
+test "the limits are exact, and the offset is halfway between them" (
+  small: List<SmallBound>,
+  reference: SmallClock,
+) {
+  var bounds = List<Bound>()
+  for bound in widened(small) {
+    if conflict(bounds + [bound], clock_count) is none { bounds.push(bound) }
+  }
+
+  gaps = longest_gaps(bounds)
+  for clock, found in estimate(bounds, clock_count, reference) {
+    expect found.low == gaps[reference][clock]
+    expect found.high == gaps[clock][reference].map(gap => -gap)
+    if found.low is some(low) and found.high is some(high) {
+      expect (high - found.offset) - (found.offset - low) is 0 | 1
+      expect found.uncertainty() == high - found.offset
+    } else {
+      expect found.uncertainty() is none
+    }
+  }
+}
+
+test "a clock that's bounded on one side or by neither sits against its neighbor" {
+  bounds = [
+    Bound { earlier: 0, later: 1, gap: 100 },
+    Bound { earlier: 2, later: 1, gap: 30 },
+    Bound { earlier: 3, later: 0, gap: -7 },
+  ]
+  expect estimate(bounds, 4, 0) == [
+    Estimate { offset: 0, low: 0, high: 0 },
+    Estimate { offset: 100, low: 100, high: none },
+    Estimate { offset: 70, low: none, high: none },
+    Estimate { offset: 7, low: none, high: 7 },
+  ]
 }
 
 test "a loop whose gaps add up to zero can be met, and one millisecond more can't" {
   there = Bound { earlier: 0, later: 1, gap: 5 }
-  expect solve([there, Bound { earlier: 1, later: 0, gap: -5 }], 2) == [0, 5]
-  expect solve([there, Bound { earlier: 1, later: 0, gap: -4 }], 2) fails Loop { .. }
+  expect estimate([there, Bound { earlier: 1, later: 0, gap: -5 }], 2, 0)[1].offset == 5
+  expect conflict([there, Bound { earlier: 1, later: 0, gap: -4 }], 2) is not none
 }
 
 test "gaps may add up to more than an Int holds" {
   gap = Offset(Int.max_value())
   bounds = [Bound { earlier: 1, later: 2, gap }, Bound { earlier: 0, later: 1, gap }]
-  expect solve(bounds, 3) == [0, gap, 2 * gap]
+  expect estimate(bounds, 3, 0).map(each => each.offset) == [0, gap, 2 * gap]
 }
