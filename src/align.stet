@@ -1,0 +1,65 @@
+// Aligns a trial's clocks and merges its lines, or finds the messages that contradict each other.
+import ./bounds { Estimate }
+import ./groups { Groups }
+import ./links { Link }
+import ./messages { Message }
+import ./order
+import ./trial { Line, Trial }
+
+// Each one takes a search of its own, and drifting clocks can cause thousands.
+const max_contradictions_shown = 10
+
+pub data Alignment {
+  reference: Size?,           // the stretch whose clock the merged log uses
+  estimates: List<Estimate>,  // for each stretch, though an unplaced one's says little
+  is_placed: List<Bool>,      // for each stretch
+  merged: List<Size>,         // the indexes of lines
+  unplaced: List<Size>,       // the same, in the order of their logs
+}
+
+pub type Contradiction =
+  | timing(List<List<Link>>)  // loops of links, each of which no offsets fit
+  | order(List<Link>)         // a circle of links whose times fit, but which no order does
+
+// The stretch that was asked for as the reference exchanged no message with another.
+pub data LoneReference { stretch: Size }
+
+pub fn align(trial: Trial, messages: [Message], wanted_reference: Size?) -> Alignment {
+  lines = trial.lines
+  count = trial.stretches.size
+  groups = Groups.of(trial, messages)
+  if wanted_reference is some(stretch) and groups.is_alone(stretch) {
+    fail LoneReference { stretch }
+  }
+
+  // Unplaced stretches are solved too, since one may stand between two placed ones in its log.
+  tightest = links.tightest(lines, links.all(lines, messages))
+  loops = conflicts(lines, tightest, count)
+  if not loops.is_empty() { fail Contradiction.timing(loops) }
+
+  reference = wanted_reference else groups.best_reference()
+  estimates = bounds.estimate(tightest.map(link => link.bound(lines)), count, reference)
+  by_time = order.by_time(lines, messages, estimates.map(each => each.offset)) catch circle {
+    fail Contradiction.order(circle.links)
+  }
+
+  is_placed = List.filled_by(count, at => reference is some(first) and groups.are_joined(first, at))
+  merged = by_time.filter(at => is_placed[lines[at].stretch])
+  unplaced =
+    List<Size>.filled_by(lines.size, at => at).filter(at => not is_placed[lines[at].stretch])
+  Alignment { reference, estimates, is_placed, merged, unplaced }
+}
+
+// Finds loops that share no message, so that one bad clock doesn't hide another.
+fn conflicts(lines: [Line], links: [Link], stretch_count: Size) -> List<List<Link>> {
+  var loops = List<List<Link>>(), left = copy links
+  while loops.size < max_contradictions_shown {
+    found = bounds.conflict(left.map(link => link.bound(lines)), stretch_count) else break
+    steps = found.steps.map(at => left[at])
+    explained = Set.of(steps.filter(link => link.kind is :message))
+    left.retain(link => not explained.has(link))
+    loops.push(steps)
+  }
+
+  loops
+}

@@ -1,0 +1,61 @@
+import ./messages
+import ./samples { logs_of }
+
+fn align_logs(texts: [Str], reference: Size? = none) -> Alignment {
+  logs = logs_of(texts)
+  trial = Trial.read(logs)
+  align(trial, messages.match_up(trial.lines).messages, reference)
+}
+
+const ping = "t=1000 event=send id=ping\nt=1030 event=recv id=pong"
+const pong = "t=110 event=recv id=ping\nt=120 event=send id=pong"
+
+test "a round trip bounds the offset on both sides" {
+  alignment = align_logs([ping, pong])
+  expect alignment.estimates[1] == Estimate { offset: 900, low: 890, high: 910 }
+  expect alignment.merged == [0, 2, 3, 1] and alignment.unplaced == []
+}
+
+test "any stretch with messages can be the reference" {
+  expect align_logs([ping, pong], 1).estimates[0]
+    == Estimate { offset: -900, low: -910, high: -890 }
+  expect align_logs([ping, pong, "t=1"], 2) fails LoneReference { stretch: 2 }
+}
+
+test "a silent stretch is unplaced, but its length still parts its neighbors" {
+  alignment = align_logs([
+    "t=100 event=recv id=x\nt=9000 event=recv id=y",
+    "t=100 event=send id=x\nt=50\nt=5000\nt=10 event=send id=y",
+  ])
+  expect alignment.is_placed == [true, true, false, true]
+  expect alignment.merged == [2, 0, 5, 1] and alignment.unplaced == [3, 4]
+  expect align_logs([
+    "t=100 event=send id=x\nt=4000 event=recv id=y",
+    "t=100 event=recv id=x\nt=50\nt=5000\nt=10 event=send id=y",
+  ]) fails Contradiction.timing(_)
+}
+
+test "without messages, nothing is placed" {
+  alignment = align_logs(["t=1", "t=2"])
+  expect alignment.reference is none and alignment.merged == [] and alignment.unplaced == [0, 1]
+}
+
+// Makes a base station, and robots whose replies all come too soon. Counts the loops that are
+// shown.
+fn loops_shown(robot_count: Size) -> Size {
+  var texts: List<Text> = [""]
+  for robot in 0..robot_count {
+    texts[0].add("t=5 event=send id=to{robot}\nt=5 event=recv id=from{robot}\n")
+    texts.push("t=1 event=recv id=to{robot}\nt=2 event=send id=from{robot}")
+  }
+
+  _ = align_logs(texts.map(text => text[..])) catch Contradiction.timing(loops) {
+    return loops.size
+  }
+
+  0
+}
+
+test "separate contradictions are all found, up to ten" {
+  expect loops_shown(0) == 0 and loops_shown(3) == 3 and loops_shown(11) == 10
+}
