@@ -1,0 +1,2 @@
+t=3015 event=recv id=halt
+t=3200 event=stopped
