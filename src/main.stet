@@ -72,7 +72,10 @@ fn run(options: Options) {
         name = parsed.stretches[lone.stretch].name
         fail Failure.bad_input("--reference: {name} exchanged no message with another stretch")
       }
-      align.Contradiction(_) => fail Failure.contradiction("the logs contradict each other")
+      align.Contradiction(found) => {
+        io.with_stdout(add => report.contradiction(parsed, found, add))
+        fail Failure.contradiction("the logs contradict each other, so nothing was merged")
+      }
     }
   }
 

@@ -70,6 +70,66 @@ test "a name that could be misread is quoted" with scenarios {
   })
 }
 
+fn contradicted(stdout: Str) -> CommandResult {
+  stderr = "clock-align: the logs contradict each other, so nothing was merged\n"
+  CommandResult { exit_code: 1, stdout, stderr }
+}
+
+test "a reply that came too soon is shown with its request" with scenarios {
+  with_tool(() => {
+    write_file("b", "t=110 event=recv id=ping\nt=150 event=send id=pong\n")
+    expect run_command("a b") == contradicted("""
+      # Contradiction. No offsets fit all of these, and they miss by 10 ms.
+      # This message says that b#1 started at least 890 ms after a#1:
+      stretch=a#1 line=1 | t=1000 event=send id=ping
+      stretch=b#1 line=1 | t=110 event=recv id=ping
+      # This message says that b#1 started at most 880 ms after a#1:
+      stretch=b#1 line=2 | t=150 event=send id=pong
+      stretch=a#1 line=2 | t=1030 event=recv id=pong
+
+      # There may be other contradictions behind these.
+
+      """)
+  })
+}
+
+test "a reboot is shown if it's part of the contradiction" with scenarios {
+  with_tool(() => {
+    write_file("b", "t=110 event=recv id=ping\nt=100 event=send id=pong\n")
+    expect run_command("a b") == contradicted("""
+      # Contradiction. No offsets fit all of these, and they miss by 70 ms.
+      # This message says that b#1 started at least 890 ms after a#1:
+      stretch=a#1 line=1 | t=1000 event=send id=ping
+      stretch=b#1 line=1 | t=110 event=recv id=ping
+      # This reboot says that b#2 started at least 110 ms after b#1:
+      stretch=b#1 line=1 | t=110 event=recv id=ping
+      stretch=b#2 line=2 | t=100 event=send id=pong
+      # This message says that b#2 started at most 930 ms after a#1:
+      stretch=b#2 line=2 | t=100 event=send id=pong
+      stretch=a#1 line=2 | t=1030 event=recv id=pong
+
+      # There may be other contradictions behind these.
+
+      """)
+  })
+}
+
+test "a message to itself can contradict one log, by its times or by its order" with scenarios {
+  with_tool(() => {
+    write_file("a", "t=1 event=recv id=x\nt=4 event=send id=x\n")
+    expect run_command("a").stdout
+      .contains("# This message says that it arrived 3 ms before it left:")
+    write_file("a", "t=1 event=recv id=x\nt=1 event=send id=x\n")
+    expect run_command("a") == contradicted("""
+      # Contradiction. Each of these comes before the next, and the last before the first.
+      # A message:
+      stretch=a#1 line=2 | t=1 event=send id=x
+      stretch=a#1 line=1 | t=1 event=recv id=x
+
+      """)
+  })
+}
+
 test "bad input is refused, with its place" with scenarios {
   with_tool(() => {
     write_file("bad", "t=1\nt=x\n")

@@ -1,7 +1,8 @@
 // Writes what the command prints. A log's own line always follows " | ", byte for byte.
 import json
-import ./align { Alignment }
-import ./bounds { Offset }
+import ./align { Alignment, Contradiction }
+import ./bounds { Bound, Offset }
+import ./links { Link }
 import ./order
 import ./trial { Trial }
 
@@ -50,6 +51,53 @@ fn add_merged_lines<E>(trial: Trial, alignment: Alignment, names: [Text], add: f
     add("at={order.merged_time(line, offsets)} uncertainty={uncertainties[line.stretch]} ")
     add(quoted_line(trial, names, at))
   }
+}
+
+pub fn contradiction<E>(trial: Trial, found: Contradiction, add: fn([u8]) fails E) {
+  names = stretch_names(trial)
+  match found {
+    :timing(loops) => {
+      for steps in loops { add_loop(trial, steps, names, add) }
+      add("# There may be other contradictions behind these.\n")
+    }
+    :order(steps) => {
+      add("# Contradiction. Each of these comes before the next, and the last before the first.\n")
+      for link in steps {
+        add("# A {link.kind.name}:\n")
+        add_link(trial, link, names, add)
+      }
+    }
+  }
+}
+
+fn add_loop<E>(trial: Trial, steps: [Link], names: [Text], add: fn([u8]) fails E) {
+  var excess = Offset(0)
+  for link in steps { excess += link.bound(trial.lines).gap }
+
+  add("# Contradiction. No offsets fit all of these, and they miss by {excess} ms.\n")
+  for link in steps {
+    add("# This {link.kind.name} says that {meaning(link.bound(trial.lines), names)}:\n")
+    add_link(trial, link, names, add)
+  }
+
+  add("\n")
+}
+
+// A stretch's offset is the time of its startup, which is easier to think about.
+fn meaning(bound: Bound, names: [Text]) -> Text {
+  earlier = names[bound.earlier]
+  later = names[bound.later]
+  if bound.earlier == bound.later { return "it arrived {bound.gap} ms before it left" }
+  if bound.gap < 0 {
+    return "{earlier} started at most {-bound.gap} ms after {later}"
+  }
+
+  "{later} started at least {bound.gap} ms after {earlier}"
+}
+
+fn add_link<E>(trial: Trial, link: Link, names: [Text], add: fn([u8]) fails E) {
+  add(quoted_line(trial, names, link.before))
+  add(quoted_line(trial, names, link.after))
 }
 
 fn quoted_line(trial: Trial, names: [Text], at: Size) -> List<u8> {
