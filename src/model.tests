@@ -1,0 +1,270 @@
+// Acts out small trials, runs the command on their logs, and judges what it prints by a slow model.
+// The model knows what really happened, and shares no code with the command.
+import random
+import server/scenarios { run_command, write_file }
+import ./main
+
+const robot_count = 3
+
+type Robot = Int where 0 <= it < robot_count
+type Pause = Int where 0 <= it <= 5
+
+type Step =
+  | wait(Pause)
+  | note(Robot)
+  | send(Robot)
+  | receive(Robot, age: Pause)  // one of the last few messages
+  | reboot(Robot, Pause, is_marked: Bool)
+  | jump(Robot, Pause)  // a fault: the clock skips ahead
+  | foresee(Robot)      // a fault: it receives the next message to be sent
+
+data Row { robot: Robot, number: Int, stretch: Size, time: Int, text: Text }
+data TrueStretch { robot: Robot, name: Text, start: Int }
+
+data World {
+  now: Int = 0,
+  rows: List<Row> = [],
+  stretches: List<TrueStretch> = [],
+  sends: List<Size> = [],             // the row of each message
+  receipts: List<(Size, Size)> = [],  // a message and a row
+  clock_starts: List<Int> = [-7, -3, 0],
+  is_honest: Bool = true,
+}
+
+fn World.write(edit self, robot: Robot, rest: Str, is_startup: Bool = false) {
+  own = @rows.filter(row => row.robot == robot)
+  if is_startup or own.is_empty() {
+    name = "r{robot}#{@stretches.count(each => each.robot == robot) + 1}"
+    @stretches.push(TrueStretch { robot, name, start: @clock_starts[robot] })
+  }
+
+  stretch = @stretches.find_last_where(each => each.robot == robot) else panic("it has started")
+  time = @now - @clock_starts[robot]
+  @rows.push(Row { robot, number: own.size + 1, stretch, time, text: "t={time}{rest}" })
+}
+
+fn World.receive(edit self, robot: Robot, message: Size) {
+  @receipts.push((message, @rows.size))
+  @write(robot, " event=recv id=m{message}")
+}
+
+fn World.act(edit self, step: Step) {
+  match step {
+    :wait(pause) => @now += pause
+    :note(robot) => @write(robot, " note=hello")
+    :send(robot) => {
+      @write(robot, " event=send id=m{@sends.size}")
+      @sends.push(@rows.size - 1)
+    }
+    :receive(robot, age) => if not @sends.is_empty() {
+      @receive(robot, @sends.size - 1 - age % @sends.size)
+    }
+    :reboot(robot, pause, is_marked) => {
+      steps_back = @rows.last_where(row => row.robot == robot) is some(last) and pause < last.time
+      @clock_starts[robot] = @now
+      @now += pause
+      @write(robot, if is_marked or not steps_back { " event=boot" } else { "" }, true)
+    }
+    :jump(robot, pause) => {
+      @clock_starts[robot] -= pause
+      @is_honest = false
+    }
+    :foresee(robot) => {
+      @receive(robot, @sends.size)
+      @is_honest = false
+    }
+  }
+}
+
+// The rows of each send and its receipt.
+fn World.messages(self) -> List<(Size, Size)> {
+  @receipts.filter_map(((message, row)) => @sends.get(message).map(send => (send, row)))
+}
+
+// gaps[a][b] is the least that b can have started after a, by the Floyd-Warshall algorithm.
+fn World.gaps(self, messages: [(Size, Size)]) -> List<List<Int?>> {
+  count = @stretches.size
+  var gaps = List.filled(count, List<Int?>.filled(count, none))
+  for a in 0..count { gaps[a][a] = 0 }
+  for (send, receive) in messages {
+    widen(
+      edit gaps[@rows[send].stretch][@rows[receive].stretch],
+      @rows[send].time - @rows[receive].time,
+    )
+  }
+
+  for row in @rows {
+    for later in row.stretch + 1..count {
+      if @stretches[later].robot == row.robot { widen(edit gaps[row.stretch][later], row.time) }
+    }
+  }
+
+  for via in 0..count {
+    for a in 0..count {
+      for b in 0..count {
+        if gaps[a][via] is some(first) and gaps[via][b] is some(second) {
+          widen(edit gaps[a][b], first + second)
+        }
+      }
+    }
+  }
+
+  gaps
+}
+
+fn widen(edit gap: Int?, least: Int) { gap = max(gap else least, least) }
+
+fn World.is_contradictory(self, messages: [(Size, Size)]) -> Bool {
+  for a, gaps in @gaps(messages) {
+    if gaps[a] != 0 { return true }
+  }
+
+  // Takes any row that waits for no other, until there's none.
+  var left = List<Size>.filled_by(@rows.size, at => at)
+  while left.find_where(at => not left.any(other => @is_cause(messages, other, at))) is some(free) {
+    _ = left.remove(free)
+  }
+
+  not left.is_empty()
+}
+
+fn World.is_cause(self, messages: [(Size, Size)], a: Size, b: Size) -> Bool {
+  (a < b and @rows[a].robot == @rows[b].robot) or messages.has((a, b))
+}
+
+// The stretches that chains of messages join to this one, and itself.
+fn World.group(self, stretch: Size) -> Set<Size> {
+  var group = Set.of([stretch])
+  for _ in @stretches {
+    for (send, receive) in @messages() {
+      ends = [@rows[send].stretch, @rows[receive].stretch]
+      if ends.any(end => group.has(end)) { group.extend(ends) }
+    }
+  }
+
+  group
+}
+
+// The row that a printed line quotes.
+fn World.row_of(self, line: Str) -> Size {
+  @rows.find_where(
+    row => line.ends_with("stretch={@stretches[row.stretch].name} line={row.number} | {row.text}")
+  ) else panic("no log has the line {line}")
+}
+
+fn value_of(line: Str, key: Str) -> Int? {
+  (try line.words().filter_map(word => word.strip_prefix("{key}=")).first()).to_int()
+}
+
+// Each contradiction has to stand without the messages that aren't shown.
+fn World.judge_contradictions(self, output: Str) {
+  blocks = output.split_text("# Contradiction").list()
+  expect blocks.size > 1
+  for block in blocks[1..] {
+    rows = block.lines().filter(line => line.starts_with("stretch=")).map(line => @row_of(line))
+    shown =
+      @messages().filter(((send, receive)) => rows.chunks(2).any(pair => pair == [send, receive]))
+    expect @is_contradictory(shown)
+  }
+}
+
+fn World.judge_merged_log(self, output: Str) {
+  in_log_order =
+    List<Size>.filled_by(@stretches.size, at => at).sorted_by(at => @stretches[at].robot)
+  reference = in_log_order.filter(at => @group(at).size > 1).min_by(at => -@group(at).size)
+  placed = if reference is some(at) { @group(at) } else { Set<Size>() }
+
+  lines = output.lines()
+  merged = lines.filter(line => line.starts_with("at="))
+  order = merged.map(line => @row_of(line))
+  unplaced = lines.filter(line => line.starts_with("stretch=") and line.contains(" | "))
+  all_rows = List<Size>.filled_by(@rows.size, at => at)
+  expect order.sorted() == all_rows.filter(at => placed.has(@rows[at].stretch))
+  expect unplaced.map(line => @row_of(line))
+    == all_rows.filter(at => not placed.has(@rows[at].stretch)).sorted_by(at => @rows[at].robot)
+
+  expect merged.map(line => value_of(line, "at") else panic("no time")).is_sorted()
+  messages = @messages()
+  for position, row in order {
+    expect not order[position..].any(later => @is_cause(messages, later, row))
+  }
+
+  if reference is some(origin) {
+    for stretch in placed { @judge_stretch(lines, origin, stretch) }
+  }
+}
+
+fn World.judge_stretch(self, lines: [Str], reference: Size, stretch: Size) {
+  name = @stretches[stretch].name
+  summary =
+    lines.first_where(line => line.starts_with("stretch={name} lines=")) else panic("no {name}")
+  offset = value_of(summary, "offset") else panic("no offset")
+  gaps = @gaps(@messages())
+  low = gaps[reference][stretch]
+  high = gaps[stretch][reference].map(gap => -gap)
+  uncertainty = if low is some(a) and high is some(b) { max(offset - a, b - offset) } else { none }
+  expect value_of(summary, "min") == low and value_of(summary, "max") == high
+  expect value_of(summary, "uncertainty") == uncertainty
+  expect (low else offset) <= offset <= (high else offset)
+
+  truth = @stretches[stretch].start - @stretches[reference].start
+  if @is_honest { expect (low else truth) <= truth <= (high else truth) }
+
+  for line in lines.filter(line => line.starts_with("at=") and line.contains("={name} ")) {
+    expect value_of(line, "at") == @rows[@row_of(line)].time + offset
+    expect value_of(line, "uncertainty") == uncertainty
+  }
+}
+
+// Returns whether the logs were merged.
+fn judge(steps: [Step]) -> Bool {
+  var world = World {}
+  for step in steps { world.act(step) }
+  for robot in 0..robot_count {
+    write_file(
+      "r{robot}",
+      world.rows.filter(row => row.robot == robot).map(row => row.text).join("\n"),
+    )
+  }
+
+  outcome = run_command("r0 r1 r2")
+  if world.is_contradictory(world.messages()) {
+    expect outcome.exit_code == 1 and not world.is_honest
+    world.judge_contradictions(outcome.stdout)
+    return false
+  }
+
+  expect outcome.exit_code == 0
+  world.judge_merged_log(outcome.stdout)
+  true
+}
+
+test "the output agrees with the model" (steps: List<Step>) with scenarios {
+  scenarios.run(main.main, autostart: false, () => { _ = judge(steps) })
+}
+
+// Generated lists tend to be short or full of faults, so these are long, with few.
+test "long and busy trials agree with the model" with scenarios {
+  set_time_limit(120s)
+  scenarios.run(main.main, autostart: false, () => {
+    var rng = random.new(1), merged = 0
+    for _ in 0..300 {
+      if judge(List.filled_by(50, _ => random_step(edit rng))) { merged += 1 }
+    }
+
+    expect 100 < merged < 270
+  })
+}
+
+fn random_step(edit rng: random.Rng) -> Step {
+  robot = Robot(rng.below(robot_count))
+  pause = Pause(rng.below(6))
+  match rng.below(100) {
+    0 => :jump(robot, pause)
+    1 => :foresee(robot)
+    2..=11 => :reboot(robot, pause, rng.below(2) == 0)
+    12..=29 => :wait(pause)
+    30..=59 => :send(robot)
+    else => :receive(robot, pause / 3)
+  }
+}
