@@ -25,6 +25,32 @@ pub type Contradiction =
 pub data LoneReference { stretch: Size }
 
 pub fn align(trial: Trial, messages: [Message], wanted_reference: Size?) -> Alignment {
+  // No message is received before it's sent, and no robot's line passes an earlier one.
+  claim if succeeds {
+    every j in 0..result.merged.size {
+      every i in 0..j {
+        not order.must_precede(trial.lines, messages, result.merged[j], result.merged[i])
+      }
+    }
+  }
+
+  // Merged times never go back, so the same holds of them.
+  claim if succeeds {
+    every j in 0..result.merged.size {
+      every i in 0..j {
+        order.time_of(trial.lines, result.estimates.map(each => each.offset), result.merged[i])
+          <= order.time_of(trial.lines, result.estimates.map(each => each.offset), result.merged[j])
+      }
+    }
+  }
+
+  // Each line is either merged or unplaced, once.
+  claim if succeeds {
+    every at in 0..trial.lines.size {
+      result.merged.count_of(at) + result.unplaced.count_of(at) == 1
+    }
+  }
+
   lines = trial.lines
   count = trial.stretches.size
   groups = Groups.of(trial, messages)

@@ -14,6 +14,16 @@ pub data Loop { steps: List<Size> }
 // A limit is none if the bounds set none.
 pub data Estimate { offset: Offset, low: Offset?, high: Offset? }
 
+pub spec fn Bound.is_met_by(self, offsets: [Offset]) -> Bool {
+  @earlier < offsets.size and @later < offsets.size and offsets[@later] >= offsets[@earlier] + @gap
+}
+
+spec fn Bound.is_met_if_known(self, offsets: [Offset?]) -> Bool {
+  if @earlier >= offsets.size { return false }
+  start = offsets[@earlier] else return true
+  @later < offsets.size and offsets[@later] is some(end) and end >= start + @gap
+}
+
 // The most that the chosen offset can be wrong by, or none if there's no limit.
 pub fn Estimate.uncertainty(self) -> Offset? { max(@offset - try @low, try @high - @offset) }
 
@@ -25,6 +35,9 @@ pub fn conflict(bounds: [Bound], clocks: Size) -> Loop? {
 
 // Estimates each clock's offset, given that the reference's is zero. The bounds can't conflict.
 pub fn estimate(bounds: [Bound], clocks: Size, reference: Size?) -> List<Estimate> {
+  claim result.size == clocks
+  claim every bound in bounds { bound.is_met_by(result.map(each => each.offset)) }
+
   var known = List<Offset?>.filled(clocks, none)
   if reference is some(clock) { known[clock] = 0 }
   lows = lowest(bounds, known)
@@ -41,8 +54,14 @@ fn halfway(low: Offset?, high: Offset?) -> Offset? { (try low + try high).floor_
 
 // Puts each unknown offset as near as the bounds allow to those that are known by then.
 fn fill_in(bounds: [Bound], known: [Offset?]) -> List<Offset> {
+  claim result.size == known.size
+  claim every bound in bounds { bound.is_met_by(result) }
+
   var offsets = lowest(bounds, known)
   while offsets.find_where(offset => offset is none) is some(unknown) {
+    invariant offsets.size == known.size
+    invariant every bound in bounds { bound.is_met_if_known(offsets) }
+
     var extended = highest(bounds, offsets)
 
     // Nothing ties the rest to the known ones, so one of them can start anywhere.
@@ -55,6 +74,9 @@ fn fill_in(bounds: [Bound], known: [Offset?]) -> List<Offset> {
 
 // Adds the lower limits that the known offsets put on the others.
 fn lowest(bounds: [Bound], known: [Offset?]) -> List<Offset?> {
+  claim result.size == known.size
+  claim every bound in bounds { bound.is_met_if_known(result) }
+
   var offsets = copy known
   if raise(bounds, edit offsets) is not none { panic("the bounds were checked for conflicts") }
   offsets
@@ -74,10 +96,21 @@ fn negated(offsets: [Offset?]) -> List<Offset?> { offsets.map(known => known.map
 //
 // This is the Bellman-Ford algorithm. graph's version takes 32-bit costs, which hold only 24 days.
 fn raise(bounds: [Bound], edit offsets: List<Offset?>) -> Loop? {
+  claim offsets.size == old offsets.size
+  claim if result is none {
+    every bound in bounds { bound.is_met_if_known(offsets) }
+  }
+
   var raised_by = List<Size?>.filled(offsets.size, none), is_backward = false
   loop {
     var has_changed = false
     for turn in 0..bounds.size {
+      invariant has_changed or every at in 0..bounds.size {
+        if (if is_backward { at >= bounds.size - turn } else { at < turn }) {
+          bounds[at].is_met_if_known(offsets)
+        }
+      }
+
       // Going each way in turn crosses a long chain of reboots in one sweep, whichever way it runs.
       at = if is_backward { bounds.size - 1 - turn } else { turn }
       bound = bounds[at]

@@ -8,7 +8,23 @@ pub type Kind = message | reboot
 // The indexes of a send and its receipt, or of the lines on each side of a reboot.
 pub data Link { kind: Kind, before: Size, after: Size }
 
+pub spec fn is_reboot_before(lines: [Line], at: Int) -> Bool {
+  1 <= at < lines.size
+    and lines[at - 1].log == lines[at].log
+    and lines[at - 1].stretch != lines[at].stretch
+}
+
 pub fn all(lines: [Line], messages: [Message]) -> List<Link> {
+  claim every message in messages {
+    result.has(Link { kind: :message, before: message.send, after: message.receive })
+  }
+
+  claim every at in 1..lines.size {
+    if is_reboot_before(lines, at) {
+      result.has(Link { kind: :reboot, before: at - 1, after: at })
+    }
+  }
+
   var links = List<Link>()
   for at in 1..lines.size {
     if lines[at - 1].log == lines[at].log and lines[at - 1].stretch != lines[at].stretch {
@@ -24,6 +40,9 @@ pub fn all(lines: [Line], messages: [Message]) -> List<Link> {
 }
 
 pub fn Link.bound(self, lines: [Line]) -> Bound {
+  require @before < lines.size, @after < lines.size
+  claim never panics
+
   before = lines[@before]
   after = lines[@after]
 
@@ -36,10 +55,35 @@ pub fn Link.bound(self, lines: [Line]) -> Bound {
   Bound { earlier: before.stretch, later: after.stretch, gap: Offset(before.time) - arrival }
 }
 
+pub spec fn Link.is_within(self, lines: [Line]) -> Bool {
+  @before < lines.size and @after < lines.size
+}
+
+pub spec fn implies(strong: Bound, weak: Bound) -> Bool {
+  strong.earlier == weak.earlier and strong.later == weak.later and strong.gap >= weak.gap
+}
+
 // Keeps one link from each stretch to each other one: the one whose bound implies the rest.
 pub fn tightest(lines: [Line], links: [Link]) -> List<Link> {
+  claim every link in result { links.has(link) }
+  claim every link in links {
+    any kept in result { implies(kept.bound(lines), link.bound(lines)) }
+  }
+
   var best = Map<(Size, Size), Link>()
-  for link in links {
+  for at, link in links {
+    invariant every pair, kept in best {
+      links.has(kept)
+        and kept.is_within(lines)
+        and pair == (lines[kept.before].stretch, lines[kept.after].stretch)
+    }
+
+    invariant every seen in links[..at] {
+      seen.is_within(lines)
+        and best.get((lines[seen.before].stretch, lines[seen.after].stretch)) is some(kept)
+        and implies(kept.bound(lines), seen.bound(lines))
+    }
+
     bound = link.bound(lines)
     pair = (bound.earlier, bound.later)
     if best.get(pair) is some(rival) and rival.bound(lines).gap >= bound.gap { continue }

@@ -12,7 +12,33 @@ pub data Traffic {
 // The indexes of two lines, in different stretches, that send the same identifier.
 pub data ReusedId { first: Size, second: Size }
 
+spec fn is_first_send(lines: [Line], at: Int, id: [u8]) -> Bool {
+  0 <= at < lines.size
+    and sends(lines[at], id)
+    and every earlier in 0..at { not sends(lines[earlier], id) }
+}
+
+spec fn sends(line: Line, id: [u8]) -> Bool { line.event is :send(sent) and sent == id }
+
 pub fn match_up(lines: [Line]) -> Traffic {
+  // Each message is a receipt and the first send of its identifier.
+  claim if succeeds {
+    every message in result.messages {
+      message.receive < lines.size
+        and lines[message.receive].event is :receive(id)
+        and is_first_send(lines, message.send, id)
+    }
+  }
+
+  // No receipt is left out if any line sends its identifier.
+  claim if succeeds {
+    every at, line in lines {
+      if line.event is :receive(id) and lines.any(other => sends(other, id)) {
+        any message in result.messages { message.receive == at }
+      }
+    }
+  }
+
   senders = first_sends(lines)
   var messages = List<Message>(), never_sent = List<Size>()
   for at, line in lines {
@@ -29,6 +55,16 @@ pub fn match_up(lines: [Line]) -> Traffic {
 
 // Any of a message's tries may be the one that arrived, so only the first is sure to come before.
 fn first_sends(lines: [Line]) -> Map<List<u8>, Size> {
+  claim if succeeds {
+    every id, at in result { is_first_send(lines, at, id) }
+  }
+
+  claim if succeeds {
+    every line in lines {
+      if line.event is :send(id) { result.has(id) }
+    }
+  }
+
   var senders = Map<List<u8>, Size>()
   for at, line in lines {
     :send(id) = line.event else continue

@@ -10,16 +10,99 @@ pub data Circle { links: List<Link> }
 
 pub fn merged_time(line: Line, offsets: [Offset]) -> Offset { line.time + offsets[line.stretch] }
 
+// Whether the line `after` receives what `before` sent, or is the next one in its log.
+pub spec fn is_cause(lines: [Line], messages: [Message], before: Size, after: Size) -> Bool {
+  after < lines.size
+    and before < lines.size
+    and (messages.has(Message { send: before, receive: after })
+      or (after == before + 1 and lines[before].log == lines[after].log))
+}
+
+// Whether the line `after` receives what `before` sent, or is anywhere below it in its log.
+pub spec fn must_precede(lines: [Line], messages: [Message], before: Size, after: Size) -> Bool {
+  after < lines.size
+    and before < lines.size
+    and (messages.has(Message { send: before, receive: after })
+      or (before < after and lines[before].log == lines[after].log))
+}
+
+pub spec fn time_of(lines: [Line], offsets: [Offset], at: Int) -> Int {
+  line = lines.get(at) else return 0
+  line.time + (offsets.get(line.stretch) else 0)
+}
+
 // Returns the lines' indexes in order of merged time. Times alone can't order the lines of one
-// millisecond, so this starts from an order that has every cause first, and keeps it at a tie.
+// millisecond, so a tie goes by an order that has every cause first.
 pub fn by_time(lines: [Line], messages: [Message], offsets: [Offset]) -> List<Size> {
-  var order = causes_first(lines, messages)
-  order.sort_by(at => merged_time(lines[at], offsets))
+  proved require trial.is_in_order(lines)
+  proved require every line in lines { line.stretch < offsets.size }
+  proved require every before in 0..lines.size {
+    every after in 0..lines.size {
+      if is_cause(lines, messages, before, after) {
+        time_of(lines, offsets, before) <= time_of(lines, offsets, after)
+      }
+    }
+  }
+
+  claim if succeeds {
+    result.size == lines.size and every at in 0..lines.size { result.count_of(at) == 1 }
+  }
+
+  claim if succeeds {
+    every at in result { at < lines.size }
+  }
+
+  claim if succeeds {
+    every j in 0..result.size {
+      every i in 0..j {
+        time_of(lines, offsets, result[i]) <= time_of(lines, offsets, result[j])
+          and not must_precede(lines, messages, result[j], result[i])
+      }
+    }
+  }
+
+  ranks = causal_ranks(lines, messages)
+  keys = List.filled_by(lines.size, at => (merged_time(lines[at], offsets), ranks[at]))
+  prove every before in 0..lines.size {
+    every after in 0..lines.size {
+      if must_precede(lines, messages, before, after) { keys[before] < keys[after] }
+    }
+  } by {
+    down_the_log(lines, keys, before, after)
+  }
+
+  var order = List<Size>.filled_by(lines.size, at => at)
+  order.sort_by(at => keys[at])
   order
 }
 
-// Orders each line after the one above it in its log, and each receipt after its send.
-fn causes_first(lines: [Line], messages: [Message]) -> List<Size> {
+proof fn down_the_log(lines: [Line], keys: [(Offset, Size)], before: Int, after: Int) {
+  require trial.is_in_order(lines), keys.size == lines.size
+  require every at in 1..lines.size {
+    if lines[at - 1].log == lines[at].log { keys[at - 1] < keys[at] }
+  }
+
+  claim if 0 <= before < after < lines.size {
+    lines[before].log <= lines[after].log
+      and if lines[before].log == lines[after].log { keys[before] < keys[after] }
+  }
+
+  decreases after - before
+
+  if 0 <= before < after - 1 { down_the_log(lines, keys, before, after - 1) }
+}
+
+// Ranks each line after the one above it in its log, and each receipt after its send.
+fn causal_ranks(lines: [Line], messages: [Message]) -> List<Size> {
+  claim if succeeds { result.size == lines.size }
+  claim if succeeds {
+    every before in 0..lines.size {
+      every after in 0..lines.size {
+        if is_cause(lines, messages, before, after) { result[before] < result[after] }
+      }
+    }
+  }
+
   var causes = List<(Int, Int)>()
   for at in 1..lines.size {
     if lines[at - 1].log == lines[at].log { causes.push((at, at - 1)) }
@@ -27,10 +110,34 @@ fn causes_first(lines: [Line], messages: [Message]) -> List<Size> {
 
   for message in messages { causes.push((message.receive, message.send)) }
 
+  prove every before in 0..lines.size {
+    every after in 0..lines.size {
+      if is_cause(lines, messages, before, after) { causes.has((after, before)) }
+    }
+  }
+
   network = graph.Graph.from_edges(lines.size, causes)
     else panic("a trial that fits in memory has fewer than 2^30 lines and messages")
   order = network.reverse_toposort() catch cycle { fail circle_of(lines, cycle.nodes.reversed()) }
-  order.map(at => Size(at))
+  var ranks = List<Size>.filled(lines.size, 0)
+  for rank, at in reverse order {
+    invariant ranks.size == lines.size
+    invariant every i in rank..order.size {
+      ranks[order[i]] <= i and order[ranks[order[i]]] == order[i]
+    }
+
+    ranks[at] = rank
+  }
+
+  prove every at in 0..lines.size { ranks[at] < order.size and order[ranks[at]] == at }
+  prove every i in 0..order.size { ranks[order[i]] <= i }
+  prove every cause in causes { ranks[cause.1] < ranks[cause.0] } by {
+    prove network.has_edge(cause.0, u32.wrap(cause.1))
+    prove network.all_successors_in(cause.0, order, ranks[cause.0])
+    prove any i in 0..ranks[cause.0] { order[i] == cause.1 }
+  }
+
+  ranks
 }
 
 // Leaves out the steps that only go down a stretch.

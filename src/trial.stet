@@ -20,15 +20,35 @@ pub data Stretch { name: Text, first: Size, last: Size }
 
 // The lines and the stretches are in the order of the logs, and then of each log's file.
 pub type Trial { pub readonly lines: List<Line>, pub readonly stretches: List<Stretch> }
+  claim is_in_order(@lines)
+  claim every line in @lines { line.stretch < @stretches.size }
+
+// Each log's lines are together, and time never goes back within a stretch.
+pub spec fn is_in_order(lines: [Line]) -> Bool {
+  every at in 1..lines.size {
+    lines[at - 1].log <= lines[at].log
+      and if lines[at - 1].stretch == lines[at].stretch { lines[at - 1].time <= lines[at].time }
+  }
+}
 
 pub data BadLine { log: Size, number: Size, problem: fields.Problem }
 
 pub fn Trial.read(logs: [Log]) -> Trial {
   var lines = List<Line>(), stretches = List<Stretch>()
   for log, source in logs {
+    invariant is_in_order(lines)
+    invariant if lines.last() is some(line) {
+      line.log < log and line.stretch == stretches.size - 1
+    }
+
     var number = 0, startups = 0
     contents = source.contents.strip_prefix(byte_order_mark) else source.contents[..]
     for raw in contents.split('\n') {
+      invariant is_in_order(lines)
+      invariant if lines.last() is some(line) {
+        line.log <= log and line.stretch == stretches.size - 1
+      }
+
       number += 1
       text = raw.strip_suffix("\r") else raw
       parsed = fields.parse(text) catch problem { fail BadLine { log, number, problem } }
