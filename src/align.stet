@@ -1,5 +1,5 @@
 // Aligns a trial's clocks and merges its lines, or finds the messages that contradict each other.
-import ./bounds { Estimate }
+import ./bounds { Clocks, Estimate }
 import ./groups { Groups }
 import ./links { Link }
 import ./messages { Message }
@@ -40,6 +40,15 @@ pub fn align(trial: Trial, messages: [Message], wanted_reference: Size?) -> Alig
       every i in 0..j {
         order.time_of(trial.lines, result.estimates.map(each => each.offset), result.merged[i])
           <= order.time_of(trial.lines, result.estimates.map(each => each.offset), result.merged[j])
+      }
+    }
+  }
+
+  // However the clocks really stood, each offset is within its limits.
+  claim if succeeds and result.reference is some(reference) {
+    every truth: Clocks {
+      if links.is_possible(trial.lines, messages, truth) and truth.of(reference) == 0 {
+        truth.is_within(result.estimates)
       }
     }
   }

@@ -24,8 +24,55 @@ spec fn Bound.is_met_if_known(self, offsets: [Offset?]) -> Bool {
   @later < offsets.size and offsets[@later] is some(end) and end >= start + @gap
 }
 
+// Any offsets at all, of any size, such as the true ones.
+pub spec data Clocks { offsets: List<Int> }
+
+pub spec fn Clocks.of(self, clock: Int) -> Int { @offsets.get(clock) else 0 }
+
+pub spec fn Clocks.meets(self, bound: Bound) -> Bool {
+  @of(bound.later) >= @of(bound.earlier) + bound.gap
+}
+
+pub spec fn Clocks.meets_all(self, bounds: [Bound]) -> Bool {
+  every bound in bounds { @meets(bound) }
+}
+
+spec fn Clocks.is_above(self, lows: [Offset?]) -> Bool {
+  every clock in 0..lows.size {
+    if lows[clock] is some(low) { @of(clock) >= low }
+  }
+}
+
+spec fn Clocks.is_below(self, highs: [Offset?]) -> Bool {
+  every clock in 0..highs.size {
+    if highs[clock] is some(high) { @of(clock) <= high }
+  }
+}
+
+spec fn Clocks.mirrored(self) -> Clocks {
+  claim every clock: Size { result.of(clock) == -@of(clock) }
+
+  Clocks { offsets: @offsets.map(offset => -offset) }
+}
+
+pub spec fn Clocks.is_within(self, estimates: [Estimate]) -> Bool {
+  every clock in 0..estimates.size {
+    (if estimates[clock].low is some(low) { @of(clock) >= low })
+      and (if estimates[clock].high is some(high) { @of(clock) <= high })
+  }
+}
+
 // The most that the chosen offset can be wrong by, or none if there's no limit.
-pub fn Estimate.uncertainty(self) -> Offset? { max(@offset - try @low, try @high - @offset) }
+pub fn Estimate.uncertainty(self) -> Offset? {
+  claim (result is none) == (@low is none or @high is none)
+  claim if result is some(most) and @low is some(low) and @high is some(high) {
+    every truth: Offset {
+      if low <= truth <= high { -most <= truth - @offset <= most }
+    }
+  }
+
+  max(@offset - try @low, try @high - @offset)
+}
 
 // Returns none if some offsets meet every bound.
 pub fn conflict(bounds: [Bound], clocks: Size) -> Loop? {
@@ -37,6 +84,11 @@ pub fn conflict(bounds: [Bound], clocks: Size) -> Loop? {
 pub fn estimate(bounds: [Bound], clocks: Size, reference: Size?) -> List<Estimate> {
   claim result.size == clocks
   claim every bound in bounds { bound.is_met_by(result.map(each => each.offset)) }
+  claim every truth: Clocks {
+    if truth.meets_all(bounds) and reference is some(clock) and truth.of(clock) == 0 {
+      truth.is_within(result)
+    }
+  }
 
   var known = List<Offset?>.filled(clocks, none)
   if reference is some(clock) { known[clock] = 0 }
@@ -76,6 +128,9 @@ fn fill_in(bounds: [Bound], known: [Offset?]) -> List<Offset> {
 fn lowest(bounds: [Bound], known: [Offset?]) -> List<Offset?> {
   claim result.size == known.size
   claim every bound in bounds { bound.is_met_if_known(result) }
+  claim every truth: Clocks {
+    if truth.meets_all(bounds) and truth.is_above(known) { truth.is_above(result) }
+  }
 
   var offsets = copy known
   if raise(bounds, edit offsets) is not none { panic("the bounds were checked for conflicts") }
@@ -84,8 +139,24 @@ fn lowest(bounds: [Bound], known: [Offset?]) -> List<Offset?> {
 
 // Adds the upper limits, which are the lower ones if time runs backward.
 fn highest(bounds: [Bound], known: [Offset?]) -> List<Offset?> {
+  claim result.size == known.size
+  claim every truth: Clocks {
+    if truth.meets_all(bounds) and truth.is_below(known) { truth.is_below(result) }
+  }
+
   mirrored = bounds.map(bound => Bound { ..bound, earlier: bound.later, later: bound.earlier })
-  negated(lowest(mirrored, negated(known)))
+  mirrored_known = negated(known)
+  mirrored_lows = lowest(mirrored, mirrored_known)
+  prove every truth: Clocks {
+    if truth.meets_all(bounds) and truth.is_below(known) {
+      truth.mirrored().is_above(mirrored_lows)
+    }
+  } by {
+    prove truth.mirrored().meets_all(mirrored)
+    prove truth.mirrored().is_above(mirrored_known)
+  }
+
+  negated(mirrored_lows)
 }
 
 fn negated(offsets: [Offset?]) -> List<Offset?> { offsets.map(known => known.map(ms => -ms)) }
@@ -97,6 +168,10 @@ fn negated(offsets: [Offset?]) -> List<Offset?> { offsets.map(known => known.map
 // This is the Bellman-Ford algorithm. graph's version takes 32-bit costs, which hold only 24 days.
 fn raise(bounds: [Bound], edit offsets: List<Offset?>) -> Loop? {
   claim offsets.size == old offsets.size
+  claim every truth: Clocks {
+    if truth.meets_all(bounds) and truth.is_above(old offsets) { truth.is_above(offsets) }
+  }
+
   claim if result is none {
     every bound in bounds { bound.is_met_if_known(offsets) }
   }

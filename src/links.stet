@@ -1,5 +1,5 @@
 // Turns messages and reboots into bounds on the stretches' offsets.
-import ./bounds { Bound, Offset }
+import ./bounds { Bound, Clocks, Offset }
 import ./messages { Message }
 import ./trial { Line }
 
@@ -14,7 +14,30 @@ pub spec fn is_reboot_before(lines: [Line], at: Int) -> Bool {
     and lines[at - 1].stretch != lines[at].stretch
 }
 
+// Whether the logs could have come from clocks with these offsets: no message arrives before it's
+// sent, and no robot starts up again before it has written its last line.
+pub spec fn is_possible(lines: [Line], messages: [Message], truth: Clocks) -> Bool {
+  (every message in messages {
+    if lines.get(message.send) is some(send) and lines.get(message.receive) is some(receive) {
+      send.time + truth.of(send.stretch) <= receive.time + truth.of(receive.stretch)
+    }
+  })
+    and every at in 1..lines.size {
+      if is_reboot_before(lines, at) {
+        lines[at - 1].time + truth.of(lines[at - 1].stretch) <= truth.of(lines[at].stretch)
+      }
+    }
+}
+
+pub spec fn Link.is_real(self, lines: [Line], messages: [Message]) -> Bool {
+  match @kind {
+    :message => messages.has(Message { send: @before, receive: @after })
+    :reboot => @after == @before + 1 and is_reboot_before(lines, @after)
+  }
+}
+
 pub fn all(lines: [Line], messages: [Message]) -> List<Link> {
+  claim every link in result { link.is_real(lines, messages) }
   claim every message in messages {
     result.has(Link { kind: :message, before: message.send, after: message.receive })
   }
