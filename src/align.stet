@@ -60,6 +60,11 @@ pub fn align(trial: Trial, messages: [Message], wanted_reference: Size?) -> Alig
     }
   }
 
+  // Logs that real clocks could have written are never blamed for their times.
+  claim if fails Contradiction.timing(_) {
+    every truth: Clocks { not links.is_possible(trial.lines, messages, truth) }
+  }
+
   lines = trial.lines
   count = trial.stretches.size
   groups = Groups.of(trial, messages)
@@ -85,10 +90,22 @@ pub fn align(trial: Trial, messages: [Message], wanted_reference: Size?) -> Alig
   Alignment { reference, estimates, is_placed, merged, unplaced }
 }
 
+// Whether the steps are among the links, and no offsets at all fit them.
+spec fn are_contradictory(lines: [Line], links: [Link], steps: [Link]) -> Bool {
+  (every link in steps { links.has(link) and link.is_within(lines) }) and every truth: Clocks {
+    any link in steps { not truth.meets(link.bound(lines)) }
+  }
+}
+
 // Finds loops that share no message, so that one bad clock doesn't hide another.
 fn conflicts(lines: [Line], links: [Link], stretch_count: Size) -> List<List<Link>> {
+  claim every steps in result { are_contradictory(lines, links, steps) }
+
   var loops = List<List<Link>>(), left = copy links
   while loops.size < max_contradictions_shown {
+    invariant every link in left { links.has(link) }
+    invariant every steps in loops { are_contradictory(lines, links, steps) }
+
     found = bounds.conflict(left.map(link => link.bound(lines)), stretch_count) else break
     steps = found.steps.map(at => left[at])
     explained = Set.of(steps.filter(link => link.kind is :message))

@@ -76,8 +76,42 @@ pub fn Estimate.uncertainty(self) -> Offset? {
 
 // Returns none if some offsets meet every bound.
 pub fn conflict(bounds: [Bound], clocks: Size) -> Loop? {
+  claim if result is some(found) {
+    every at in found.steps { at < bounds.size }
+  }
+
+  claim if result is some(found) {
+    every truth: Clocks { not truth.meets_all(found.steps.map(at => bounds[at])) }
+  }
+
   var offsets = List<Offset?>.filled(clocks, 0)
-  raise(bounds, edit offsets)
+  found = try raise(bounds, edit offsets)
+  if not is_impossible(found.steps.map(at => bounds[at])) {
+    panic("a loop that raises itself gains time")
+  }
+
+  found
+}
+
+// Whether the steps lead from a clock back to itself, and put it after itself.
+fn is_impossible(steps: [Bound]) -> Bool {
+  claim if result {
+    every truth: Clocks { not truth.meets_all(steps) }
+  }
+
+  first = steps.first() else return false
+  var clock = first.earlier, total = Offset(0)
+  for step in steps {
+    invariant every truth: Clocks {
+      if truth.meets_all(steps) { truth.of(clock) >= truth.of(first.earlier) + total }
+    }
+
+    if step.earlier != clock { return false }
+    clock = step.later
+    total += step.gap
+  }
+
+  clock == first.earlier and total > 0
 }
 
 // Estimates each clock's offset, given that the reference's is zero. The bounds can't conflict.
