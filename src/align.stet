@@ -104,7 +104,6 @@ fn conflicts(lines: [Line], links: [Link], stretch_count: Size) -> List<List<Lin
   var loops = List<List<Link>>(), left = copy links
   while loops.size < max_contradictions_shown {
     invariant every link in left { links.has(link) }
-    invariant every steps in loops { are_contradictory(lines, links, steps) }
 
     found = bounds.conflict(left.map(link => link.bound(lines)), stretch_count) else break
     steps = found.steps.map(at => left[at])

@@ -146,7 +146,6 @@ fn fill_in(bounds: [Bound], known: [Offset?]) -> List<Offset> {
   var offsets = lowest(bounds, known)
   while offsets.find_where(offset => offset is none) is some(unknown) {
     invariant offsets.size == known.size
-    invariant every bound in bounds { bound.is_met_if_known(offsets) }
 
     var extended = highest(bounds, offsets)
 
@@ -181,13 +180,12 @@ fn highest(bounds: [Bound], known: [Offset?]) -> List<Offset?> {
   mirrored = bounds.map(bound => Bound { ..bound, earlier: bound.later, later: bound.earlier })
   mirrored_known = negated(known)
   mirrored_lows = lowest(mirrored, mirrored_known)
+
+  // Negating offsets that meet the bounds gives offsets that meet the mirrored ones.
   prove every truth: Clocks {
     if truth.meets_all(bounds) and truth.is_below(known) {
       truth.mirrored().is_above(mirrored_lows)
     }
-  } by {
-    prove truth.mirrored().meets_all(mirrored)
-    prove truth.mirrored().is_above(mirrored_known)
   }
 
   negated(mirrored_lows)

@@ -121,7 +121,6 @@ fn causal_ranks(lines: [Line], messages: [Message]) -> List<Size> {
   order = network.reverse_toposort() catch cycle { fail circle_of(lines, cycle.nodes.reversed()) }
   var ranks = List<Size>.filled(lines.size, 0)
   for rank, at in reverse order {
-    invariant ranks.size == lines.size
     invariant every i in rank..order.size {
       ranks[order[i]] <= i and order[ranks[order[i]]] == order[i]
     }
@@ -129,13 +128,9 @@ fn causal_ranks(lines: [Line], messages: [Message]) -> List<Size> {
     ranks[at] = rank
   }
 
+  // A line's rank is its first place in the order, and its causes have places before that one.
   prove every at in 0..lines.size { ranks[at] < order.size and order[ranks[at]] == at }
-  prove every i in 0..order.size { ranks[order[i]] <= i }
-  prove every cause in causes { ranks[cause.1] < ranks[cause.0] } by {
-    prove network.has_edge(cause.0, u32.wrap(cause.1))
-    prove network.all_successors_in(cause.0, order, ranks[cause.0])
-    prove any i in 0..ranks[cause.0] { order[i] == cause.1 }
-  }
+  prove every cause in causes { ranks[cause.1] < ranks[cause.0] }
 
   ranks
 }

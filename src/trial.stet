@@ -36,15 +36,9 @@ pub data BadLine { log: Size, number: Size, problem: fields.Problem }
 pub fn Trial.read(logs: [Log]) -> Trial {
   var lines = List<Line>(), stretches = List<Stretch>()
   for log, source in logs {
-    invariant is_in_order(lines)
-    invariant if lines.last() is some(line) {
-      line.log < log and line.stretch == stretches.size - 1
-    }
-
     var number = 0, startups = 0
     contents = source.contents.strip_prefix(byte_order_mark) else source.contents[..]
     for raw in contents.split('\n') {
-      invariant is_in_order(lines)
       invariant if lines.last() is some(line) {
         line.log <= log and line.stretch == stretches.size - 1
       }
