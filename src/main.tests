@@ -150,6 +150,38 @@ test "bad input is refused, with its place" with scenarios {
   })
 }
 
+test "the largest times don't overflow, even across reboots" with scenarios {
+  with_tool(() => {
+    most = Int.max_value()
+    write_file("a", "t={most} event=send id=x\n")
+    write_file("b", "t=0 event=recv id=x\nt={most}\nt=0 event=recv id=x\nt={most}\n")
+    expect run_command("a b").stdout
+      .ends_with("at=27670116110564327421 uncertainty=unbounded stretch=b#2 line=4 | t={most}\n")
+  })
+}
+
+// Changes one byte of a log, or cuts the log short there, as a flat battery might.
+test "a damaged log is merged whole, or else the reason is given" (position: u16, new_byte: u8?)
+    with scenarios {
+  var damaged = copy amy_log
+  at = Int(position) % damaged.size
+  if new_byte is some(byte) { damaged[at] = byte } else { damaged.truncate(at) }
+  with_tool(() => {
+    write_file("base.log", base_log)
+    write_file("amy.log", damaged)
+    outcome = run_command("base.log amy.log")
+    match outcome.exit_code {
+      0 => {
+        kept = damaged.split('\n').filter(line => line.trim().first() is some(c) and c != '#')
+        printed = outcome.stdout.lines().filter(line => line.contains(" line="))
+        expect printed.count(line => line.contains("stretch=amy.log#")) == kept.size
+      }
+      1 => expect outcome.stdout.starts_with("# Contradiction.")
+      else => expect outcome.exit_code == 2 and outcome.stderr.starts_with("clock-align: amy.log:")
+    }
+  })
+}
+
 test "a reader that goes away ends the tool with 141" with scenarios {
   with_tool(() => {
     process = start_command("a b")

@@ -30,9 +30,9 @@ pub fn merged_log<E>(trial: Trial, alignment: Alignment, add: fn([u8]) fails E) 
 
 fn add_stretches<E>(trial: Trial, alignment: Alignment, names: [Text], add: fn([u8]) fails E) {
   for at, stretch in trial.stretches {
-    add(
-      "stretch={names[at]} lines={trial.lines[stretch.first].number}-{trial.lines[stretch.last].number} "
-    )
+    first = trial.lines[stretch.first].number
+    last = trial.lines[stretch.last].number
+    add("stretch={names[at]} lines={first}-{last} ")
     if alignment.is_placed[at] {
       estimate = alignment.estimates[at]
       add("offset={estimate.offset} min={limit(estimate.low)} max={limit(estimate.high)} ")
