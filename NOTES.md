@@ -3,7 +3,8 @@
 ## Open questions about the spec
 - **Do the clocks drift?** The spec speaks only of offsets, so a stretch has one offset from start
   to end. If two clocks drift apart by more than a message takes there and back, that's shown as a
-  contradiction, with its size in milliseconds. Long trials on a fast network may meet this.
+  contradiction, with its size in milliseconds. Long trials on a fast network may meet this. So may
+  a round trip of under a millisecond, since the logged times are taken as exact.
 - **What are the keys called?** The spec gives none. They are `t`, `event` and `id`.
 - **Can an identifier be sent twice?** Within one stretch it's taken as a retry, and a receipt only
   has to follow the first try. If two stretches send it, the logs are refused, since a guess at
@@ -24,3 +25,22 @@
    enough to see why.
 
 ## Other rules
+- Where both limits are known, the offset is halfway between them, rounded down. Otherwise the stretch
+  sits as close as it can to those placed before it, as if its quickest message took no time.
+- Reboots narrow the limits too, counting the length of any unplaced stretch in between, but only
+  messages make a stretch placed.
+- If no message joins two stretches, all are unplaced, even a single log. Of two groups with as many
+  stretches, the one that comes first on the command line is merged. A stretch that's alone can't be
+  the `--reference`.
+- Unplaced lines are listed in the order of their logs, with no merged time.
+- A contradiction anywhere, even among unplaced stretches, means that nothing is merged. Up to ten
+  are shown, which share no message. One of order alone is shown only once the times fit.
+- A receipt that no log sends bounds nothing, and gets a warning on standard error. A send that
+  nobody received gets none.
+- The first line that can't be read stops the run, and is named. That's one with no valid `t`, with
+  `t`, `event` or `id` twice, with a quote left open, or a send or a receipt with no `id`.
+- Keys, events and identifiers are compared byte for byte, apart from quotes around them. Other
+  keys, other events and bare words are passed on unread.
+- Blank lines and comments are left out of the output, as are a byte-order mark and the CR of CR LF.
+- A log is named by its path as it was typed, and the same path can't be given twice. In the output,
+  a name with a space, a quote, a `|` or a control character is written as a JSON string.
