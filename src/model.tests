@@ -1,7 +1,7 @@
 // Acts out small trials, runs the command on their logs, and judges what it prints by a slow model.
 // The model knows what really happened, and shares no code with the command.
 import random
-import server/scenarios { run_command, write_file }
+import server/scenarios { CommandResult, run_command, write_file }
 import ./main
 
 const robot_count = 3
@@ -168,10 +168,11 @@ fn World.judge_contradictions(self, output: Str) {
   }
 }
 
-fn World.judge_merged_log(self, output: Str) {
+fn World.judge_merged_log(self, output: Str, wanted: Size?) {
   in_log_order =
     List<Size>.filled_by(@stretches.size, at => at).sorted_by(at => @stretches[at].robot)
-  reference = in_log_order.filter(at => @group(at).size > 1).min_by(at => -@group(at).size)
+  best = in_log_order.filter(at => @group(at).size > 1).min_by(at => -@group(at).size)
+  reference = wanted else best
   placed = if reference is some(at) { @group(at) } else { Set<Size>() }
 
   lines = output.lines()
@@ -190,6 +191,7 @@ fn World.judge_merged_log(self, output: Str) {
   }
 
   if reference is some(origin) {
+    expect lines[0].ends_with(" on the clock of {@stretches[origin].name}.")
     for stretch in placed { @judge_stretch(lines, origin, stretch) }
   }
 }
@@ -216,8 +218,34 @@ fn World.judge_stretch(self, lines: [Str], reference: Size, stretch: Size) {
   }
 }
 
-// Returns whether the logs were merged.
-fn judge(steps: [Step]) -> Bool {
+fn expect_refusal(outcome: CommandResult, reason: Str) {
+  expect outcome.exit_code == 2 and outcome.stdout == ""
+  expect outcome.stderr.ends_with("clock-align: {reason}\n")
+}
+
+type Verdict = merged | contradictory | lone_reference
+
+fn World.judge(self, outcome: CommandResult, wanted: Size?) -> Verdict {
+  if wanted is some(stretch) and @group(stretch).size == 1 {
+    name = @stretches[stretch].name
+    expect_refusal(outcome, "--reference: {name} exchanged no message with another stretch")
+    return :lone_reference
+  }
+
+  if @is_contradictory(@messages()) {
+    expect outcome.exit_code == 1 and not @is_honest
+    @judge_contradictions(outcome.stdout)
+    return :contradictory
+  }
+
+  expect outcome.exit_code == 0
+  @judge_merged_log(outcome.stdout, wanted)
+  :merged
+}
+
+// Runs the command with no option, and then with the stretch that `choice` picks as the reference.
+// Returns the verdict of each run.
+fn try_trial(steps: [Step], choice: u8) -> List<Verdict> {
   var world = World {}
   for step in steps { world.act(step) }
   for robot in 0..robot_count {
@@ -227,32 +255,29 @@ fn judge(steps: [Step]) -> Bool {
     )
   }
 
-  outcome = run_command("r0 r1 r2")
-  if world.is_contradictory(world.messages()) {
-    expect outcome.exit_code == 1 and not world.is_honest
-    world.judge_contradictions(outcome.stdout)
-    return false
-  }
+  plain = world.judge(run_command("r0 r1 r2"), none)
+  if world.stretches.is_empty() { return [plain] }
 
-  expect outcome.exit_code == 0
-  world.judge_merged_log(outcome.stdout)
-  true
+  wanted = Size(Int(choice) % world.stretches.size)
+  [plain, world.judge(run_command("r0 r1 r2 --reference {world.stretches[wanted].name}"), wanted)]
 }
 
-test "the output agrees with the model" (steps: List<Step>) with scenarios {
-  scenarios.run(main.main, autostart: false, () => { _ = judge(steps) })
+test "the output agrees with the model" (steps: List<Step>, choice: u8) with scenarios {
+  scenarios.run(main.main, autostart: false, () => { _ = try_trial(steps, choice) })
 }
 
 // Generated lists tend to be short or full of faults, so these are long, with few.
 test "long and busy trials agree with the model" with scenarios {
   set_time_limit(120s)
   scenarios.run(main.main, autostart: false, () => {
-    var rng = random.new(1), merged = 0
-    for _ in 0..300 {
-      if judge(List.filled_by(50, _ => random_step(edit rng))) { merged += 1 }
-    }
+    var rng = random.new(1)
+    verdicts = List.filled_by(300, turn => {
+      try_trial(List.filled_by(50, _ => random_step(edit rng)), u8.wrap(turn))
+    })
 
-    expect 100 < merged < 270
+    expect 100 < verdicts.count(runs => runs[0] == :merged) < 270
+    expect verdicts.count(runs => runs[1] == :merged) > 100
+    expect verdicts.count(runs => runs[1] == :lone_reference) > 10
   })
 }
 
