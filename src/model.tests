@@ -14,6 +14,8 @@ type Step =
   | note(Robot)
   | send(Robot)
   | receive(Robot, age: Pause)  // one of the last few messages
+  | retry(Robot, age: Pause)    // one of the last few that it has sent since it started up
+  | reuse(Robot, age: Pause)    // it sends one of the last few identifiers, whoever sent that
   | reboot(Robot, Pause, is_marked: Bool)
   | jump(Robot, Pause)  // a fault: the clock skips ahead
   | foresee(Robot)      // a fault: it receives the next message to be sent
@@ -25,7 +27,8 @@ data World {
   now: Int = 0,
   rows: List<Row> = [],
   stretches: List<TrueStretch> = [],
-  sends: List<Size> = [],             // the row of each message
+  sends: List<Size> = [],             // the row of each message's first try
+  resends: List<(Size, Size)> = [],   // a message and a row
   receipts: List<(Size, Size)> = [],  // a message and a row
   clock_starts: List<Int> = [-7, -3, 0],
   is_honest: Bool = true,
@@ -48,6 +51,11 @@ fn World.receive(edit self, robot: Robot, message: Size) {
   @write(robot, " event=recv id=m{message}")
 }
 
+fn World.send_again(edit self, robot: Robot, message: Size) {
+  @resends.push((message, @rows.size))
+  @write(robot, " event=send id=m{message}")
+}
+
 fn World.act(edit self, step: Step) {
   match step {
     :wait(pause) => @now += pause
@@ -58,6 +66,16 @@ fn World.act(edit self, step: Step) {
     }
     :receive(robot, age) => if not @sends.is_empty() {
       @receive(robot, @sends.size - 1 - age % @sends.size)
+    }
+    :retry(robot, age) => {
+      current = @stretches.find_last_where(each => each.robot == robot)
+      own = List<Size>
+        .filled_by(@sends.size, message => message)
+        .filter(message => @rows[@sends[message]].stretch == current)
+      if not own.is_empty() { @send_again(robot, own[own.size - 1 - age % own.size]) }
+    }
+    :reuse(robot, age) => if not @sends.is_empty() {
+      @send_again(robot, @sends.size - 1 - age % @sends.size)
     }
     :reboot(robot, pause, is_marked) => {
       steps_back = @rows.last_where(row => row.robot == robot) is some(last) and pause < last.time
@@ -79,6 +97,16 @@ fn World.act(edit self, step: Step) {
 // The rows of each send and its receipt.
 fn World.messages(self) -> List<(Size, Size)> {
   @receipts.filter_map(((message, row)) => @sends.get(message).map(send => (send, row)))
+}
+
+// The rows of each two sends of one identifier by different stretches, in either order.
+fn World.clashes(self) -> List<(Size, Size)> {
+  tries = List.filled_by(@sends.size, message => (Size(message), @sends[message])) + @resends
+  tries.flat_map(((message, row)) => {
+    tries
+      .filter(((same, other)) => same == message and @rows[other].stretch != @rows[row].stretch)
+      .map(((_, other)) => (row, other))
+  })
 }
 
 // gaps[a][b] is the least that b can have started after a, by the Floyd-Warshall algorithm.
@@ -223,9 +251,20 @@ fn expect_refusal(outcome: CommandResult, reason: Str) {
   expect outcome.stderr.ends_with("clock-align: {reason}\n")
 }
 
-type Verdict = merged | contradictory | lone_reference
+fn World.place(self, row: Size) -> Text { "r{@rows[row].robot}:{@rows[row].number}" }
+
+type Verdict = merged | contradictory | lone_reference | reused_id
 
 fn World.judge(self, outcome: CommandResult, wanted: Size?) -> Verdict {
+  // The clash that's named is the first to be complete, as the logs are read in turn.
+  first_clash = @clashes()
+    .filter(((a, b)) => (@rows[a].robot, a) < (@rows[b].robot, b))
+    .min_by(((a, b)) => (@rows[b].robot, b, @rows[a].robot, a))
+  if first_clash is some((a, b)) {
+    expect_refusal(outcome, "{@place(b)}: this id was also sent by another stretch, at {@place(a)}")
+    return :reused_id
+  }
+
   if wanted is some(stretch) and @group(stretch).size == 1 {
     name = @stretches[stretch].name
     expect_refusal(outcome, "--reference: {name} exchanged no message with another stretch")
@@ -278,6 +317,7 @@ test "long and busy trials agree with the model" with scenarios {
     expect 100 < verdicts.count(runs => runs[0] == :merged) < 270
     expect verdicts.count(runs => runs[1] == :merged) > 100
     expect verdicts.count(runs => runs[1] == :lone_reference) > 10
+    expect verdicts.count(runs => runs[0] == :reused_id) > 10
   })
 }
 
@@ -289,7 +329,9 @@ fn random_step(edit rng: random.Rng) -> Step {
     1 => :foresee(robot)
     2..=11 => :reboot(robot, pause, rng.below(2) == 0)
     12..=29 => :wait(pause)
-    30..=59 => :send(robot)
+    30..=54 => :send(robot)
+    55..=62 => :retry(robot, pause / 3)
+    63 if pause < 2 => :reuse(robot, pause)
     else => :receive(robot, pause / 3)
   }
 }
