@@ -142,10 +142,16 @@ fn World.gaps(self, messages: [(Size, Size)]) -> List<List<Int?>> {
 
 fn widen(edit gap: Int?, least: Int) { gap = max(gap else least, least) }
 
-fn World.is_contradictory(self, messages: [(Size, Size)]) -> Bool {
+fn World.do_times_fit(self, messages: [(Size, Size)]) -> Bool {
   for a, gaps in @gaps(messages) {
-    if gaps[a] != 0 { return true }
+    if gaps[a] != 0 { return false }
   }
+
+  true
+}
+
+fn World.is_contradictory(self, messages: [(Size, Size)]) -> Bool {
+  if not @do_times_fit(messages) { return true }
 
   // Takes any row that waits for no other, until there's none.
   var left = List<Size>.filled_by(@rows.size, at => at)
@@ -184,16 +190,90 @@ fn value_of(line: Str, key: Str) -> Int? {
   (try line.words().filter_map(word => word.strip_prefix("{key}=")).first()).to_int()
 }
 
-// Each contradiction has to stand without the messages that aren't shown.
-fn World.judge_contradictions(self, output: Str) {
-  blocks = output.split_text("# Contradiction").list()
-  expect blocks.size > 1
-  for block in blocks[1..] {
-    rows = block.lines().filter(line => line.starts_with("stretch=")).map(line => @row_of(line))
-    shown =
-      @messages().filter(((send, receive)) => rows.chunks(2).any(pair => pair == [send, receive]))
-    expect @is_contradictory(shown)
+// One step of a contradiction: the words of its heading, and the two rows that it quotes.
+data Evidence { words: List<Text>, is_message: Bool, before: Size, after: Size }
+
+// Reads the steps below a contradiction's first line, and expects each to be in the logs.
+fn World.evidence_in(self, block: Str) -> List<Evidence> {
+  lines = block.lines()[1..].filter(line => not line.is_empty())
+  expect lines.size > 0 and lines.size % 3 == 0
+  lines.chunks(3).list().map(step => {
+    words = step[0].trim_suffix(":").words().map(word => copy word)
+    before = @row_of(step[1])
+    after = @row_of(step[2])
+    if words[2] == "message" {
+      expect @messages().has((before, after))
+    } else {
+      expect words[2] == "reboot" and @rows[before].stretch != @rows[after].stretch
+      expect @rows[before].robot == @rows[after].robot
+      expect @rows[before].number + 1 == @rows[after].number
+    }
+
+    Evidence { words, is_message: words[2] == "message", before, after }
+  })
+}
+
+// Reads a heading as a person would. It says that the second stretch started at least so many ms
+// after the first.
+fn World.statement_in(self, step: Evidence) -> (Text, Text, Int) {
+  own = @stretches[@rows[step.before].stretch].name
+  match step.words[5..].map(word => word[..]) {
+    [a, "started", "at", "least", ms, "ms", "after", b] => (b, a, whole_number(ms))
+    [a, "started", "at", "most", ms, "ms", "after", b] => (a, b, -whole_number(ms))
+    ["it", "arrived", ms, "ms", "before", "it", "left"] => (own, own, whole_number(ms))
+    else => panic("can't read {step.words}")
   }
+}
+
+fn whole_number(digits: Str) -> Int {
+  digits.parse_digits(10) else panic("{digits} isn't a number")
+}
+
+// Each heading follows from its two lines, and together they put a stretch after itself.
+fn World.judge_loop(self, first_line: Str, steps: [Evidence]) {
+  statements = steps.map(step => @statement_in(step))
+  for at, step in steps {
+    (earlier, later, least) = statements[at]
+    expect earlier == @stretches[@rows[step.before].stretch].name
+    expect later == @stretches[@rows[step.after].stretch].name
+    expect least
+      == @rows[step.before].time - if step.is_message { @rows[step.after].time } else { 0 }
+    expect later == statements[(at + 1) % steps.size].0
+  }
+
+  miss = statements.sum(statement => statement.2)
+  expect miss > 0 and first_line == "No offsets fit all of these, and they miss by {miss} ms."
+}
+
+// Each step ends at the line where the next one starts, or above it in the same log.
+fn World.judge_circle(self, first_line: Str, steps: [Evidence]) {
+  expect first_line == "Each of these comes before the next, and the last before the first."
+  for at, step in steps {
+    next = steps[(at + 1) % steps.size].before
+    expect @rows[step.after].robot == @rows[next].robot and step.after <= next
+  }
+}
+
+fn World.judge_contradictions(self, output: Str) -> Verdict {
+  is_of_order = @do_times_fit(@messages())
+  ending = if is_of_order { "" } else { "# There may be other contradictions behind these.\n" }
+  body = output.strip_suffix(ending) else panic("it doesn't say that there may be others")
+  blocks = body.split_text("# Contradiction. ").list()
+  expect blocks[0] == "" and 1 <= blocks.size - 1 <= if is_of_order { 1 } else { 10 }
+
+  var seen = Set<(Size, Size)>()
+  for block in blocks[1..] {
+    steps = @evidence_in(block)
+    first_line = block.lines()[0]
+    if is_of_order { @judge_circle(first_line, steps) } else { @judge_loop(first_line, steps) }
+
+    // Each contradiction has to stand without the messages that aren't shown, and share none.
+    shown = steps.filter(step => step.is_message).map(step => (step.before, step.after))
+    expect @is_contradictory(shown)
+    for message in shown { expect seen.add(message) }
+  }
+
+  if is_of_order { :circle } else { :loops(blocks.size - 1) }
 }
 
 fn World.judge_merged_log(self, output: Str, wanted: Size?) {
@@ -253,7 +333,7 @@ fn expect_refusal(outcome: CommandResult, reason: Str) {
 
 fn World.place(self, row: Size) -> Text { "r{@rows[row].robot}:{@rows[row].number}" }
 
-type Verdict = merged | contradictory | lone_reference | reused_id
+type Verdict = merged | loops(Int) | circle | lone_reference | reused_id
 
 fn World.judge(self, outcome: CommandResult, wanted: Size?) -> Verdict {
   // The clash that's named is the first to be complete, as the logs are read in turn.
@@ -273,8 +353,7 @@ fn World.judge(self, outcome: CommandResult, wanted: Size?) -> Verdict {
 
   if @is_contradictory(@messages()) {
     expect outcome.exit_code == 1 and not @is_honest
-    @judge_contradictions(outcome.stdout)
-    return :contradictory
+    return @judge_contradictions(outcome.stdout)
   }
 
   expect outcome.exit_code == 0
@@ -319,6 +398,41 @@ test "long and busy trials agree with the model" with scenarios {
     expect verdicts.count(runs => runs[1] == :lone_reference) > 10
     expect verdicts.count(runs => runs[0] == :reused_id) > 10
   })
+}
+
+// With this many faults, most trials have a contradiction, and some have several. Where no time
+// passes, it can only be one of order.
+test "faulty trials agree with the model" with scenarios {
+  set_time_limit(120s)
+  scenarios.run(main.main, autostart: false, () => {
+    var rng = random.new(2)
+    verdicts = List.filled_by(200, turn => {
+      var steps = List.filled_by(40, _ => random_fault(edit rng) else random_step(edit rng))
+      if turn % 4 == 0 { steps = steps.filter_map(without_delay) }
+      try_trial(steps, u8.wrap(turn))[0]
+    })
+
+    expect verdicts.count(verdict => verdict == :loops(1)) > 20
+    expect verdicts.count(verdict => verdict is :loops(count) and count > 1) > 20
+    expect verdicts.count(verdict => verdict == :circle) > 20
+  })
+}
+
+fn without_delay(step: Step) -> Step? {
+  match step {
+    :wait(_) | :jump(_, _) => none
+    :reboot(robot, _, is_marked) => :reboot(robot, 0, is_marked)
+    else => step
+  }
+}
+
+fn random_fault(edit rng: random.Rng) -> Step? {
+  robot = Robot(rng.below(robot_count))
+  match rng.below(12) {
+    0 => :jump(robot, Pause(rng.below(6)))
+    1 => :foresee(robot)
+    else => none
+  }
 }
 
 fn random_step(edit rng: random.Rng) -> Step {
