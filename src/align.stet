@@ -1,6 +1,6 @@
 // Aligns a trial's clocks and merges its lines, or finds the messages that contradict each other.
 import ./bounds { Clocks, Estimate }
-import ./groups { Groups }
+import ./groups { Groups, group_size, has_chain, has_partner }
 import ./links { Link }
 import ./messages { Message }
 import ./order
@@ -60,34 +60,145 @@ pub fn align(trial: Trial, messages: [Message], wanted_reference: Size?) -> Alig
     }
   }
 
+  // A stretch is placed just if a chain of messages joins it to the reference.
+  claim if succeeds {
+    follows_chains(trial, messages, result.reference, result.is_placed)
+  }
+
+  // A line is merged or unplaced as its stretch is, and the unplaced ones keep their logs' order.
+  claim if succeeds {
+    (every at in result.merged {
+      at < trial.lines.size and result.is_placed[trial.lines[at].stretch]
+    })
+      and every at in result.unplaced {
+        at < trial.lines.size and not result.is_placed[trial.lines[at].stretch]
+      }
+  }
+
+  claim if succeeds {
+    every j in 0..result.unplaced.size {
+      every i in 0..j { result.unplaced[i] < result.unplaced[j] }
+    }
+  }
+
+  // A receipt is never merged without its send, nor a send without its receipts.
+  claim if succeeds {
+    every message in messages {
+      result.merged.has(message.send) == result.merged.has(message.receive)
+    }
+  }
+
+  // The reference is the one that was asked for, or else the best. Only a lone one is refused.
+  claim if succeeds {
+    is_right_reference(trial, messages, wanted_reference, result.reference)
+  }
+
+  claim (fails LoneReference { .. })
+    == (wanted_reference is some(stretch) and not has_partner(trial.lines, messages, stretch))
+
   // Logs that real clocks could have written are never blamed for their times.
   claim if fails Contradiction.timing(_) {
     every truth: Clocks { not links.is_possible(trial.lines, messages, truth) }
   }
 
   lines = trial.lines
-  count = trial.stretches.size
-  groups = Groups.of(trial, messages)
-  if wanted_reference is some(stretch) and groups.is_alone(stretch) {
-    fail LoneReference { stretch }
-  }
-
-  // Unplaced stretches are solved too, since one may stand between two placed ones in its log.
-  tightest = links.tightest(lines, links.all(lines, messages))
-  loops = conflicts(lines, tightest, count)
-  if not loops.is_empty() { fail Contradiction.timing(loops) }
-
-  reference = wanted_reference else groups.best_reference()
-  estimates = bounds.estimate(tightest.map(link => link.bound(lines)), count, reference)
+  (reference, is_placed) = place(trial, messages, wanted_reference)
+  estimates = estimate_offsets(trial, messages, reference)
   by_time = order.by_time(lines, messages, estimates.map(each => each.offset)) catch circle {
     fail Contradiction.order(circle.links)
   }
 
-  is_placed = List.filled_by(count, at => reference is some(first) and groups.are_joined(first, at))
   merged = by_time.filter(at => is_placed[lines[at].stretch])
   unplaced =
     List<Size>.filled_by(lines.size, at => at).filter(at => not is_placed[lines[at].stretch])
   Alignment { reference, estimates, is_placed, merged, unplaced }
+}
+
+spec fn follows_chains(
+  trial: Trial,
+  messages: [Message],
+  reference: Size?,
+  is_placed: [Bool],
+) -> Bool {
+  opaque
+
+  is_placed.size == trial.stretches.size and every at in 0..is_placed.size {
+    is_placed[at] == (reference is some(first) and has_chain(trial.lines, messages, first, at))
+  }
+}
+
+// The best is the first stretch of the largest group. There's none only if no message joins two.
+spec fn is_right_reference(
+  trial: Trial,
+  messages: [Message],
+  wanted: Size?,
+  chosen: Size?,
+) -> Bool {
+  opaque
+
+  if wanted is not none { return chosen == wanted }
+
+  count = trial.stretches.size
+  best = chosen else return every at in 0..count { not has_partner(trial.lines, messages, at) }
+  largest = group_size(trial, messages, best)
+  best < count
+    and has_partner(trial.lines, messages, best)
+    and (every at in 0..best { group_size(trial, messages, at) < largest })
+    and every at in best..count { group_size(trial, messages, at) <= largest }
+}
+
+// Returns the reference, and whether each stretch is placed.
+fn place(trial: Trial, messages: [Message], wanted: Size?) -> (Size?, List<Bool>) {
+  claim if succeeds { is_right_reference(trial, messages, wanted, result.0) }
+  claim if succeeds { follows_chains(trial, messages, result.0, result.1) }
+  claim if succeeds {
+    result.1.size == trial.stretches.size and every message in messages {
+      trial.lines.get(message.send) is some(send)
+        and trial.lines.get(message.receive) is some(receive)
+        and result.1[send.stretch] == result.1[receive.stretch]
+    }
+  }
+
+  claim fails == (wanted is some(stretch) and not has_partner(trial.lines, messages, stretch))
+
+  groups = Groups.of(trial, messages)
+  if wanted is some(stretch) and groups.is_alone(stretch) { fail LoneReference { stretch } }
+
+  reference = wanted else groups.best_reference()
+  is_placed = List.filled_by(
+    trial.stretches.size,
+    at => reference is some(first) and groups.are_joined(first, at),
+  )
+  (reference, is_placed)
+}
+
+// Unplaced stretches are solved too, since one may stand between two placed ones in its log.
+fn estimate_offsets(trial: Trial, messages: [Message], reference: Size?) -> List<Estimate> {
+  claim if succeeds { result.size == trial.stretches.size }
+  claim if succeeds {
+    order.keeps_causes(trial.lines, messages, result.map(each => each.offset))
+  }
+
+  claim if succeeds and reference is some(first) {
+    every truth: Clocks {
+      if links.is_possible(trial.lines, messages, truth) and truth.of(first) == 0 {
+        truth.is_within(result)
+      }
+    }
+  }
+
+  claim if fails {
+    fails Contradiction.timing(_)
+      and every truth: Clocks { not links.is_possible(trial.lines, messages, truth) }
+  }
+
+  lines = trial.lines
+  count = trial.stretches.size
+  tightest = links.tightest(lines, links.all(lines, messages))
+  loops = conflicts(lines, tightest, count)
+  if not loops.is_empty() { fail Contradiction.timing(loops) }
+
+  bounds.estimate(tightest.map(link => link.bound(lines)), count, reference)
 }
 
 // Whether the steps are among the links, and no offsets at all fit them.

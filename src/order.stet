@@ -31,19 +31,23 @@ pub spec fn time_of(lines: [Line], offsets: [Offset], at: Int) -> Int {
   line.time + (offsets.get(line.stretch) else 0)
 }
 
-// Returns the lines' indexes in order of merged time. Times alone can't order the lines of one
-// millisecond, so a tie goes by an order that has every cause first.
-pub fn by_time(lines: [Line], messages: [Message], offsets: [Offset]) -> List<Size> {
-  proved require trial.is_in_order(lines)
-  proved require every line in lines { line.stretch < offsets.size }
-  proved require every before in 0..lines.size {
+// Whether these offsets give no line an earlier merged time than one of its causes.
+pub spec fn keeps_causes(lines: [Line], messages: [Message], offsets: [Offset]) -> Bool {
+  every before in 0..lines.size {
     every after in 0..lines.size {
       if is_cause(lines, messages, before, after) {
         time_of(lines, offsets, before) <= time_of(lines, offsets, after)
       }
     }
   }
+}
 
+// Returns the lines' indexes in order of merged time. Times alone can't order the lines of one
+// millisecond, so a tie goes by an order that has every cause first.
+pub fn by_time(lines: [Line], messages: [Message], offsets: [Offset]) -> List<Size> {
+  proved require trial.is_in_order(lines)
+  proved require every line in lines { line.stretch < offsets.size }
+  proved require keeps_causes(lines, messages, offsets)
   claim if succeeds {
     result.size == lines.size and every at in 0..lines.size { result.count_of(at) == 1 }
   }
