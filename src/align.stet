@@ -101,6 +101,17 @@ pub fn align(trial: Trial, messages: [Message], wanted_reference: Size?) -> Alig
     every truth: Clocks { not links.is_possible(trial.lines, messages, truth) }
   }
 
+  // Some loop is shown, and each one is enough by itself.
+  claim if fails Contradiction.timing(loops) {
+    loops.size > 0 and every steps in loops { is_evidence(trial.lines, messages, steps) }
+  }
+
+  // Logs are blamed for their order only if no order fits them, and the links shown are a circle.
+  claim if fails Contradiction.order(steps) {
+    order.is_circle(trial.lines, messages, steps)
+      and every ranking: order.Ranking { not ranking.fits(trial.lines, messages) }
+  }
+
   lines = trial.lines
   (reference, is_placed) = place(trial, messages, wanted_reference)
   estimates = estimate_offsets(trial, messages, reference)
@@ -188,7 +199,9 @@ fn estimate_offsets(trial: Trial, messages: [Message], reference: Size?) -> List
   }
 
   claim if fails {
-    fails Contradiction.timing(_)
+    fails Contradiction.timing(loops)
+      and loops.size > 0
+      and (every steps in loops { is_evidence(trial.lines, messages, steps) })
       and every truth: Clocks { not links.is_possible(trial.lines, messages, truth) }
   }
 
@@ -199,6 +212,14 @@ fn estimate_offsets(trial: Trial, messages: [Message], reference: Size?) -> List
   if not loops.is_empty() { fail Contradiction.timing(loops) }
 
   bounds.estimate(tightest.map(link => link.bound(lines)), count, reference)
+}
+
+// Whether the steps are real messages and reboots, and no offsets fit all of them.
+spec fn is_evidence(lines: [Line], messages: [Message], steps: [Link]) -> Bool {
+  (every link in steps { link.is_within(lines) and link.is_real(lines, messages) })
+    and every truth: Clocks {
+      any link in steps { not link.is_met(lines, truth) }
+    }
 }
 
 // Whether the steps are among the links, and no offsets at all fit them.

@@ -36,6 +36,16 @@ pub spec fn Link.is_real(self, lines: [Line], messages: [Message]) -> Bool {
   }
 }
 
+// Whether offsets fit this one link, as `is_possible` asks of them all.
+pub spec fn Link.is_met(self, lines: [Line], truth: Clocks) -> Bool {
+  before = lines.get(@before) else return false
+  after = lines.get(@after) else return false
+  match @kind {
+    :message => before.time + truth.of(before.stretch) <= after.time + truth.of(after.stretch)
+    :reboot => before.time + truth.of(before.stretch) <= truth.of(after.stretch)
+  }
+}
+
 pub fn all(lines: [Line], messages: [Message]) -> List<Link> {
   claim every link in result { link.is_real(lines, messages) }
   claim every message in messages {
@@ -65,6 +75,7 @@ pub fn all(lines: [Line], messages: [Message]) -> List<Link> {
 pub fn Link.bound(self, lines: [Line]) -> Bound {
   require @before < lines.size, @after < lines.size
   claim never panics
+  claim every truth: Clocks { truth.meets(result) == @is_met(lines, truth) }
 
   before = lines[@before]
   after = lines[@after]

@@ -5,6 +5,8 @@ import ./links { Link }
 import ./messages { Message }
 import ./trial { Line }
 
+part proofs/order
+
 // Each link ends at or before the line where the next starts, and the last leads back to the first.
 pub data Circle { links: List<Link> }
 
@@ -24,6 +26,33 @@ pub spec fn must_precede(lines: [Line], messages: [Message], before: Size, after
     and before < lines.size
     and (messages.has(Message { send: before, receive: after })
       or (before < after and lines[before].log == lines[after].log))
+}
+
+// A place in one order for each line.
+pub spec data Ranking { places: List<Int> }
+
+pub spec fn Ranking.of(self, at: Int) -> Int { @places.get(at) else 0 }
+
+// Whether it has each receipt after its send, and each log's lines in their order.
+pub spec fn Ranking.fits(self, lines: [Line], messages: [Message]) -> Bool {
+  every before in 0..lines.size {
+    every after in 0..lines.size {
+      if must_precede(lines, messages, before, after) { @of(before) < @of(after) }
+    }
+  }
+}
+
+// Whether `to` is the line `from`, or is below it in its log.
+spec fn is_at_or_below(lines: [Line], from: Int, to: Int) -> Bool {
+  0 <= from <= to < lines.size and lines[from].log == lines[to].log
+}
+
+// Whether the links are real, each leads down a log to the next, and the last leads to the first.
+pub spec fn is_circle(lines: [Line], messages: [Message], steps: [Link]) -> Bool {
+  steps.size > 0
+    and (every link in steps { link.is_within(lines) and link.is_real(lines, messages) })
+    and (every at in 1..steps.size { is_at_or_below(lines, steps[at - 1].after, steps[at].before) })
+    and is_at_or_below(lines, steps[steps.size - 1].after, steps[0].before)
 }
 
 pub spec fn time_of(lines: [Line], offsets: [Offset], at: Int) -> Int {
@@ -65,6 +94,11 @@ pub fn by_time(lines: [Line], messages: [Message], offsets: [Offset]) -> List<Si
     }
   }
 
+  claim if fails circle { is_circle(lines, messages, circle.links) }
+  claim if fails {
+    every ranking: Ranking { not ranking.fits(lines, messages) }
+  }
+
   ranks = causal_ranks(lines, messages)
   keys = List.filled_by(lines.size, at => (merged_time(lines[at], offsets), ranks[at]))
   prove every before in 0..lines.size {
@@ -80,22 +114,6 @@ pub fn by_time(lines: [Line], messages: [Message], offsets: [Offset]) -> List<Si
   order
 }
 
-proof fn down_the_log(lines: [Line], keys: [(Offset, Size)], before: Int, after: Int) {
-  require trial.is_in_order(lines), keys.size == lines.size
-  require every at in 1..lines.size {
-    if lines[at - 1].log == lines[at].log { keys[at - 1] < keys[at] }
-  }
-
-  claim if 0 <= before < after < lines.size {
-    lines[before].log <= lines[after].log
-      and if lines[before].log == lines[after].log { keys[before] < keys[after] }
-  }
-
-  decreases after - before
-
-  if 0 <= before < after - 1 { down_the_log(lines, keys, before, after - 1) }
-}
-
 // Ranks each line after the one above it in its log, and each receipt after its send.
 fn causal_ranks(lines: [Line], messages: [Message]) -> List<Size> {
   claim if succeeds { result.size == lines.size }
@@ -106,6 +124,8 @@ fn causal_ranks(lines: [Line], messages: [Message]) -> List<Size> {
       }
     }
   }
+
+  claim if fails circle { is_circle(lines, messages, circle.links) }
 
   var causes = List<(Int, Int)>()
   for at in 1..lines.size {
@@ -122,7 +142,12 @@ fn causal_ranks(lines: [Line], messages: [Message]) -> List<Size> {
 
   network = graph.Graph.from_edges(lines.size, causes)
     else panic("a trial that fits in memory has fewer than 2^30 lines and messages")
-  order = network.reverse_toposort() catch cycle { fail circle_of(lines, cycle.nodes.reversed()) }
+  order = network.reverse_toposort() catch cycle {
+    circle = circle_of(lines, cycle.nodes.reversed())
+    if not circle.is_real(lines, messages) { panic("a cycle of causes is a circle of links") }
+    fail circle
+  }
+
   var ranks = List<Size>.filled(lines.size, 0)
   for rank, at in reverse order {
     invariant every i in rank..order.size {
@@ -153,4 +178,25 @@ fn circle_of(lines: [Line], path: [u32]) -> Circle {
   }
 
   Circle { links }
+}
+
+// graph claims nothing about the cycle that it finds, so this checks it before the logs are blamed.
+fn Circle.is_real(self, lines: [Line], messages: [Message]) -> Bool {
+  claim result == is_circle(lines, messages, @links)
+
+  last = @links.last() else return false
+  known = Set.of(links.all(lines, messages))
+  if not @links.all(link => known.has(link) and max(link.before, link.after) < lines.size) {
+    return false
+  }
+
+  for at in 1..@links.size {
+    if not leads_down(lines, @links[at - 1], @links[at]) { return false }
+  }
+
+  leads_down(lines, last, @links[0])
+}
+
+fn leads_down(lines: [Line], link: Link, next: Link) -> Bool {
+  link.after <= next.before and lines[link.after].log == lines[next.before].log
 }

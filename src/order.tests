@@ -45,3 +45,19 @@ test "a circle may pass through a reboot" {
     ],
   }
 }
+
+test "the check of a circle refuses links that are missing, made up or don't meet" {
+  logs = logs_of([
+    "t=5 event=recv id=x\nt=5 event=send id=y",
+    "t=5 event=recv id=y\nt=5 event=send id=x",
+  ])
+  lines = Trial.read(logs).lines
+  matched = messages.match_up(lines).messages
+  x = Link { kind: :message, before: 3, after: 0 }
+  y = Link { kind: :message, before: 1, after: 2 }
+  expect Circle { links: [x, y] }.is_real(lines, matched)
+  expect not Circle { links: [] }.is_real(lines, matched)
+  expect not Circle { links: [each(x, y)] }.is_real(lines, matched)
+  expect not Circle { links: [x, Link { ..y, kind: :reboot }] }.is_real(lines, matched)
+  expect not Circle { links: [Link { ..x, before: 1 }] }.is_real(lines, matched)
+}
