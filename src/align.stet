@@ -53,6 +53,11 @@ pub fn align(trial: Trial, messages: [Message], wanted_reference: Size?) -> Alig
     }
   }
 
+  // No narrower limits are sure: the clocks could have stood anywhere between them.
+  claim if succeeds and result.reference is some(reference) {
+    are_limits_tight(trial.lines, messages, reference, result.estimates)
+  }
+
   // Each line is either merged or unplaced, once.
   claim if succeeds {
     every at in 0..trial.lines.size {
@@ -183,6 +188,23 @@ fn place(trial: Trial, messages: [Message], wanted: Size?) -> (Size?, List<Bool>
   (reference, is_placed)
 }
 
+spec fn are_limits_tight(
+  lines: [Line],
+  messages: [Message],
+  reference: Int,
+  estimates: [Estimate],
+) -> Bool {
+  opaque
+
+  every stretch in 0..estimates.size {
+    every offset: bounds.Offset {
+      if estimates[stretch].allows(offset) {
+        links.can_start_at(lines, messages, reference, stretch, offset)
+      }
+    }
+  }
+}
+
 // Unplaced stretches are solved too, since one may stand between two placed ones in its log.
 fn estimate_offsets(trial: Trial, messages: [Message], reference: Size?) -> List<Estimate> {
   claim if succeeds { result.size == trial.stretches.size }
@@ -198,6 +220,10 @@ fn estimate_offsets(trial: Trial, messages: [Message], reference: Size?) -> List
     }
   }
 
+  claim if succeeds and reference is some(first) {
+    are_limits_tight(trial.lines, messages, first, result)
+  }
+
   claim if fails {
     fails Contradiction.timing(loops)
       and loops.size > 0
@@ -211,7 +237,12 @@ fn estimate_offsets(trial: Trial, messages: [Message], reference: Size?) -> List
   loops = conflicts(lines, tightest, count)
   if not loops.is_empty() { fail Contradiction.timing(loops) }
 
-  bounds.estimate(tightest.map(link => link.bound(lines)), count, reference)
+  strongest = tightest.map(link => link.bound(lines))
+  prove every truth: Clocks {
+    truth.meets_all(strongest) == links.is_possible(lines, messages, truth)
+  }
+
+  bounds.estimate(strongest, count, reference)
 }
 
 // Whether the steps are real messages and reboots, and no offsets fit all of them.

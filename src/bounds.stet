@@ -1,4 +1,5 @@
 // Solves bounds on the differences between clocks' offsets. It knows nothing of logs.
+part proofs/bounds
 
 // A chain of reboots adds up many uptimes, so an Int may be too small.
 pub type Offset = i128
@@ -22,6 +23,12 @@ spec fn Bound.is_met_if_known(self, offsets: [Offset?]) -> Bool {
   if @earlier >= offsets.size { return false }
   start = offsets[@earlier] else return true
   @later < offsets.size and offsets[@later] is some(end) and end >= start + @gap
+}
+
+spec fn Bound.is_met_if_end_known(self, offsets: [Offset?]) -> Bool {
+  if @later >= offsets.size { return false }
+  end = offsets[@later] else return true
+  @earlier < offsets.size and offsets[@earlier] is some(start) and end >= start + @gap
 }
 
 // Any offsets at all, of any size, such as the true ones.
@@ -62,6 +69,21 @@ pub spec fn Clocks.is_within(self, estimates: [Estimate]) -> Bool {
   }
 }
 
+spec fn is_between(low: Offset?, offset: Int, high: Offset?) -> Bool {
+  (if low is some(least) { offset >= least }) and if high is some(most) { offset <= most }
+}
+
+pub spec fn Estimate.allows(self, offset: Int) -> Bool { is_between(@low, offset, @high) }
+
+// Whether some offsets meet the bounds, and put the clock this far after the reference.
+pub spec fn can_be_at(bounds: [Bound], reference: Int, clock: Int, offset: Int) -> Bool {
+  opaque
+
+  any truth: Clocks {
+    truth.meets_all(bounds) and truth.of(reference) == 0 and truth.of(clock) == offset
+  }
+}
+
 // The most that the chosen offset can be wrong by, or none if there's no limit.
 pub fn Estimate.uncertainty(self) -> Offset? {
   claim (result is none) == (@low is none or @high is none)
@@ -69,6 +91,11 @@ pub fn Estimate.uncertainty(self) -> Offset? {
     every truth: Offset {
       if low <= truth <= high { -most <= truth - @offset <= most }
     }
+  }
+
+  // It's no more than it has to be: one of the limits is that far away.
+  claim if result is some(most) and @low is some(low) and @high is some(high) {
+    @offset - most == low or @offset + most == high
   }
 
   max(@offset - try @low, try @high - @offset)
@@ -124,6 +151,15 @@ pub fn estimate(bounds: [Bound], clocks: Size, reference: Size?) -> List<Estimat
     }
   }
 
+  // No narrower limits are sure, since a clock could be anywhere between them.
+  claim if reference is some(first) {
+    every clock in 0..clocks {
+      every offset: Offset {
+        if result[clock].allows(offset) { can_be_at(bounds, first, clock, offset) }
+      }
+    }
+  }
+
   var known = List<Offset?>.filled(clocks, none)
   if reference is some(clock) { known[clock] = 0 }
   lows = lowest(bounds, known)
@@ -132,6 +168,17 @@ pub fn estimate(bounds: [Bound], clocks: Size, reference: Size?) -> List<Estimat
   // The lows meet the bounds together, and so do the highs, so the points halfway between do too.
   middles = List<Offset?>.filled_by(clocks, clock => halfway(lows[clock], highs[clock]))
   offsets = fill_in(bounds, middles)
+  if reference is some(first) {
+    proof reference_stays_at_zero(bounds, offsets, known, lows, first)
+    prove every clock in 0..clocks {
+      every offset: Offset {
+        if is_between(lows[clock], offset, highs[clock]) { can_be_at(bounds, first, clock, offset) }
+      }
+    } by {
+      limits_are_reached(bounds, offsets, lows, highs, first, clock, offset)
+    }
+  }
+
   List.filled_by(clocks, at => Estimate { offset: offsets[at], low: lows[at], high: highs[at] })
 }
 
@@ -161,6 +208,10 @@ fn fill_in(bounds: [Bound], known: [Offset?]) -> List<Offset> {
 fn lowest(bounds: [Bound], known: [Offset?]) -> List<Offset?> {
   claim result.size == known.size
   claim every bound in bounds { bound.is_met_if_known(result) }
+  claim every clock in 0..known.size {
+    if known[clock] is some(given) { result[clock] is some(low) and low >= given }
+  }
+
   claim every truth: Clocks {
     if truth.meets_all(bounds) and truth.is_above(known) { truth.is_above(result) }
   }
@@ -173,6 +224,11 @@ fn lowest(bounds: [Bound], known: [Offset?]) -> List<Offset?> {
 // Adds the upper limits, which are the lower ones if time runs backward.
 fn highest(bounds: [Bound], known: [Offset?]) -> List<Offset?> {
   claim result.size == known.size
+  claim every bound in bounds { bound.is_met_if_end_known(result) }
+  claim every clock in 0..known.size {
+    if known[clock] is some(given) { result[clock] is some(high) and high <= given }
+  }
+
   claim every truth: Clocks {
     if truth.meets_all(bounds) and truth.is_below(known) { truth.is_below(result) }
   }
@@ -200,6 +256,10 @@ fn negated(offsets: [Offset?]) -> List<Offset?> { offsets.map(known => known.map
 // This is the Bellman-Ford algorithm. graph's version takes 32-bit costs, which hold only 24 days.
 fn raise(bounds: [Bound], edit offsets: List<Offset?>) -> Loop? {
   claim offsets.size == old offsets.size
+  claim every clock in 0..offsets.size {
+    if (old offsets)[clock] is some(given) { offsets[clock] is some(raised) and raised >= given }
+  }
+
   claim every truth: Clocks {
     if truth.meets_all(bounds) and truth.is_above(old offsets) { truth.is_above(offsets) }
   }
