@@ -19,8 +19,15 @@ pub table Problem | message: Str {
 const spaces = ascii_set(" \t")
 const key_ends = ascii_set(" \t=")
 
-// Returns none for a blank line or a comment.
+// Whether the line is all white space, or has only that before a #.
+pub spec fn is_blank_or_comment(line: [u8]) -> Bool {
+  first = line.find_where(byte => not byte.is_space()) else return true
+  line[first] == '#'
+}
+
 pub fn parse(line: [u8]) -> Fields? {
+  claim (succeeds and result is none) == is_blank_or_comment(line)
+
   var rest = line.trim()
   if rest.is_empty() or rest[0] == '#' { return none }
 

@@ -34,14 +34,65 @@ pub spec fn is_in_order(lines: [Line]) -> Bool {
 pub data BadLine { log: Size, number: Size, problem: fields.Problem }
 
 pub fn Trial.read(logs: [Log]) -> Trial {
+  // No line is lost, but for blanks and comments.
+  claim if succeeds {
+    every log in 0..logs.size {
+      every number in 1..=rows_of(logs[log]).size { is_kept(logs, result.lines, log, number) }
+    }
+  }
+
+  // None is made up or changed, and none is repeated or moved.
+  claim if succeeds {
+    every line in result.lines { is_copied(logs, line) }
+  }
+
+  claim if succeeds { are_in_file_order(result.lines) }
+
+  // Each has the time and the event that its own text gives.
+  claim if succeeds {
+    every line in result.lines { is_parsed(line) }
+  }
+
+  // A new stretch starts at each reboot and with each log, and nowhere else.
+  claim if succeeds { are_split_at_reboots(result.lines) }
+  claim if succeeds { are_ends_right(result.lines, result.stretches) }
+
+  // The logs are refused only for a line that can't be read, which is the one that's named.
+  claim if fails bad {
+    text_at(logs, bad.log, bad.number) is some(text)
+      and fields.parse(text) fails problem
+      and problem == bad.problem
+  }
+
   var lines = List<Line>(), stretches = List<Stretch>()
   for log, source in logs {
+    invariant every line in lines { line.log < log }
+    invariant every line in lines { is_copied(logs, line) and is_parsed(line) }
+    invariant are_split_at_reboots(lines)
+    invariant are_ends_right(lines, stretches)
+    invariant stretches.size == if lines.last() is some(line) { line.stretch + 1 } else { 0 }
+    invariant every done in 0..log {
+      every number in 1..=rows_of(logs[done]).size { is_kept(logs, lines, done, number) }
+    }
+
     var number = 0, startups = 0
     contents = source.contents.strip_prefix(byte_order_mark) else source.contents[..]
     for raw in contents.split('\n') {
       invariant if lines.last() is some(line) {
         line.log <= log and line.stretch == stretches.size - 1
       }
+
+      invariant 0 <= number <= rows_of(source).size
+        and _rest.remaining() == rows_of(source)[number..]
+      invariant every line in lines {
+        line.log < log or (line.log == log and line.number <= number)
+      }
+
+      invariant every done in 1..=number { is_kept(logs, lines, log, done) }
+      invariant every line in lines { is_copied(logs, line) and is_parsed(line) }
+      invariant are_split_at_reboots(lines)
+      invariant are_ends_right(lines, stretches)
+      invariant stretches.size == if lines.last() is some(line) { line.stretch + 1 } else { 0 }
 
       number += 1
       text = raw.strip_suffix("\r") else raw
@@ -65,4 +116,66 @@ pub fn Trial.read(logs: [Log]) -> Trial {
 fn starts_stretch(previous: read Line?, log: Size, next: Fields) -> Bool {
   line = previous else return true
   line.log != log or next.time < line.time or next.event is :boot
+}
+
+// The lines of a log's file, each with any CR that comes before its LF.
+spec fn rows_of(log: Log) -> [[u8]] {
+  (log.contents.strip_prefix(byte_order_mark) else log.contents[..]).parts('\n')
+}
+
+// The text of the line with this number, or none if there's no such line.
+spec fn text_at(logs: [Log], log: Int, number: Int) -> [u8]? {
+  row = try rows_of(try logs.get(log)).get(number - 1)
+  row.strip_suffix("\r") else row
+}
+
+// Whether a new clock starts between these two lines.
+spec fn is_break(above: Line, line: Line) -> Bool {
+  above.log != line.log or line.time < above.time or line.event is :boot
+}
+
+spec fn are_split_at_reboots(lines: [Line]) -> Bool {
+  (if lines.size > 0 { lines[0].stretch == 0 }) and every at in 1..lines.size {
+    lines[at].stretch
+      == lines[at - 1].stretch + if is_break(lines[at - 1], lines[at]) { 1 } else { 0 }
+  }
+}
+
+// Whether each stretch's `first` and `last` are the first and the last of its lines.
+spec fn are_ends_right(lines: [Line], stretches: [Stretch]) -> Bool {
+  (every at, line in lines {
+    stretches.get(line.stretch) is some(stretch) and stretch.first <= at <= stretch.last
+  })
+    and every at, stretch in stretches {
+      stretch.first <= stretch.last < lines.size
+        and lines[stretch.first].stretch == at
+        and lines[stretch.last].stretch == at
+    }
+}
+
+spec fn is_copied(logs: [Log], line: Line) -> Bool {
+  opaque
+
+  text_at(logs, line.log, line.number) == line.text
+}
+
+spec fn is_parsed(line: Line) -> Bool {
+  opaque
+
+  fields.parse(line.text) returns some(found)
+    and found.time == line.time
+    and found.event == line.event
+}
+
+spec fn are_in_file_order(lines: [Line]) -> Bool {
+  every at in 1..lines.size {
+    (lines[at - 1].log, lines[at - 1].number) < (lines[at].log, lines[at].number)
+  }
+}
+
+// Whether the line with this number is among those that were read, or needn't be.
+spec fn is_kept(logs: [Log], lines: [Line], log: Int, number: Int) -> Bool {
+  text = text_at(logs, log, number) else return true
+  fields.is_blank_or_comment(text)
+    or any line in lines { line.log == log and line.number == number }
 }
