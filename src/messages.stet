@@ -20,6 +20,20 @@ spec fn is_first_send(lines: [Line], at: Int, id: [u8]) -> Bool {
 
 spec fn sends(line: Line, id: [u8]) -> Bool { line.event is :send(sent) and sent == id }
 
+// Whether these two lines send one identifier from different stretches.
+spec fn is_reuse(lines: [Line], first: Int, second: Int) -> Bool {
+  0 <= first < second < lines.size
+    and lines[first].event is :send(id)
+    and sends(lines[second], id)
+    and lines[first].stretch != lines[second].stretch
+}
+
+spec fn has_no_reuse(lines: [Line]) -> Bool {
+  every second in 0..lines.size {
+    every first in 0..second { not is_reuse(lines, first, second) }
+  }
+}
+
 pub fn match_up(lines: [Line]) -> Traffic {
   // Each message is a receipt and the first send of its identifier.
   claim if succeeds {
@@ -38,6 +52,10 @@ pub fn match_up(lines: [Line]) -> Traffic {
       }
     }
   }
+
+  // The logs are refused just if two stretches send one identifier, and never for a retry.
+  claim if fails reused { is_reuse(lines, reused.first, reused.second) }
+  claim if succeeds { has_no_reuse(lines) }
 
   senders = first_sends(lines)
   var messages = List<Message>(), never_sent = List<Size>()
@@ -65,8 +83,18 @@ fn first_sends(lines: [Line]) -> Map<List<u8>, Size> {
     }
   }
 
+  claim if fails reused { is_reuse(lines, reused.first, reused.second) }
+  claim if succeeds { has_no_reuse(lines) }
+
   var senders = Map<List<u8>, Size>()
   for at, line in lines {
+    invariant every id, first in senders { first < at and is_first_send(lines, first, id) }
+    invariant every seen in lines[..at] {
+      if seen.event is :send(id) {
+        senders.get(id) is some(first) and lines[first].stretch == seen.stretch
+      }
+    }
+
     :send(id) = line.event else continue
     if senders.get(id) is some(first) {
       if lines[first].stretch != line.stretch { fail ReusedId { first, second: at } }
