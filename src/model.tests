@@ -6,6 +6,9 @@ import ./main
 
 const robot_count = 3
 
+// Each log starts with lines that aren't printed, but still count toward the line numbers.
+const preambles: List<List<Text>> = [[], ["# t=9 event=boot"], ["", " #"]]
+
 type Robot = Int where 0 <= it < robot_count
 type Pause = Int where 0 <= it <= 5
 
@@ -43,7 +46,8 @@ fn World.write(edit self, robot: Robot, rest: Str, is_startup: Bool = false) {
 
   stretch = @stretches.find_last_where(each => each.robot == robot) else panic("it has started")
   time = @now - @clock_starts[robot]
-  @rows.push(Row { robot, number: own.size + 1, stretch, time, text: "t={time}{rest}" })
+  number = preambles[robot].size + own.size + 1
+  @rows.push(Row { robot, number, stretch, time, text: "t={time}{rest}" })
 }
 
 fn World.receive(edit self, robot: Robot, message: Size) {
@@ -300,6 +304,13 @@ fn World.judge_merged_log(self, output: Str, wanted: Size?) {
 
   if reference is some(origin) {
     expect lines[0].ends_with(" on the clock of {@stretches[origin].name}.")
+    for position, stretch in in_log_order {
+      numbers = @rows.filter(row => row.stretch == stretch).map(row => row.number)
+      start = "stretch={@stretches[stretch].name} lines={numbers[0]}-{numbers[numbers.size - 1]} "
+      expect lines[position + 1].strip_prefix(start) is some(rest)
+        and (rest == "unplaced") == not placed.has(stretch)
+    }
+
     for stretch in placed { @judge_stretch(lines, origin, stretch) }
   }
 }
@@ -316,6 +327,7 @@ fn World.judge_stretch(self, lines: [Str], reference: Size, stretch: Size) {
   expect value_of(summary, "min") == low and value_of(summary, "max") == high
   expect value_of(summary, "uncertainty") == uncertainty
   expect (low else offset) <= offset <= (high else offset)
+  if low is some(a) and high is some(b) { expect (b - offset) - (offset - a) is 0 | 1 }
 
   truth = @stretches[stretch].start - @stretches[reference].start
   if @is_honest { expect (low else truth) <= truth <= (high else truth) }
@@ -334,6 +346,13 @@ fn expect_refusal(outcome: CommandResult, reason: Str) {
 fn World.place(self, row: Size) -> Text { "r{@rows[row].robot}:{@rows[row].number}" }
 
 type Verdict = merged | loops(Int) | circle | lone_reference | reused_id
+
+fn World.warning(self) -> Text {
+  unsent = @receipts.filter(((message, _)) => message >= @sends.size).map(((_, row)) => row)
+  first = unsent.min_by(row => @rows[row].robot) else return ""
+  count = if unsent.size == 1 { "1 receipt has" } else { "{unsent.size} receipts have" }
+  "clock-align: warning: {count} no send in these logs, starting at {@place(first)}\n"
+}
 
 fn World.judge(self, outcome: CommandResult, wanted: Size?) -> Verdict {
   // The clash that's named is the first to be complete, as the logs are read in turn.
@@ -356,7 +375,7 @@ fn World.judge(self, outcome: CommandResult, wanted: Size?) -> Verdict {
     return @judge_contradictions(outcome.stdout)
   }
 
-  expect outcome.exit_code == 0
+  expect outcome.exit_code == 0 and outcome.stderr == @warning()
   @judge_merged_log(outcome.stdout, wanted)
   :merged
 }
@@ -367,10 +386,8 @@ fn try_trial(steps: [Step], choice: u8) -> List<Verdict> {
   var world = World {}
   for step in steps { world.act(step) }
   for robot in 0..robot_count {
-    write_file(
-      "r{robot}",
-      world.rows.filter(row => row.robot == robot).map(row => row.text).join("\n"),
-    )
+    texts = world.rows.filter(row => row.robot == robot).map(row => row.text)
+    write_file("r{robot}", (preambles[robot] + texts).join("\n"))
   }
 
   plain = world.judge(run_command("r0 r1 r2"), none)

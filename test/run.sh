@@ -31,6 +31,15 @@ tail -n 2 out > merged
 cat robot | expect_exit 0 "$PROGRAM" base /dev/stdin
 expect_text out 'stretch=/dev/stdin#1 lines=1-1 offset=990'
 
+# Output that can't be written is never taken for success, or for a contradiction.
+if [ -c /dev/full ]; then
+  printf 't=1 event=recv id=x\nt=4 event=send id=x\n' > backward
+  for log in base backward; do
+    expect_exit 3 sh -c '"$PROGRAM" "$1" > /dev/full' sh "$log"
+    expect_text err 'the output is incomplete'
+  done
+fi
+
 expect_exit 2 "$PROGRAM" missing
 expect_text err 'no such file or folder'
 
