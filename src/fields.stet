@@ -27,6 +27,8 @@ pub spec fn is_blank_or_comment(line: [u8]) -> Bool {
 
 pub fn parse(line: [u8]) -> Fields? {
   claim (succeeds and result is none) == is_blank_or_comment(line)
+  claim never panics
+  claim terminates
 
   var rest = line.trim()
   if rest.is_empty() or rest[0] == '#' { return none }

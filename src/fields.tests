@@ -38,3 +38,81 @@ test "refuses a line that it can't be sure of" {
 test "any bytes are read or refused" (line: List<u8>) {
   _ = parse(line) catch _ { none }
 }
+
+// Some of these only look like the keys and the events that count.
+const sample_keys: List<Text> = ["t", "event", "id", "T", "at", "ids"]
+const sample_values: List<Text> = ["7", "send", "recv", "boot", "Boot", "", "-1", "a=b", "x t=9 #"]
+
+type KeyChoice = Int where 0 <= it < sample_keys.size
+type ValueChoice = Int where 0 <= it < sample_values.size
+type Spelling = plain | quoted_value | all_quoted | after_tab | bare_key
+
+data Pair { key: KeyChoice, value: ValueChoice, spelling: Spelling }
+
+fn Pair.written(self) -> Text {
+  key = sample_keys[@key]
+  value = sample_values[@value]
+  quoted = "\"{value}\""
+  word = if value.has(' ') { quoted } else { value }
+  match @spelling {
+    :plain => " {key}={word}"
+    :quoted_value => " {key}={quoted}"
+    :all_quoted => " \"{key}\"={quoted}"
+    :after_tab => "\t{key}={word} "
+    :bare_key => " {key}"
+  }
+}
+
+fn values_of(pairs: [Pair], key: Str) -> List<Text> {
+  pairs
+    .filter(pair => sample_keys[pair.key] == key and pair.spelling != :bare_key)
+    .map(pair => sample_values[pair.value])
+}
+
+// Writes the pairs as a line, and expects what NOTES.md says of them.
+fn expect_read_back(pairs: [Pair]) {
+  line = "INFO" + pairs.map(pair => pair.written()).join("")
+  times = values_of(pairs, "t")
+  events = values_of(pairs, "event")
+  ids = values_of(pairs, "id")
+  event = events.join("")
+  id = ids.join("")
+  if times.size > 1 or events.size > 1 or ids.size > 1 {
+    expect parse(line) fails :repeated_key
+  } else if times.is_empty() {
+    expect parse(line) fails :no_time
+  } else if times[0] != "7" {
+    expect parse(line) fails :bad_time
+  } else if (event == "send" or event == "recv") and id.is_empty() {
+    expect parse(line) fails :no_id
+  } else {
+    expected: Event = match event[..] {
+      "send" => :send(id.bytes)
+      "recv" => :receive(id.bytes)
+      "boot" => :boot
+      else => :other
+    }
+
+    expect parse(line) == Fields { time: 7, event: expected }
+  }
+}
+
+test "any pairs are read back, or refused for the right reason" (pairs: List<Pair>) {
+  expect_read_back(pairs)
+}
+
+// Generated lists seldom make a valid line, so this tries each one with a time and two other pairs.
+test "a time and any two other pairs are read back, wherever the time is" {
+  spelling = each(Spelling.all)
+  var all = List<Pair>()
+  for key in 0..sample_keys.size {
+    for value in 0..sample_values.size { all.push(Pair { key, value, spelling }) }
+  }
+
+  time = Pair { key: 0, value: 0, spelling: :plain }
+  for a in all {
+    for b in all {
+      for pairs in [[time, a, b], [a, time, b], [a, b, time]] { expect_read_back(pairs) }
+    }
+  }
+}
