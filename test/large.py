@@ -106,6 +106,22 @@ def backward():
     assert done.returncode == 1 and "# Contradiction." in done.stdout, done.stderr
 
 
+def circle():
+    """A rally within one millisecond ends with the message that began it."""
+    trial = Trial(["a", "b"])
+    trial.write("a", "event=recv id=last")
+    for _ in range(100_000):
+        trial.send("a", "b", 0)
+        trial.send("b", "a", 0)
+    trial.send("a", "b", 0)
+    trial.write("b", "event=send id=last")
+    done = align(trial.logs)
+    assert done.returncode == 1, done.stderr
+    assert done.stdout.startswith("# Contradiction. Each of these comes before the next")
+    assert "event=send id=last" in done.stdout
+
+
 fleet()
 leapfrog(5_000)
 backward()
+circle()
