@@ -242,7 +242,15 @@ fn estimate_offsets(trial: Trial, messages: [Message], reference: Size?) -> List
     truth.meets_all(strongest) == links.is_possible(lines, messages, truth)
   }
 
-  bounds.estimate(strongest, count, reference)
+  estimates = bounds.estimate(strongest, count, reference)
+
+  // The chosen offsets meet the bounds too, so they're among those that the logs allow.
+  spec offsets = estimates.map(each => each.offset)
+  spec chosen = Clocks { offsets: offsets.map(offset => offset + 0) }
+  prove chosen.meets_all(strongest)
+  proof order.possible_offsets_keep_causes(lines, messages, offsets, chosen)
+
+  estimates
 }
 
 // Whether the steps are real messages and reboots, and no offsets fit all of them.

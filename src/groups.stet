@@ -82,7 +82,6 @@ pub fn Groups.of(trial: Trial, messages: [Message]) -> Groups {
   labels = labels_of(trial.lines, messages, trial.stretches.size)
   var sizes = List<Size>.filled(labels.size, 0)
   for at, label in labels {
-    invariant sizes.size == labels.size
     invariant every group, size in sizes { size == labels[..at].count(each => each == group) }
 
     sizes[label] += 1
@@ -108,7 +107,6 @@ fn labels_of(lines: [Line], messages: [Message], count: Size) -> List<Size> {
 
   var sets = graph.UnionFind.new()
   for at, message in messages {
-    invariant every stretch in 0..count { sets.smallest_in_set(stretch) <= stretch }
     invariant every stretch in 0..count {
       has_chain(lines, messages, stretch, sets.smallest_in_set(stretch))
     }

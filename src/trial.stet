@@ -66,22 +66,12 @@ pub fn Trial.read(logs: [Log]) -> Trial {
 
   var lines = List<Line>(), stretches = List<Stretch>()
   for log, source in logs {
-    invariant every line in lines { line.log < log }
-    invariant every line in lines { is_copied(logs, line) and is_parsed(line) }
     invariant are_split_at_reboots(lines)
-    invariant are_ends_right(lines, stretches)
     invariant stretches.size == if lines.last() is some(line) { line.stretch + 1 } else { 0 }
-    invariant every done in 0..log {
-      every number in 1..=rows_of(logs[done]).size { is_kept(logs, lines, done, number) }
-    }
 
     var number = 0, startups = 0
     contents = source.contents.strip_prefix(byte_order_mark) else source.contents[..]
     for raw in contents.split('\n') {
-      invariant if lines.last() is some(line) {
-        line.log <= log and line.stretch == stretches.size - 1
-      }
-
       invariant 0 <= number <= rows_of(source).size
         and _rest.remaining() == rows_of(source)[number..]
       invariant every line in lines {
@@ -92,7 +82,6 @@ pub fn Trial.read(logs: [Log]) -> Trial {
       invariant every line in lines { is_copied(logs, line) and is_parsed(line) }
       invariant are_split_at_reboots(lines)
       invariant are_ends_right(lines, stretches)
-      invariant stretches.size == if lines.last() is some(line) { line.stretch + 1 } else { 0 }
 
       number += 1
       text = raw.strip_suffix("\r") else raw

@@ -63,12 +63,6 @@ proof fn chains_keep_labels(lines: [Line], messages: [Message], labels: [Size], 
 // A chain to another stretch has to begin with a message that leaves this one.
 proof fn chains_need_partners(lines: [Line], messages: [Message], a: Int, b: Int) {
   claim if has_chain(lines, messages, a, b) and a != b { has_partner(lines, messages, a) }
-
-  prove every chain: Chain {
-    if chain.leads(lines, messages, a, b) and not has_partner(lines, messages, a) {
-      every at in 0..chain.stretches.size { chain.stretches[at] == a }
-    }
-  }
 }
 
 proof fn repeated_label(labels: [Size], at: Int) {

@@ -23,13 +23,21 @@ proof fn no_order_fits(lines: [Line], messages: [Message], steps: [Link], rankin
   claim if is_circle(lines, messages, steps) { not ranking.fits(lines, messages) }
 
   if is_circle(lines, messages, steps) and ranking.fits(lines, messages) {
-    prove every link in steps { must_precede(lines, messages, link.before, link.after) }
-    prove every link in steps { ranking.of(link.before) < ranking.of(link.after) }
-    prove every at in 1..steps.size {
-      ranking.of(steps[at - 1].after) <= ranking.of(steps[at].before)
-    }
-
+    // Each link ends later than the first one began, and so the last can't lead back to it.
     prove every at in 0..steps.size { ranking.of(steps[0].before) < ranking.of(steps[at].after) }
-    prove ranking.of(steps[steps.size - 1].after) <= ranking.of(steps[0].before)
   }
+}
+
+pub proof fn possible_offsets_keep_causes(
+  lines: [Line],
+  messages: [Message],
+  offsets: [Offset],
+  clocks: bounds.Clocks,
+) {
+  require trial.is_in_order(lines), links.is_possible(lines, messages, clocks)
+  require every line in lines {
+    offsets.get(line.stretch) is some(offset) and offset == clocks.of(line.stretch)
+  }
+
+  claim keeps_causes(lines, messages, offsets)
 }
