@@ -44,6 +44,9 @@ pub fn align(trial: Trial, messages: [Message], wanted_reference: Size?) -> Alig
     }
   }
 
+  // The claims on the limits below leave out no stretch.
+  claim if succeeds { result.estimates.size == trial.stretches.size }
+
   // However the clocks really stood, each offset is within its limits.
   claim if succeeds and result.reference is some(reference) {
     every truth: Clocks {
