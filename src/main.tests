@@ -63,6 +63,23 @@ test "a log on its own is unplaced, with a warning of what nobody sent" with sce
   })
 }
 
+test "--reference needs a stretch's whole name" with scenarios {
+  with_tool(() => {
+    name = each("a", "a#", "#1", "a#01", "a#10", "A#1")
+    expect run_command("a b --reference {name}")
+      == refusal("--reference: there's no stretch {name}. Write LOG#1, LOG#2 and so on")
+  })
+}
+
+test "a comment inside a stretch counts toward its line numbers" with scenarios {
+  with_tool(() => {
+    write_file("b", "t=110 event=recv id=ping\n# note\n\nt=121 event=send id=pong\n# end\n")
+    output = run_command("a b").stdout
+    expect output.contains("\nstretch=b#1 lines=1-4 ")
+    expect output.contains(" stretch=b#1 line=4 | t=121 event=send id=pong\n")
+  })
+}
+
 test "a name that could be misread is quoted" with scenarios {
   with_tool(() => {
     write_file("x|y", "t=1")
