@@ -63,20 +63,38 @@ The exit code is 0 if the logs fit together, even with unplaced stretches, 1 for
 2 for bad input, and 3 if output was lost. [NOTES.md](NOTES.md) has the finer rules.
 
 ## How sure it is
-**Proved,** of the lines once they're read and split into stretches:
-- Each receipt is matched to the first send of its identifier, if there is one.
+**Proved,** from the bytes of the logs to the result that's handed to the printing:
+- Reading keeps every line but blanks and comments, once, unchanged and in order. A new stretch
+  starts with each log, at each `event=boot` and at each step back in `t`, and nowhere else.
+- Each receipt is matched to the first send of its identifier, if there is one. An identifier is
+  refused just if two stretches send it.
 - In the merged log, no receipt comes before its send, each robot's lines keep their order, and
   merged times never go back.
-- Each line is either merged or unplaced, exactly once.
+- Each line is either merged or unplaced, exactly once. It's merged just if it's in the reference or
+  a chain of messages joins its stretch to that, so a send and its receipts always go together.
+- The reference is the stretch that was asked for, or else the first of the largest group. There's
+  none only if no message joins two stretches, and one is refused just if it's alone.
 - If each stretch's clock differs from the reference's by a fixed whole number of milliseconds, that
   number is from `min` to `max`, and within `uncertainty` of the offset.
+- No narrower range is sure: each number from `min` to `max` fits all the messages and reboots, with
+  some offsets for the other stretches. `uncertainty` is the distance to the farther limit.
 
-**Checked on every run:** before messages are said to miss by some milliseconds, a proved check
-confirms that no offsets fit them.
+Each step is proved for whatever the step before it gives. The proofs say nothing of a run that
+crashes or never ends, except that finding the keys in one line does neither.
 
-**Only tested:** reading lines, finding reboots, which stretches are placed, that `min` and `max`
-are as narrow as can be, contradictions of order within one millisecond, the printing, and that the
-program finishes without a crash. The tests compare its output with a slow model on generated trials.
+**Checked on every run:** before the logs are called contradictory, a proved check confirms that no
+offsets fit the messages and reboots to be shown, or that they form a circle which no order fits. If
+it didn't, the program would crash and not blame the logs.
+
+**Only tested:**
+- Finding `t`, `event` and `id` in a line, and which lines are refused.
+- That the offset is halfway between its limits, and so is 0 for the reference.
+- The stretches' names, the command line, and that main passes each step's result to the next.
+- The printing, with the numbers in a contradiction, and the warning of receipts that nobody sent.
+- That contradictions share no message, and that the program finishes without a crash.
+
+The tests compare the output with a slow model on generated trials, which have reboots, retries,
+reused identifiers and faulty clocks, with and without `--reference`.
 
 The logs are held in memory. A million lines from 200 robots with 2,500 reboots take under two seconds
 and 220 MB. The worst case that was tried is a single chain of messages through 50,000 reboots, which
