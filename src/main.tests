@@ -167,6 +167,21 @@ test "bad input is refused, with its place" with scenarios {
   })
 }
 
+test "a line that follows a bare CR isn't lost in the one before it" with scenarios {
+  with_tool(() => {
+    write_file("b", "# robot b\rt=110 event=recv id=ping\rt=121 event=send id=pong\r")
+    expect run_command("a b")
+      == refusal("b:1: the comment goes on after a CR. Lines must end with LF or CR LF")
+  })
+}
+
+test "a line that follows a bare CR doesn't take the time of the one before it" with scenarios {
+  with_tool(() => {
+    write_file("b", "t=110 event=recv id=ping\nt=111 battery=80\rt=121 event=send id=pong\n")
+    expect run_command("a b") == refusal("b:2: the line has t=, event= or id= twice")
+  })
+}
+
 test "the largest times don't overflow, even across reboots" with scenarios {
   with_tool(() => {
     most = Int.max_value()
