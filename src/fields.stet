@@ -19,10 +19,11 @@ pub table Problem | message: Str {
 const spaces = ascii_set(" \t")
 const key_ends = ascii_set(" \t=")
 
-// Whether the line is all white space, or has only that before a #.
+// Whether the line is all white space, or has only that before a #. What follows a CR may be
+// another line, so it's never part of a comment.
 pub spec fn is_blank_or_comment(line: [u8]) -> Bool {
   first = line.find_where(byte => not byte.is_space()) else return true
-  line[first] == '#'
+  line[first] == '#' and not line.trim().has('\r')
 }
 
 pub fn parse(line: [u8]) -> Fields? {

@@ -31,3 +31,35 @@ test "a line keeps its text and number, without its line ending or a byte-order 
 test "a bad line is named" {
   expect stretches_of(["t=1", "t=1\n\noops"]) fails BadLine { log: 1, number: 3, problem: :no_time }
 }
+
+table Row      | text: Str             | has_time: Bool {
+  note         | "t=7 battery=80"      | true
+  quoted       | "t=7 reply=\"OK\r\""  | true
+  send         | "t=7 event=send id=x" | true
+  time_last    | "battery=80 t=7"      | true
+  blank        | " "                   | false
+  comment      | "# note"              | false
+  switched_off | "# t=9 event=boot"    | false
+}
+
+table Ending | text: Str {
+  lf         | "\n"
+  cr_lf      | "\r\n"
+  cr_cr_lf   | "\r\r\n"
+  lf_cr      | "\n\r"
+  cr         | "\r"
+}
+
+test "however its lines end, a log is read whole or refused" (rows: List<(Row, Ending)>) {
+  logs = logs_of([rows.map(((row, ending)) => "{row.text}{ending.text}").join("")])
+  trial = Trial.read(logs) catch _ {
+    expect rows.any(((_, ending)) => ending == :cr)
+    return
+  }
+
+  written = rows.map(((row, _)) => row).filter(row => row.has_time)
+  expect trial.lines.size == written.size
+  for at, line in trial.lines {
+    expect line.time == 7 and line.event == if written[at] == :send { :send("x") } else { :other }
+  }
+}
