@@ -39,6 +39,8 @@
   nobody received gets none.
 - The first line that can't be read stops the run, and is named. That's one with no valid `t`, with
   `t`, `event` or `id` twice, with a quote left open, or a send or a receipt with no `id`.
+- Lines end with LF or CR LF. A CR alone only parts words, so two lines that it joins are refused for
+  having `t` twice. A comment with text after a CR is refused too.
 - Keys, events and identifiers are compared byte for byte, apart from quotes around them. Other
   keys, other events and bare words are passed on unread.
 - Blank lines and comments are left out of the output, as are a byte-order mark and the CR of CR LF.

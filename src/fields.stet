@@ -14,10 +14,12 @@ pub table Problem | message: Str {
   no_id           | "a send or a recv needs an id= that isn't empty"
   repeated_key    | "the line has t=, event= or id= twice"
   unclosed_quote  | "a quote isn't closed"
+  cr_in_comment   | "the comment goes on after a CR. Lines must end with LF or CR LF"
 }
 
-const spaces = ascii_set(" \t")
-const key_ends = ascii_set(" \t=")
+// A CR ends a word too, so two lines with only that between them are seen to have t= twice.
+const spaces = ascii_set_where(byte => byte.is_space())
+const key_ends = ascii_set_where(byte => byte.is_space() or byte == '=')
 
 // Whether the line is all white space, or has only that before a #. What follows a CR may be
 // another line, so it's never part of a comment.
@@ -32,7 +34,11 @@ pub fn parse(line: [u8]) -> Fields? {
   claim terminates
 
   var rest = line.trim()
-  if rest.is_empty() or rest[0] == '#' { return none }
+  if rest.is_empty() { return none }
+  if rest[0] == '#' {
+    if rest.has('\r') { fail Problem.cr_in_comment }
+    return none
+  }
 
   var time: [u8]? = none, event: [u8]? = none, id: [u8]? = none
   while not rest.is_empty() {

@@ -17,6 +17,12 @@ test "doesn't look for keys inside quotes" {
   expect parse(line) == Fields { time: 5, event: :other }
 }
 
+test "any white space ends a word, but only outside quotes" {
+  gap = each(" ", "\t", "\r", "\u{c}")
+  expect parse("ok{gap}t=5{gap}id=m1{gap}note=\"a{gap}t=6\"{gap}event=send")
+    == Fields { time: 5, event: :send("m1") }
+}
+
 test "a value may be quoted" {
   expect parse(`t="5" event="send" id="a b"`) == Fields { time: 5, event: :send("a b") }
 }
