@@ -1,4 +1,5 @@
 // These tests run the real main on a simulated machine.
+import file_details
 import server/scenarios { CommandResult, run_command, start_command, write_file }
 
 const base_log: [u8] = embed "../examples/base.log"
@@ -164,6 +165,23 @@ test "bad input is refused, with its place" with scenarios {
       == refusal("--reference: quiet#1 exchanged no message with another stretch")
     expect run_command("").exit_code == 2
     expect run_command("--help").stdout.contains("usage")
+  })
+}
+
+test "one log isn't merged twice under two names" with scenarios {
+  with_tool(() => {
+    write_file("c", "t=5 event=recv id=ping\n")
+    file_details.make_symlink("c", "latest")
+    file_details.make_hard_link("c", "linked")
+    name = each("./c", "latest", "linked")
+    expect run_command("a b c {name}") == refusal("{name} is the same file as c")
+  })
+}
+
+test "two robots may have written the same lines" with scenarios {
+  with_tool(() => {
+    for name in ["c", "d"] { write_file(name, "t=5 event=recv id=ping\n") }
+    expect run_command("a b c d").stdout.count("| t=5 event=recv id=ping\n") == 2
   })
 }
 
