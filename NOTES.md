@@ -44,5 +44,6 @@
 - Keys, events and identifiers are compared byte for byte, apart from quotes around them. Other
   keys, other events and bare words are passed on unread.
 - Blank lines and comments are left out of the output, as are a byte-order mark and the CR of CR LF.
-- A log is named by its path as it was typed, and the same path can't be given twice. In the output,
-  a name with a space, a quote, a `|` or a control character is written as a JSON string.
+- One file can't be given twice, even by another path or a link. A copy counts as another robot.
+- A log is named by its path as it was typed. In the output, a name with a space, a quote, a `|` or
+  an ASCII control character is written as a JSON string.

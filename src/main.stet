@@ -27,12 +27,28 @@ Options is cli.Cli { logs as "LOG", reference as "--reference STRETCH" }
 type Failure = contradiction(Text) | bad_input(Text)
 
 fn read_logs(files: [cli.File]) -> List<trial.Log> {
-  var names = Set<Text>()
-  files.map(file => {
-    if not names.add(file.text()) { fail Failure.bad_input("{file.text()} is named twice") }
-    contents = io.read(file.path()) catch e { fail Failure.bad_input(e.unquoted()) }
-    trial.Log { name: file.text(), contents }
-  })
+  {
+    refuse_repeats(files)
+    files.map(file => trial.Log { name: file.text(), contents: io.read(file.path()) })
+  } catch io.Error(e) {
+    fail Failure.bad_input(e.unquoted())
+  }
+}
+
+// One file can have several paths, and would pass for as many robots.
+fn refuse_repeats(files: [cli.File]) {
+  var names = Map<(Int, Int), Text>()
+  for file in files {
+    name = file.text()
+    stat = io.stat(file.path()) else fail io.error(file.path(), :missing)
+    if names.get((stat.device, stat.inode)) is some(first) {
+      fail Failure.bad_input(
+        if name == first { "{name} is named twice" } else { "{name} is the same file as {first}" }
+      )
+    }
+
+    names[(stat.device, stat.inode)] = name
+  }
 }
 
 fn location(logs: [trial.Log], line: Line) -> Text { "{logs[line.log].name}:{line.number}" }

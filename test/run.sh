@@ -31,6 +31,13 @@ tail -n 2 out > merged
 cat robot | expect_exit 0 "$PROGRAM" base /dev/stdin
 expect_text out 'stretch=/dev/stdin#1 lines=1-1 offset=990'
 
+# Two pipes are two logs, but a link to a log isn't another.
+cat base | { cat robot | expect_exit 0 "$PROGRAM" /dev/fd/3 /dev/stdin; } 3<&0
+expect_text out 'stretch=/dev/stdin#1 lines=1-1 offset=990'
+ln -s robot latest
+expect_exit 2 "$PROGRAM" base robot latest
+expect_text err 'latest is the same file as robot'
+
 # Output that can't be written is never taken for success, or for a contradiction.
 if [ -c /dev/full ]; then
   printf 't=1 event=recv id=x\nt=4 event=send id=x\n' > backward
