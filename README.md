@@ -17,7 +17,8 @@ Give one file for each robot or base station, with the base station's first.
     t=20020 event=recv id=job1 note="any other keys"
 
 - `t` is whole milliseconds since startup. Every line needs one, but for blanks and `#` comments.
-- `event=send` and `event=recv` are matched by `id`. Several robots may receive one message.
+- `event=send` and `event=recv` are matched by `id`. Several robots may receive one message. Each
+  message needs an `id` of its own for the whole trial, since a second send is taken as a retry.
 - A line with `event=boot`, or a smaller `t` than the line above, is the first after a reboot.
   The lines between reboots are a *stretch*, and `amy.log#3` is the third in amy.log.
 
@@ -39,6 +40,9 @@ The command above prints [examples/merged.txt](examples/merged.txt). In part:
 The true offset is from `min` to `max`, so `at` is wrong by at most `uncertainty` ms. Two robots'
 lines that are closer than their uncertainties may really have come the other way round. Bob only
 listened, so nothing limits how late his lines were.
+
+The range can be trusted only if the clocks don't drift, and the logs are split at just their real
+reboots. Drift, or a line that was written out of order, can make it wrong with no warning.
 
 The largest group of stretches that messages join is merged, on the clock of its first stretch.
 `--reference amy.log#3` uses that stretch's clock and group instead.
@@ -68,14 +72,15 @@ The exit code is 0 if the logs fit together, even with unplaced stretches, 1 for
   starts with each log, at each `event=boot` and at each step back in `t`, and nowhere else.
 - Each receipt is matched to the first send of its identifier, if there is one. An identifier is
   refused just if two stretches send it.
-- In the merged log, no receipt comes before its send, each robot's lines keep their order, and
-  merged times never go back.
+- In the merged log, no receipt comes before that first send, each robot's lines keep their order,
+  and merged times never go back.
 - Each line is either merged or unplaced, exactly once. It's merged just if it's in the reference or
   a chain of messages joins its stretch to that, so a send and its receipts always go together.
 - The reference is the stretch that was asked for, or else the first of the largest group. There's
   none only if no message joins two stretches, and one is refused just if it's alone.
-- If each stretch's clock differs from the reference's by a fixed whole number of milliseconds, that
-  number is from `min` to `max`, and within `uncertainty` of the offset.
+- If each split is a real reboot, and each stretch's clock differs from the reference's by a fixed
+  whole number of milliseconds, that number is from `min` to `max`, and within `uncertainty` of the
+  offset.
 - No narrower range is sure: each number from `min` to `max` fits all the messages and reboots, with
   some offsets for the other stretches. `uncertainty` is the distance to the farther limit.
 
@@ -89,7 +94,8 @@ it didn't, the program would crash and not blame the logs.
 **Only tested:**
 - Finding `t`, `event` and `id` in a line, and which lines are refused.
 - That the offset is halfway between its limits, and so is 0 for the reference.
-- The stretches' names, the command line, and that main passes each step's result to the next.
+- The stretches' names, the command line, that no file is read twice, and that main passes each
+  step's result to the next.
 - The printing, with the numbers in a contradiction, and the warning of receipts that nobody sent.
 - That contradictions share no message, and that the program finishes without a crash.
 
