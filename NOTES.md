@@ -3,17 +3,35 @@
 ## Open questions about the spec
 - **Do the clocks drift?** The spec speaks only of offsets, so a stretch has one offset from start
   to end. If two clocks drift apart by more than a message takes there and back, that's shown as a
-  contradiction, with its size in milliseconds. Long trials on a fast network may meet this. So may
-  a round trip of under a millisecond, since the logged times are taken as exact.
-- **What are the keys called?** The spec gives none. They are `t`, `event` and `id`.
+  contradiction: at 50 parts in a million and a round trip of 10 ms, within about four minutes. If
+  the messages stop sooner, there's no warning, and a line an hour later is 179 ms out with
+  `uncertainty=5`. A round trip of under a millisecond can be a contradiction too, since the logged
+  times are taken as exact. The alternative is to allow for a stated drift and rounding.
 - **Can an identifier be sent twice?** Within one stretch it's taken as a retry, and a receipt only
-  has to follow the first try. If two stretches send it, the logs are refused, since a guess at
-  which one was received could give a wrong offset.
-- **Is every step back in time a reboot?** It's taken as one, however small, and the new clock can't
-  have started before the old one's last line. A logger that writes its lines out of order will
-  therefore show reboots that never happened, and usually a contradiction.
+  has to follow the first try. So if a counter wraps, a receipt can be merged before the send that
+  it really belongs to, with no warning. Pairing the second receipt with the second send would mend
+  that, but would blame a network that delivers twice. If two stretches send it, the logs are
+  refused, since a guess at which one was received could give a wrong offset. That shuts out a robot
+  whose counter restarts at a reboot, and one that forwards a message under the same identifier.
+- **Is every step back in time a reboot, and every `event=boot`?** Each is taken as one, and the new
+  clock can't have started before the old one's last line. So a line that's 1 ms out of order, or a
+  boot line that isn't a startup's first, shows a reboot that never happened. That gives either a
+  contradiction, or with no warning a range and times that are too late by up to the robot's uptime.
+  The alternative is to split only at `event=boot`, or only at a large step back. A reboot that
+  shows neither sign is missed.
+- **What are the keys called, and how are values quoted?** The spec doesn't say. They are `t`, `event`
+  and `id`, and only a `"` at the start of a key or a value opens a quote. So the words in
+  `note='saw event=boot twice'`, in `data={"text":"saw event=boot twice"}` or after a `#` in
+  mid-line are read as keys, and may make a false reboot or get the line refused. Should single
+  quotes and JSON be understood?
 - **What if the stretches form several groups, with no message between them?** There is one merged
-  log, so one group is merged, and the rest are unplaced.
+  log, so one group is merged, and the rest are unplaced, even if the base station is among them.
+  The alternative is a merged log for each group.
+- **Should a damaged line stop the run?** It does, even a last line that a flat battery cut short. If
+  what's left can be read, as when `id=m12` is cut to `id=m1`, it's believed. A log with no lines
+  isn't mentioned at all. The alternative is to warn of each, and go on.
+- **Should a contradiction be the shortest one?** It's the first that's found. One wrong identifier
+  in a million lines gave a loop of 10 steps, and with 50,000 reboots one of 156.
 
 ## Rules that must always hold
 1. In the merged log, no message is received before it was sent, by time or by position.
