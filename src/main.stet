@@ -13,7 +13,8 @@ import ./trial { Line, Trial }
 // t is milliseconds since startup. event=send and event=recv are matched by id. A reboot is an
 // event=boot line, or a step back in t.
 //
-// Exits with 0 if the logs fit together, 1 if they contradict each other, and 2 for bad input.
+// Exits with 0 if the logs fit together, 1 if they contradict each other, 2 for bad input, and 3 if
+// output was lost.
 data Options {
   logs: LogFiles,
   reference: Text?,  // use this stretch's clock for the merged log, as in base.log#2
