@@ -200,6 +200,36 @@ test "a line that follows a bare CR doesn't take the time of the one before it" 
   })
 }
 
+const two_requests =
+  "t=100000 event=send id=m1\nt=100010 event=recv id=a1\nt=100500 event=send id=m2\n"
+
+const one_reply = "t=60004 event=recv id=m1\nt=60006 event=send id=a1\n"
+
+fn out_of_order(place: Str) -> CommandResult {
+  refusal(
+    "{place}: t= steps back a little, so the line is out of order. A real reboot needs event=boot"
+  )
+}
+
+test "a line that's slightly out of order isn't taken for a reboot" with scenarios {
+  with_tool(() => {
+    write_file("base.log", two_requests)
+    write_file("amy.log", "{one_reply}t=60005 battery=80\nt=60505 event=recv id=m2\n")
+    expect run_command("base.log amy.log") == out_of_order("amy.log:3")
+  })
+}
+
+test "of several bad lines of any kind, the first is named" with scenarios {
+  with_tool(() => {
+    write_file("base.log", two_requests)
+    write_file("bob.log", "t=10000 battery=80\n# a comment\nt=9900 battery=79\nno time here\n")
+    write_file("cal.log", "t=10000\nno time here\nt=9900\n")
+    expect run_command("base.log bob.log") == out_of_order("bob.log:3")
+    expect run_command("bob.log cal.log") == out_of_order("bob.log:3")
+    expect run_command("cal.log bob.log") == refusal("cal.log:2: the line has no t=")
+  })
+}
+
 test "the largest times don't overflow, even across reboots" with scenarios {
   with_tool(() => {
     most = Int.max_value()
