@@ -14,6 +14,7 @@ type Pause = Int where 0 <= it <= 5
 
 type Step =
   | wait(Pause)
+  | idle  // a long wait
   | note(Robot)
   | send(Robot)
   | receive(Robot, age: Pause)  // one of the last few messages
@@ -22,6 +23,7 @@ type Step =
   | reboot(Robot, Pause, is_marked: Bool)
   | jump(Robot, Pause)  // a fault: the clock skips ahead
   | foresee(Robot)      // a fault: it receives the next message to be sent
+  | slip(Robot, Pause)  // a fault: a line is stamped a little earlier than the one above
 
 data Row { robot: Robot, number: Int, stretch: Size, time: Int, text: Text }
 data TrueStretch { robot: Robot, name: Text, start: Int }
@@ -33,6 +35,7 @@ data World {
   sends: List<Size> = [],             // the row of each message's first try
   resends: List<(Size, Size)> = [],   // a message and a row
   receipts: List<(Size, Size)> = [],  // a message and a row
+  out_of_order: List<Size> = [],      // rows
   clock_starts: List<Int> = [-7, -3, 0],
   is_honest: Bool = true,
 }
@@ -60,9 +63,22 @@ fn World.send_again(edit self, robot: Robot, message: Size) {
   @write(robot, " event=send id=m{message}")
 }
 
+// A slip of more than a hundredth passes for a reboot.
+fn World.slip(edit self, robot: Robot, ms: Int) {
+  above = @rows.last_where(row => row.robot == robot)?.time else return
+  if ms > above { return }
+
+  is_slight = ms * 100 <= above
+  if is_slight { @out_of_order.push(@rows.size) }
+  @clock_starts[robot] = @now - (above - ms)
+  @is_honest = false
+  @write(robot, " note=late", not is_slight)
+}
+
 fn World.act(edit self, step: Step) {
   match step {
     :wait(pause) => @now += pause
+    :idle => @now += 100
     :note(robot) => @write(robot, " note=hello")
     :send(robot) => {
       @write(robot, " event=send id=m{@sends.size}")
@@ -95,6 +111,7 @@ fn World.act(edit self, step: Step) {
       @receive(robot, @sends.size)
       @is_honest = false
     }
+    :slip(robot, pause) => @slip(robot, pause + 1)
   }
 }
 
@@ -345,7 +362,7 @@ fn expect_refusal(outcome: CommandResult, reason: Str) {
 
 fn World.place(self, row: Size) -> Text { "r{@rows[row].robot}:{@rows[row].number}" }
 
-type Verdict = merged | loops(Int) | circle | lone_reference | reused_id
+type Verdict = merged | loops(Int) | circle | lone_reference | reused_id | out_of_order
 
 fn World.warning(self) -> Text {
   unsent = @receipts.filter(((message, _)) => message >= @sends.size).map(((_, row)) => row)
@@ -355,6 +372,12 @@ fn World.warning(self) -> Text {
 }
 
 fn World.judge(self, outcome: CommandResult, wanted: Size?) -> Verdict {
+  if @out_of_order.min_by(row => @rows[row].robot) is some(row) {
+    reason = "t= steps back a little, so the line is out of order. A real reboot needs event=boot"
+    expect_refusal(outcome, "{@place(row)}: {reason}")
+    return :out_of_order
+  }
+
   // The clash that's named is the first to be complete, as the logs are read in turn.
   first_clash = @clashes()
     .filter(((a, b)) => (@rows[a].robot, a) < (@rows[b].robot, b))
@@ -432,6 +455,25 @@ test "faulty trials agree with the model" with scenarios {
     expect verdicts.count(verdict => verdict == :loops(1)) > 20
     expect verdicts.count(verdict => verdict is :loops(count) and count > 1) > 20
     expect verdicts.count(verdict => verdict == :circle) > 20
+  })
+}
+
+// Uptimes of a few hundred ms put these slips on both sides of a hundredth.
+test "trials with lines out of order agree with the model" with scenarios {
+  set_time_limit(120s)
+  scenarios.run(main.main, autostart: false, () => {
+    var rng = random.new(3)
+    verdicts = List.filled_by(100, turn => {
+      steps = List<Step>.filled_by(30, _ => match rng.below(10) {
+        0 => :slip(Robot(rng.below(robot_count)), Pause(rng.below(6)))
+        1 | 2 => :idle
+        else => random_step(edit rng)
+      })
+
+      try_trial(steps, u8.wrap(turn))[0]
+    })
+
+    expect 20 < verdicts.count(verdict => verdict == :out_of_order) < 80
   })
 }
 

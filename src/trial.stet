@@ -22,12 +22,25 @@ pub data Stretch { name: Text, first: Size, last: Size }
 pub type Trial { pub readonly lines: List<Line>, pub readonly stretches: List<Stretch> }
   claim is_in_order(@lines)
   claim every line in @lines { line.stretch < @stretches.size }
+  claim are_reboots_clear(@lines)
 
 // Each log's lines are together, and time never goes back within a stretch.
 pub spec fn is_in_order(lines: [Line]) -> Bool {
   every at in 1..lines.size {
     lines[at - 1].log <= lines[at].log
       and if lines[at - 1].stretch == lines[at].stretch { lines[at - 1].time <= lines[at].time }
+  }
+}
+
+// A line that's only out of order never makes a reboot: each one shows as a boot line, or as a step
+// back of more than a hundredth.
+spec fn are_reboots_clear(lines: [Line]) -> Bool {
+  opaque
+
+  every at in 1..lines.size {
+    if lines[at - 1].log == lines[at].log and lines[at - 1].stretch != lines[at].stretch {
+      lines[at].event is :boot or 100 * lines[at].time < 99 * lines[at - 1].time
+    }
   }
 }
 
