@@ -13,12 +13,6 @@
   that, but would blame a network that delivers twice. If two stretches send it, the logs are
   refused, since a guess at which one was received could give a wrong offset. That shuts out a robot
   whose counter restarts at a reboot, and one that forwards a message under the same identifier.
-- **Is every step back in time a reboot, and every `event=boot`?** Each is taken as one, and the new
-  clock can't have started before the old one's last line. So a line that's 1 ms out of order, or a
-  boot line that isn't a startup's first, shows a reboot that never happened. That gives either a
-  contradiction, or with no warning a range and times that are too late by up to the robot's uptime.
-  The alternative is to split only at `event=boot`, or only at a large step back. A reboot that
-  shows neither sign is missed.
 - **What are the keys called, and how are values quoted?** The spec doesn't say. They are `t`, `event`
   and `id`, and only a `"` at the start of a key or a value opens a quote. So the words in
   `note='saw event=boot twice'`, in `data={"text":"saw event=boot twice"}` or after a `#` in
@@ -41,6 +35,7 @@
 5. The uncertainty is honest: the true offset is in the range shown, and no narrower range is sure.
 6. Logs are called contradictory only if no offsets and order fit them, and the messages shown are
    enough to see why.
+7. A line that's out of order never makes a reboot.
 
 ## Other rules
 - Where both limits are known, the offset is halfway between them, rounded down. Otherwise the stretch
@@ -55,8 +50,11 @@
   are shown, which share no message. One of order alone is shown only once the times fit.
 - A receipt that no log sends bounds nothing, and gets a warning on standard error. A send that
   nobody received gets none.
-- The first line that can't be read stops the run, and is named. That's one with no valid `t`, with
-  `t`, `event` or `id` twice, with a quote left open, or a send or a receipt with no `id`.
+- The first line that's out of order or can't be read stops the run, and is named. A line can't be
+  read if it has no valid `t`, has `t`, `event` or `id` twice, leaves a quote open, or is a send or
+  a receipt with no `id`.
+- Every `event=boot` starts a stretch, even one that isn't a startup's first line. A new clock can't
+  have started before the old one's last line. A reboot with neither sign is missed.
 - Lines end with LF or CR LF. A CR alone only parts words, so two lines that it joins are refused for
   having `t` twice. A comment with text after a CR is refused too.
 - Keys, events and identifiers are compared byte for byte, apart from quotes around them. Other

@@ -19,8 +19,18 @@ Give one file for each robot or base station, with the base station's first.
 - `t` is whole milliseconds since startup. Every line needs one, but for blanks and `#` comments.
 - `event=send` and `event=recv` are matched by `id`. Several robots may receive one message. Each
   message needs an `id` of its own for the whole trial, since a second send is taken as a retry.
-- A line with `event=boot`, or a smaller `t` than the line above, is the first after a reboot.
-  The lines between reboots are a *stretch*, and `amy.log#3` is the third in amy.log.
+- A line with `event=boot`, or whose `t` steps back by more than a hundredth of the `t` above, is
+  the first after a reboot. The lines between reboots are a *stretch*, and `amy.log#3` is the third
+  in amy.log.
+
+## What the logs can't settle
+Each of these gets one simple rule, which has a limit.
+
+**A line out of order** stops the run, and is named. That's one that isn't `event=boot`, and whose
+`t` steps back by at most a hundredth of the `t` above. After 10000, 9900 is out of order and 9899
+is a reboot. *The limit:* a line that's further out of order still passes for a reboot, with no
+warning, as does any step back in a startup's first 100 ms. And a real reboot that steps back so
+little is refused, until it's marked with `event=boot`.
 
 ## The merged log
 The command above prints [examples/merged.txt](examples/merged.txt). In part:
@@ -42,7 +52,8 @@ lines that are closer than their uncertainties may really have come the other wa
 listened, so nothing limits how late his lines were.
 
 The range can be trusted only if the clocks don't drift, and the logs are split at just their real
-reboots. Drift, or a line that was written out of order, can make it wrong with no warning.
+reboots. Drift, or a line that's out of order by more than a hundredth, can make it wrong with no
+warning.
 
 The largest group of stretches that messages join is merged, on the clock of its first stretch.
 `--reference amy.log#3` uses that stretch's clock and group instead.
@@ -69,7 +80,9 @@ The exit code is 0 if the logs fit together, even with unplaced stretches, 1 for
 ## How sure it is
 **Proved,** from the bytes of the logs to the result that's handed to the printing:
 - Reading keeps every line but blanks and comments, once, unchanged and in order. A new stretch
-  starts with each log, at each `event=boot` and at each step back in `t`, and nowhere else.
+  starts with each log, at each `event=boot` and at each step back in `t` of more than a hundredth,
+  and nowhere else. So a line that's out of order never makes a reboot.
+- Reading stops just if a line is out of order or can't be read, and names the first such line.
 - Each receipt is matched to the first send of its identifier, if there is one. An identifier is
   refused just if two stretches send it.
 - In the merged log, no receipt comes before that first send, each robot's lines keep their order,
@@ -92,7 +105,7 @@ offsets fit the messages and reboots to be shown, or that they form a circle whi
 it didn't, the program would crash and not blame the logs.
 
 **Only tested:**
-- Finding `t`, `event` and `id` in a line, and which lines are refused.
+- Finding `t`, `event` and `id` in a line, and which lines can't be read.
 - That the offset is halfway between its limits, and so is 0 for the reference.
 - The stretches' names, the command line, that no file is read twice, and that main passes each
   step's result to the next.
@@ -100,7 +113,7 @@ it didn't, the program would crash and not blame the logs.
 - That contradictions share no message, and that the program finishes without a crash.
 
 The tests compare the output with a slow model on generated trials, which have reboots, retries,
-reused identifiers and faulty clocks, with and without `--reference`.
+reused identifiers, faulty clocks and lines out of order, with and without `--reference`.
 
 The logs are held in memory. A million lines from 200 robots with 2,500 reboots take under two seconds
 and 220 MB. The worst case that was tried is a single chain of messages through 50,000 reboots, which

@@ -8,6 +8,7 @@ pub type Event = boot | send([u8]) | receive([u8]) | other
 
 pub data Fields { time: Uptime, event: Event }
 
+// Why a line is refused. Only the last depends on another line, so `parse` never gives it.
 pub table Problem | message: Str {
   no_time         | "the line has no t="
   bad_time        | "t= must be a whole number of milliseconds, from 0 to 2^63 - 1"
@@ -15,6 +16,7 @@ pub table Problem | message: Str {
   repeated_key    | "the line has t=, event= or id= twice"
   unclosed_quote  | "a quote isn't closed"
   cr_in_comment   | "the comment goes on after a CR. Lines must end with LF or CR LF"
+  out_of_order    | "t= steps back a little, so the line is out of order. A real reboot needs event=boot"
 }
 
 // A CR ends a word too, so two lines with only that between them are seen to have t= twice.

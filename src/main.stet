@@ -11,7 +11,7 @@ import ./trial { Line, Trial }
 //
 // Each LOG is one robot's or the base station's, with lines such as `t=1200 event=send id=m7`.
 // t is milliseconds since startup. event=send and event=recv are matched by id. A reboot is an
-// event=boot line, or a step back in t.
+// event=boot line, or a step back in t of more than a hundredth. A smaller step back is refused.
 //
 // Exits with 0 if the logs fit together, 1 if they contradict each other, 2 for bad input, and 3 if
 // output was lost.

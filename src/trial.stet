@@ -70,17 +70,19 @@ pub fn Trial.read(logs: [Log]) -> Trial {
   claim if succeeds { are_split_at_reboots(result.lines) }
   claim if succeeds { are_ends_right(result.lines, result.stretches) }
 
-  // The logs are refused only for a line that can't be read, which is the one that's named.
+  // The logs are refused just if a line is bad, and the first such line is the one that's named.
+  claim if succeeds { are_logs_good_before(logs, logs.size) }
   claim if fails bad {
-    text_at(logs, bad.log, bad.number) is some(text)
-      and fields.parse(text) fails problem
-      and problem == bad.problem
+    problem_at(logs, bad.log, bad.number) == bad.problem
+      and are_logs_good_before(logs, bad.log)
+      and every number in 1..bad.number { problem_at(logs, bad.log, number) is none }
   }
 
   var lines = List<Line>(), stretches = List<Stretch>()
   for log, source in logs {
     invariant are_split_at_reboots(lines)
     invariant stretches.size == if lines.last() is some(line) { line.stretch + 1 } else { 0 }
+    invariant are_logs_good_before(logs, log)
 
     var number = 0, startups = 0
     contents = source.contents.strip_prefix(byte_order_mark) else source.contents[..]
@@ -95,11 +97,19 @@ pub fn Trial.read(logs: [Log]) -> Trial {
       invariant every line in lines { is_copied(logs, line) and is_parsed(line) }
       invariant are_split_at_reboots(lines)
       invariant are_ends_right(lines, stretches)
+      invariant are_reboots_clear(lines)
+      invariant every done in 1..=number { problem_at(logs, log, done) is none }
+      invariant latest_time(logs, log, number)
+        == if lines.last() is some(line) and line.log == log { line.time } else { none }
 
       number += 1
       text = raw.strip_suffix("\r") else raw
       parsed = fields.parse(text) catch problem { fail BadLine { log, number, problem } }
       found = parsed else continue
+      if is_out_of_order(lines.last(), log, found) {
+        fail BadLine { log, number, problem: :out_of_order }
+      }
+
       if starts_stretch(lines.last(), log, found) {
         startups += 1
         name = "{source.name}#{startups}"
@@ -113,6 +123,12 @@ pub fn Trial.read(logs: [Log]) -> Trial {
   }
 
   Trial { lines, stretches }
+}
+
+// Two threads may log a little out of order, while a reboot takes the time back much further.
+fn is_out_of_order(previous: read Line?, log: Size, next: Fields) -> Bool {
+  line = previous else return false
+  line.log == log and next.event is not :boot and 0 < line.time - next.time <= line.time / 100
 }
 
 fn starts_stretch(previous: read Line?, log: Size, next: Fields) -> Bool {
@@ -129,6 +145,38 @@ spec fn rows_of(log: Log) -> [[u8]] {
 spec fn text_at(logs: [Log], log: Int, number: Int) -> [u8]? {
   row = try rows_of(try logs.get(log)).get(number - 1)
   row.strip_suffix("\r") else row
+}
+
+// The time of the last line that has one, among the log's first `count`.
+spec fn latest_time(logs: [Log], log: Int, count: Int) -> Int? {
+  if count <= 0 { return none }
+  if text_at(logs, log, count) is some(text) and fields.parse(text) returns some(found) {
+    return found.time
+  }
+
+  latest_time(logs, log, count - 1)
+}
+
+// What's wrong with the line with this number, if anything.
+spec fn problem_at(logs: [Log], log: Int, number: Int) -> fields.Problem? {
+  text = try text_at(logs, log, number)
+  if fields.parse(text) fails problem { return problem }
+  if fields.parse(text) returns some(found)
+      and found.event is not :boot
+      and latest_time(logs, log, number - 1) is some(above)
+      and 99 * above <= 100 * found.time < 100 * above {
+    return :out_of_order
+  }
+
+  none
+}
+
+spec fn are_logs_good_before(logs: [Log], end: Int) -> Bool {
+  every log, source in logs {
+    if log < end {
+      every number in 1..=rows_of(source).size { problem_at(logs, log, number) is none }
+    }
+  }
 }
 
 // Whether a new clock starts between these two lines.

@@ -13,6 +13,23 @@ test "a log is split where its time goes back, but not at a tie" {
   expect stretches_of(["t=5\nt=5\nt=9\nt=8\nt=20\nt=0\n"]) == "a#1:1-3 a#2:4-5 a#3:6-6"
 }
 
+test "a step back of up to a hundredth is out of order, and a longer one is a reboot" {
+  most = Int.max_value()
+  (above, least) = each((100, 99), (199, 198), (200, 198), (10000, 9900), (most, most - most / 100))
+  expect stretches_of(["t={above}\nt={each(least, above - 1)}"]) fails BadLine {
+    log: 0,
+    number: 2,
+    problem: :out_of_order,
+  }
+
+  expect stretches_of(["t={above}\nt={least - 1}"]) == "a#1:1-1 a#2:2-2"
+}
+
+test "a boot line, a log's first line and a step back from under 100 ms are never out of order" {
+  expect stretches_of(["t=10000\nt=9999 event=boot", "t=9998", "t=99\nt=98"])
+    == "a#1:1-1 a#2:2-2 b#1:1-1 c#1:1-1 c#2:2-2"
+}
+
 test "a boot line starts one stretch, whatever its time" {
   expect stretches_of(["t=1 event=boot\nt=2\nt=7 event=boot\nt=1 event=boot"])
     == "a#1:1-2 a#2:3-3 a#3:4-4"

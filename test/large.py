@@ -96,12 +96,17 @@ def leapfrog(turns):
 
 
 def backward():
-    """A log that's upside down seems to reboot at every line, and contradicts the other."""
+    """A log that's upside down is refused. With a reboot at every line, it contradicts the other."""
     trial = Trial(["a", "b"])
     for _ in range(50_000):
         trial.send("a", "b", 2)
         trial.send("b", "a", 3)
     trial.logs["b"].reverse()
+    done = align(trial.logs)
+    assert done.returncode == 2 and done.stdout == "", done.stderr
+    assert "b:3: " in done.stderr and "out of order" in done.stderr, done.stderr
+
+    trial.logs["b"] = [f"t=0 event=boot\n{line}" for line in trial.logs["b"]]
     done = align(trial.logs)
     assert done.returncode == 1 and "# Contradiction." in done.stdout, done.stderr
 
