@@ -230,6 +230,82 @@ test "of several bad lines of any kind, the first is named" with scenarios {
   })
 }
 
+const merged_reply = """
+  # Merged log
+  at=100000 uncertainty=0 stretch=base.log#1 line=1 | t=100000 event=send id=m1
+  at=100004 uncertainty=4 stretch=amy.log#1 line=1 | t=60004 event=recv id=m1
+  at=100006 uncertainty=4 stretch=amy.log#1 line=2 | t=60006 event=send id=a1
+  at=100010 uncertainty=0 stretch=base.log#1 line=2 | t=100010 event=recv id=a1
+  at=100500 uncertainty=0 stretch=base.log#1 line=3 | t=100500 event=send id=m2
+  """
+
+fn cut_warning(place: Str) -> Text {
+  "clock-align: warning: {place}: the last line is cut short, so it isn't merged\n"
+}
+
+test "a log that's cut short in a quote is still merged" with scenarios {
+  with_tool(() => {
+    write_file("base.log", two_requests)
+    write_file("amy.log", one_reply + `t=60900 event=fault note="battery lo`)
+    expect run_command("base.log amy.log") == CommandResult {
+      stdout: """
+        # Stretches. A line's merged time is t + offset, in ms on the clock of base.log#1.
+        stretch=base.log#1 lines=1-3 offset=0 min=0 max=0 uncertainty=0
+        stretch=amy.log#1 lines=1-2 offset=40000 min=39996 max=40004 uncertainty=4
+
+        {merged_reply}
+
+        # Cut short. These last lines can't be read.
+        log=amy.log line=3 | t=60900 event=fault note="battery lo
+
+        """,
+      stderr: cut_warning("amy.log:3"),
+    }
+  })
+}
+
+test "lines that are cut short come last, and one that can be read is believed" with scenarios {
+  with_tool(() => {
+    write_file("base.log", "{two_requests}t=100600 event=recv id=")
+    write_file("amy.log", "{one_reply}t=0 event=boot\nt=40 battery=12")
+    write_file("bob 2.log", "t=")
+    expect run_command("base.log amy.log 'bob 2.log'") == CommandResult {
+      stdout: """
+        # Stretches. A line's merged time is t + offset, in ms on the clock of base.log#1.
+        stretch=base.log#1 lines=1-3 offset=0 min=0 max=0 uncertainty=0
+        stretch=amy.log#1 lines=1-2 offset=40000 min=39996 max=40004 uncertainty=4
+        stretch=amy.log#2 lines=3-4 unplaced
+
+        {merged_reply}
+
+        # Unplaced. No chain of messages joins these to the merged log.
+        stretch=amy.log#2 line=3 | t=0 event=boot
+        stretch=amy.log#2 line=4 | t=40 battery=12
+
+        # Cut short. These last lines can't be read.
+        log=base.log line=4 | t=100600 event=recv id=
+        log="bob 2.log" line=1 | t=
+
+        """,
+      stderr: cut_warning("base.log:4") + cut_warning("bob 2.log:1"),
+    }
+  })
+}
+
+test "any other bad last line still stops the run" with scenarios {
+  with_tool(() => {
+    write_file("base.log", two_requests)
+    ending = each("\n", "\r", "\r\n")
+    write_file("amy.log", "{one_reply}t=60900 event=fault note=\"battery lo{ending}")
+    expect run_command("base.log amy.log") == refusal("amy.log:3: a quote isn't closed")
+    write_file("amy.log", "t=60004 event=recv id=m1\rt=60006 event=send id=a1")
+    expect run_command("base.log amy.log")
+      == refusal("amy.log:1: the line has t=, event= or id= twice")
+    write_file("amy.log", "{one_reply}t=60005")
+    expect run_command("base.log amy.log") == out_of_order("amy.log:3")
+  })
+}
+
 test "the largest times don't overflow, even across reboots" with scenarios {
   with_tool(() => {
     most = Int.max_value()
