@@ -338,6 +338,36 @@ test "a damaged log is merged whole, or else the reason is given" (position: u16
   })
 }
 
+fn run_with_amy(contents: [u8]) -> CommandResult {
+  write_file("amy.log", contents)
+  run_command("base.log amy.log bob.log")
+}
+
+// A line can't be read if it's refused even with its LF. No cut leaves one of these out of order.
+test "wherever a log is cut, its last line is believed, or else changes nothing" with scenarios {
+  with_tool(() => {
+    write_file("base.log", base_log)
+    write_file("bob.log", bob_log)
+    for size in 0..amy_log.size {
+      left = amy_log[..size]
+      outcome = run_with_amy(left)
+      with_lf = run_with_amy(concat([left, "\n"]))
+      if with_lf.exit_code != 2 {
+        expect outcome == with_lf
+        continue
+      }
+
+      rows = left.split('\n').list()
+      stump = rows[rows.size - 1]
+      without = run_with_amy(left[..size - stump.size])
+      expect outcome.exit_code == 0 and outcome.stderr.contains(cut_warning("amy.log:{rows.size}"))
+      expect outcome.stdout
+        == "{without.stdout}\n# Cut short. These last lines can't be read.\n"
+          + "log=amy.log line={rows.size} | {stump.utf8_lossy()}\n"
+    }
+  })
+}
+
 test "a reader that goes away ends the tool with 141" with scenarios {
   with_tool(() => {
     process = start_command("a b")

@@ -9,6 +9,17 @@ const robot_count = 3
 // Each log starts with lines that aren't printed, but still count toward the line numbers.
 const preambles: List<List<Text>> = [[], ["# t=9 event=boot"], ["", " #"]]
 
+// Last lines that can't be read. Most would change the result if they were believed.
+const stumps: List<Text> = [
+  "t=",
+  "event=boot",
+  "t=0 event=send id=",
+  `t=0 event=boot note="`,
+  `t=0 event=recv id=m0 note="lo`,
+  `t=9000 event=send id=m0 note="lo`,
+]
+
+type Stump = Int where 0 <= it < stumps.size
 type Robot = Int where 0 <= it < robot_count
 type Pause = Int where 0 <= it <= 5
 
@@ -24,6 +35,7 @@ type Step =
   | jump(Robot, Pause)  // a fault: the clock skips ahead
   | foresee(Robot)      // a fault: it receives the next message to be sent
   | slip(Robot, Pause)  // a fault: a line is stamped a little earlier than the one above
+  | cut(Robot, Stump)   // its log will end in the middle of a line
 
 data Row { robot: Robot, number: Int, stretch: Size, time: Int, text: Text }
 data TrueStretch { robot: Robot, name: Text, start: Int }
@@ -32,10 +44,11 @@ data World {
   now: Int = 0,
   rows: List<Row> = [],
   stretches: List<TrueStretch> = [],
-  sends: List<Size> = [],             // the row of each message's first try
-  resends: List<(Size, Size)> = [],   // a message and a row
+  sends: List<Size> = [],  // the row of each message's first try
+  resends: List<(Size, Size)> = [],  // a message and a row
   receipts: List<(Size, Size)> = [],  // a message and a row
-  out_of_order: List<Size> = [],      // rows
+  out_of_order: List<Size> = [],  // rows
+  last_stumps: List<Stump?> = List.filled(robot_count, none),  // for each robot
   clock_starts: List<Int> = [-7, -3, 0],
   is_honest: Bool = true,
 }
@@ -112,6 +125,7 @@ fn World.act(edit self, step: Step) {
       @is_honest = false
     }
     :slip(robot, pause) => @slip(robot, pause + 1)
+    :cut(robot, stump) => @last_stumps[robot] = stump
   }
 }
 
@@ -364,11 +378,38 @@ fn World.place(self, row: Size) -> Text { "r{@rows[row].robot}:{@rows[row].numbe
 
 type Verdict = merged | loops(Int) | circle | lone_reference | reused_id | out_of_order
 
-fn World.warning(self) -> Text {
+// The lines of the robot's file.
+fn World.log(self, robot: Robot) -> List<Text> {
+  var lines = preambles[robot] + @rows.filter(row => row.robot == robot).map(row => row.text)
+  if @last_stumps[robot] is some(stump) { lines.push(stumps[stump]) }
+  lines
+}
+
+fn World.cut_section(self) -> Text {
+  var rows = ""
+  for robot in 0..robot_count {
+    stump = @last_stumps[robot] else continue
+    rows.add("log=r{robot} line={@log(robot).size} | {stumps[stump]}\n")
+  }
+
+  if rows.is_empty() { "" } else { "\n# Cut short. These last lines can't be read.\n{rows}" }
+}
+
+fn World.warnings(self) -> Text {
+  var warnings = List<Text>()
+  for robot in 0..robot_count {
+    if @last_stumps[robot] is not none {
+      warnings.push("r{robot}:{@log(robot).size}: the last line is cut short, so it isn't merged")
+    }
+  }
+
   unsent = @receipts.filter(((message, _)) => message >= @sends.size).map(((_, row)) => row)
-  first = unsent.min_by(row => @rows[row].robot) else return ""
-  count = if unsent.size == 1 { "1 receipt has" } else { "{unsent.size} receipts have" }
-  "clock-align: warning: {count} no send in these logs, starting at {@place(first)}\n"
+  if unsent.min_by(row => @rows[row].robot) is some(first) {
+    count = if unsent.size == 1 { "1 receipt has" } else { "{unsent.size} receipts have" }
+    warnings.push("{count} no send in these logs, starting at {@place(first)}")
+  }
+
+  warnings.map(warning => "clock-align: warning: {warning}\n").join("")
 }
 
 fn World.judge(self, outcome: CommandResult, wanted: Size?) -> Verdict {
@@ -395,11 +436,14 @@ fn World.judge(self, outcome: CommandResult, wanted: Size?) -> Verdict {
 
   if @is_contradictory(@messages()) {
     expect outcome.exit_code == 1 and not @is_honest
+    expect outcome.stderr.starts_with(@warnings())
     return @judge_contradictions(outcome.stdout)
   }
 
-  expect outcome.exit_code == 0 and outcome.stderr == @warning()
-  @judge_merged_log(outcome.stdout, wanted)
+  expect outcome.exit_code == 0 and outcome.stderr == @warnings()
+  rest = outcome.stdout.strip_suffix(@cut_section()) else panic("a line that's cut short is lost")
+  expect not rest.contains("# Cut short")
+  @judge_merged_log(rest, wanted)
   :merged
 }
 
@@ -408,10 +452,7 @@ fn World.judge(self, outcome: CommandResult, wanted: Size?) -> Verdict {
 fn try_trial(steps: [Step], choice: u8) -> List<Verdict> {
   var world = World {}
   for step in steps { world.act(step) }
-  for robot in 0..robot_count {
-    texts = world.rows.filter(row => row.robot == robot).map(row => row.text)
-    write_file("r{robot}", (preambles[robot] + texts).join("\n"))
-  }
+  for robot in 0..robot_count { write_file("r{robot}", world.log(robot).join("\n")) }
 
   plain = world.judge(run_command("r0 r1 r2"), none)
   if world.stretches.is_empty() { return [plain] }
@@ -505,6 +546,7 @@ fn random_step(edit rng: random.Rng) -> Step {
     30..=54 => :send(robot)
     55..=62 => :retry(robot, pause / 3)
     63 if pause < 2 => :reuse(robot, pause)
+    64 => :cut(robot, pause)
     else => :receive(robot, pause / 3)
   }
 }

@@ -78,6 +78,9 @@ pub fn Trial.read(logs: [Log]) -> Trial {
       and every number in 1..bad.number { problem_at(logs, bad.log, number) is none }
   }
 
+  // A flat battery doesn't stop the merge.
+  claim if fails bad { not is_cut_short(logs, bad.log, bad.number) }
+
   var lines = List<Line>(), stretches = List<Stretch>()
   for log, source in logs {
     invariant are_split_at_reboots(lines)
@@ -145,6 +148,14 @@ spec fn rows_of(log: Log) -> [[u8]] {
 spec fn text_at(logs: [Log], log: Int, number: Int) -> [u8]? {
   row = try rows_of(try logs.get(log)).get(number - 1)
   row.strip_suffix("\r") else row
+}
+
+// Whether the line with this number can't be read, has no LF after it, and has no CR in it.
+spec fn is_cut_short(logs: [Log], log: Int, number: Int) -> Bool {
+  source = logs.get(log) else return false
+  rows = rows_of(source)
+  row = rows.get(number - 1) else return false
+  number == rows.size and not row.has('\r') and fields.parse(row) fails _
 }
 
 // The time of the last line that has one, among the log's first `count`.
