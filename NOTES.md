@@ -21,21 +21,19 @@
 - **What if the stretches form several groups, with no message between them?** There is one merged
   log, so one group is merged, and the rest are unplaced, even if the base station is among them.
   The alternative is a merged log for each group.
-- **Should a damaged line stop the run?** It does, even a last line that a flat battery cut short. If
-  what's left can be read, as when `id=m12` is cut to `id=m1`, it's believed. A log with no lines
-  isn't mentioned at all. The alternative is to warn of each, and go on.
 - **Should a contradiction be the shortest one?** It's the first that's found. One wrong identifier
   in a million lines gave a loop of 10 steps, and with 50,000 reboots one of 156.
 
 ## Rules that must always hold
 1. In the merged log, no message is received before it was sent, by time or by position.
 2. Each robot's lines keep their order, across its reboots too.
-3. No line is lost, repeated or changed: each is either in the merged log or listed as unplaced.
+3. No line is lost, repeated or changed: each is merged, unplaced or cut short, exactly once.
 4. A stretch is merged only if a chain of messages joins it to the others, and otherwise is unplaced.
 5. The uncertainty is honest: the true offset is in the range shown, and no narrower range is sure.
 6. Logs are called contradictory only if no offsets and order fit them, and the messages shown are
    enough to see why.
 7. A line that's out of order never makes a reboot.
+8. A line that's cut short never changes any other line's time, range or place.
 
 ## Other rules
 - Where both limits are known, the offset is halfway between them, rounded down. Otherwise the stretch
@@ -50,9 +48,9 @@
   are shown, which share no message. One of order alone is shown only once the times fit.
 - A receipt that no log sends bounds nothing, and gets a warning on standard error. A send that
   nobody received gets none.
-- The first line that's out of order or can't be read stops the run, and is named. A line can't be
-  read if it has no valid `t`, has `t`, `event` or `id` twice, leaves a quote open, or is a send or
-  a receipt with no `id`.
+- The first line that's out of order, or can't be read and isn't cut short, stops the run. It's named,
+  and there are then no warnings. A line can't be read if it has no valid `t`, has `t`, `event` or
+  `id` twice, leaves a quote open, or is a send or a receipt with no `id`.
 - Every `event=boot` starts a stretch, even one that isn't a startup's first line. A new clock can't
   have started before the old one's last line. A reboot with neither sign is missed.
 - Lines end with LF or CR LF. A CR alone only parts words, so two lines that it joins are refused for

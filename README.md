@@ -32,6 +32,17 @@ is a reboot. *The limit:* a line that's further out of order still passes for a 
 warning, as does any step back in a startup's first 100 ms. And a real reboot that steps back so
 little is refused, until it's marked with `event=boot`.
 
+**A last line that's cut short** gets a warning, and the logs are merged as if it weren't there.
+That's one that can't be read, has no LF after it, and has no CR in it. Unless there's a
+contradiction, the output ends with all such lines:
+
+    # Cut short. These last lines can't be read.
+    log=amy.log line=3 | t=60900 event=fault note="battery lo
+
+*The limit:* a cut line that can still be read is believed, with no warning. So `id=m12` cut to
+`id=m1` is taken for another message, and `t=60900` cut to `t=609` for a reboot. Any other
+line that can't be read still stops the run.
+
 ## The merged log
 The command above prints [examples/merged.txt](examples/merged.txt). In part:
 
@@ -79,16 +90,19 @@ The exit code is 0 if the logs fit together, even with unplaced stretches, 1 for
 
 ## How sure it is
 **Proved,** from the bytes of the logs to the result that's handed to the printing:
-- Reading keeps every line but blanks and comments, once, unchanged and in order. A new stretch
-  starts with each log, at each `event=boot` and at each step back in `t` of more than a hundredth,
-  and nowhere else. So a line that's out of order never makes a reboot.
-- Reading stops just if a line is out of order or can't be read, and names the first such line.
+- Reading keeps every line but blanks and comments, once, unchanged and in order. Just those that are
+  cut short are set aside, and they're not among the lines that are split, matched and merged.
+- A new stretch starts with each log, at each `event=boot` and at each step back in `t` of more than
+  a hundredth, and nowhere else. So a line that's out of order never makes a reboot.
+- Reading stops just if a line is out of order, or can't be read and isn't cut short. It names the
+  first such line.
 - Each receipt is matched to the first send of its identifier, if there is one. An identifier is
   refused just if two stretches send it.
 - In the merged log, no receipt comes before that first send, each robot's lines keep their order,
   and merged times never go back.
-- Each line is either merged or unplaced, exactly once. It's merged just if it's in the reference or
-  a chain of messages joins its stretch to that, so a send and its receipts always go together.
+- Each line that isn't cut short is either merged or unplaced, exactly once. It's merged just if
+  it's in the reference or a chain of messages joins its stretch to that, so a send and its receipts
+  always go together.
 - The reference is the stretch that was asked for, or else the first of the largest group. There's
   none only if no message joins two stretches, and one is refused just if it's alone.
 - If each split is a real reboot, and each stretch's clock differs from the reference's by a fixed
@@ -110,10 +124,12 @@ it didn't, the program would crash and not blame the logs.
 - The stretches' names, the command line, that no file is read twice, and that main passes each
   step's result to the next.
 - The printing, with the numbers in a contradiction, and the warning of receipts that nobody sent.
+- That the rest of the output is the same with a line that's cut short as without it.
 - That contradictions share no message, and that the program finishes without a crash.
 
 The tests compare the output with a slow model on generated trials, which have reboots, retries,
-reused identifiers, faulty clocks and lines out of order, with and without `--reference`.
+reused identifiers, faulty clocks and lines that are out of order or cut short, with and without
+`--reference`.
 
 The logs are held in memory. A million lines from 200 robots with 2,500 reboots take under two seconds
 and 220 MB. The worst case that was tried is a single chain of messages through 50,000 reboots, which

@@ -81,6 +81,11 @@ fn run(options: Options) {
     fail Failure.bad_input("{logs[bad.log].name}:{bad.number}: {bad.problem.message}")
   }
 
+  for cut in parsed.cut_lines {
+    place = "{logs[cut.log].name}:{cut.number}"
+    say("warning: {place}: the last line is cut short, so it isn't merged")
+  }
+
   matched = match_messages(logs, parsed.lines)
   reference = options.reference.map(name => find_stretch(parsed, name))
   alignment = align.align(parsed, matched, reference) catch e {
@@ -96,7 +101,10 @@ fn run(options: Options) {
     }
   }
 
-  io.with_stdout(add => report.merged_log(parsed, alignment, add))
+  io.with_stdout(add => {
+    report.merged_log(parsed, alignment, add)
+    report.cut_lines(logs, parsed.cut_lines, add)
+  })
 }
 
 // Prints on standard error, with any control characters escaped.

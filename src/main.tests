@@ -330,7 +330,9 @@ test "a damaged log is merged whole, or else the reason is given" (position: u16
       0 => {
         kept = damaged.split('\n').filter(line => line.trim().first() is some(c) and c != '#')
         printed = outcome.stdout.lines().filter(line => line.contains(" line="))
-        expect printed.count(line => line.contains("stretch=amy.log#")) == kept.size
+        expect printed.count(line => line.contains("stretch=amy.log#"))
+            + printed.count(line => line.starts_with("log=amy.log "))
+          == kept.size
       }
       1 => expect outcome.stdout.starts_with("# Contradiction.")
       else => expect outcome.exit_code == 2 and outcome.stderr.starts_with("clock-align: amy.log:")

@@ -4,7 +4,7 @@ import ./align { Alignment, Contradiction }
 import ./bounds { Bound, Offset }
 import ./links { Link }
 import ./order
-import ./trial { Trial }
+import ./trial { CutLine, Log, Trial }
 
 const plain_bytes =
   ascii_set_where(byte => byte > ' ' and byte != '"' and byte != '|' and byte != 127)
@@ -50,6 +50,15 @@ fn add_merged_lines<E>(trial: Trial, alignment: Alignment, names: [Text], add: f
     line = trial.lines[at]
     add("at={order.merged_time(line, offsets)} uncertainty={uncertainties[line.stretch]} ")
     add(quoted_line(trial, names, at))
+  }
+}
+
+pub fn cut_lines<E>(logs: [Log], cuts: [CutLine], add: fn([u8]) fails E) {
+  if cuts.is_empty() { return }
+
+  add("\n# Cut short. These last lines can't be read.\n")
+  for cut in cuts {
+    add(concat(["log={printed_name(logs[cut.log].name)} line={cut.number} | ", cut.text, "\n"]))
   }
 }
 
@@ -109,10 +118,12 @@ fn limit(ms: Offset?) -> Text {
   if ms is some(known) { "{known}" } else { "unbounded" }
 }
 
-// A file's name may have spaces, or even a line break.
 fn stretch_names(trial: Trial) -> List<Text> {
-  trial.stretches.map(stretch => {
-    is_plain = stretch.name.bytes.all(byte => byte > 127 or plain_bytes.has(byte))
-    if is_plain { stretch.name } else { json.encode(stretch.name) }
-  })
+  trial.stretches.map(stretch => printed_name(stretch.name))
+}
+
+// A file's name may have spaces, or even a line break.
+fn printed_name(name: Text) -> Text {
+  is_plain = name.bytes.all(byte => byte > 127 or plain_bytes.has(byte))
+  if is_plain { name } else { json.encode(name) }
 }

@@ -18,8 +18,15 @@ pub data Line {
 // The lines between two reboots, which share one clock. `first` and `last` index the trial's lines.
 pub data Stretch { name: Text, first: Size, last: Size }
 
-// The lines and the stretches are in the order of the logs, and then of each log's file.
-pub type Trial { pub readonly lines: List<Line>, pub readonly stretches: List<Stretch> }
+// A log's last line, which stops too soon to be read. It's in no stretch, and bounds nothing.
+pub data CutLine { log: Size, number: Size, text: [u8] }
+
+// Each list is in the order of the logs, and then of each log's file.
+pub type Trial {
+  pub readonly lines: List<Line>,
+  pub readonly stretches: List<Stretch>,
+  pub readonly cut_lines: List<CutLine>,
+}
   claim is_in_order(@lines)
   claim every line in @lines { line.stretch < @stretches.size }
   claim are_reboots_clear(@lines)
@@ -47,7 +54,7 @@ spec fn are_reboots_clear(lines: [Line]) -> Bool {
 pub data BadLine { log: Size, number: Size, problem: fields.Problem }
 
 pub fn Trial.read(logs: [Log]) -> Trial {
-  // No line is lost, but for blanks and comments.
+  // No line is lost, but for blanks, comments and those that are cut short.
   claim if succeeds {
     every log in 0..logs.size {
       every number in 1..=rows_of(logs[log]).size { is_kept(logs, result.lines, log, number) }
@@ -61,7 +68,13 @@ pub fn Trial.read(logs: [Log]) -> Trial {
 
   claim if succeeds { are_in_file_order(result.lines) }
 
-  // Each has the time and the event that its own text gives.
+  // Each line that's cut short is set aside, once and unchanged, and no other line is.
+  claim if succeeds { are_set_aside(logs, logs.size, result.cut_lines) }
+  claim if succeeds {
+    every line in result.lines { not is_cut_short(logs, line.log, line.number) }
+  }
+
+  // Every other line has the time and the event that its own text gives.
   claim if succeeds {
     every line in result.lines { is_parsed(line) }
   }
@@ -81,11 +94,12 @@ pub fn Trial.read(logs: [Log]) -> Trial {
   // A flat battery doesn't stop the merge.
   claim if fails bad { not is_cut_short(logs, bad.log, bad.number) }
 
-  var lines = List<Line>(), stretches = List<Stretch>()
+  var lines = List<Line>(), stretches = List<Stretch>(), cut_lines = List<CutLine>()
   for log, source in logs {
     invariant are_split_at_reboots(lines)
     invariant stretches.size == if lines.last() is some(line) { line.stretch + 1 } else { 0 }
     invariant are_logs_good_before(logs, log)
+    invariant are_set_aside(logs, log, cut_lines)
 
     var number = 0, startups = 0
     contents = source.contents.strip_prefix(byte_order_mark) else source.contents[..]
@@ -101,13 +115,25 @@ pub fn Trial.read(logs: [Log]) -> Trial {
       invariant are_split_at_reboots(lines)
       invariant are_ends_right(lines, stretches)
       invariant are_reboots_clear(lines)
+      invariant every line in lines { not is_cut_short(logs, line.log, line.number) }
+      invariant are_set_aside(
+        logs,
+        if number == rows_of(source).size { log + 1 } else { log },
+        cut_lines,
+      )
       invariant every done in 1..=number { problem_at(logs, log, done) is none }
       invariant latest_time(logs, log, number)
         == if lines.last() is some(line) and line.log == log { line.time } else { none }
 
       number += 1
       text = raw.strip_suffix("\r") else raw
-      parsed = fields.parse(text) catch problem { fail BadLine { log, number, problem } }
+      parsed = fields.parse(text) catch problem {
+        is_last = number == contents.split('\n').count()
+        if not is_last or raw.has('\r') { fail BadLine { log, number, problem } }
+        cut_lines.push(CutLine { log, number, text })
+        continue
+      }
+
       found = parsed else continue
       if is_out_of_order(lines.last(), log, found) {
         fail BadLine { log, number, problem: :out_of_order }
@@ -125,7 +151,7 @@ pub fn Trial.read(logs: [Log]) -> Trial {
     }
   }
 
-  Trial { lines, stretches }
+  Trial { lines, stretches, cut_lines }
 }
 
 // Two threads may log a little out of order, while a reboot takes the time back much further.
@@ -158,6 +184,21 @@ spec fn is_cut_short(logs: [Log], log: Int, number: Int) -> Bool {
   number == rows.size and not row.has('\r') and fields.parse(row) fails _
 }
 
+// Whether these are just the lines that are cut short in the logs before `end`, in order.
+spec fn are_set_aside(logs: [Log], end: Int, cuts: [CutLine]) -> Bool {
+  (every cut in cuts {
+    cut.log < end
+      and is_cut_short(logs, cut.log, cut.number)
+      and text_at(logs, cut.log, cut.number) == cut.text
+  })
+    and (every at in 1..cuts.size { cuts[at - 1].log < cuts[at].log })
+    and every log, source in logs {
+      if log < end and is_cut_short(logs, log, rows_of(source).size) {
+        any cut in cuts { cut.log == log }
+      }
+    }
+}
+
 // The time of the last line that has one, among the log's first `count`.
 spec fn latest_time(logs: [Log], log: Int, count: Int) -> Int? {
   if count <= 0 { return none }
@@ -168,9 +209,10 @@ spec fn latest_time(logs: [Log], log: Int, count: Int) -> Int? {
   latest_time(logs, log, count - 1)
 }
 
-// What's wrong with the line with this number, if anything.
+// Why the line with this number has to be refused, if it does.
 spec fn problem_at(logs: [Log], log: Int, number: Int) -> fields.Problem? {
   text = try text_at(logs, log, number)
+  if is_cut_short(logs, log, number) { return none }
   if fields.parse(text) fails problem { return problem }
   if fields.parse(text) returns some(found)
       and found.event is not :boot
@@ -238,5 +280,6 @@ spec fn are_in_file_order(lines: [Line]) -> Bool {
 spec fn is_kept(logs: [Log], lines: [Line], log: Int, number: Int) -> Bool {
   text = text_at(logs, log, number) else return true
   fields.is_blank_or_comment(text)
+    or is_cut_short(logs, log, number)
     or any line in lines { line.log == log and line.number == number }
 }

@@ -46,7 +46,19 @@ test "a line keeps its text and number, without its line ending or a byte-order 
 }
 
 test "a bad line is named" {
-  expect stretches_of(["t=1", "t=1\n\noops"]) fails BadLine { log: 1, number: 3, problem: :no_time }
+  expect stretches_of(["t=1", "t=1\n\noops\n"]) fails BadLine {
+    log: 1,
+    number: 3,
+    problem: :no_time,
+  }
+}
+
+test "a line that's cut short keeps its text and number, and is in no stretch" {
+  logs = logs_of(["t=1\r\n\r\noops", "\u{feff} t= ", "t=1\n# not"])
+  trial = Trial.read(logs)
+  expect trial.stretches.map(stretch => stretch.name) == ["a#1", "c#1"]
+  expect trial.cut_lines
+    == [CutLine { log: 0, number: 3, text: "oops" }, CutLine { log: 1, number: 1, text: " t= " }]
 }
 
 table Row      | text: Str             | has_time: Bool {

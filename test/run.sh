@@ -27,6 +27,13 @@ tail -n 2 out > merged
   printf 'at=1000 uncertainty=unbounded stretch=robot#1 line=1 | t=10 event=recv id=\377\n'
 } | cmp - merged
 
+# So are those of a line that's cut short, such as the zeros that a power cut leaves.
+printf 't=10 event=recv id=\377\nt=\342\000\000' > flat
+expect_exit 0 "$PROGRAM" base flat
+expect_text err 'flat:2: the last line is cut short'
+tail -n 1 out > stump
+printf 'log=flat line=2 | t=\342\000\000\n' | cmp - stump
+
 # A log may come from a pipe.
 cat robot | expect_exit 0 "$PROGRAM" base /dev/stdin
 expect_text out 'stretch=/dev/stdin#1 lines=1-1 offset=990'
