@@ -51,6 +51,7 @@
 - The first line that's out of order, or can't be read and isn't cut short, stops the run. It's named,
   and there are then no warnings. A line can't be read if it has no valid `t`, has `t`, `event` or
   `id` twice, leaves a quote open, or is a send or a receipt with no `id`.
+- A log whose only line is cut short gets that warning, and not the one that it has no lines.
 - Every `event=boot` starts a stretch, even one that isn't a startup's first line. A new clock can't
   have started before the old one's last line. A reboot with neither sign is missed.
 - Lines end with LF or CR LF. A CR alone only parts words, so two lines that it joins are refused for

@@ -22,6 +22,7 @@ Give one file for each robot or base station, with the base station's first.
 - A line with `event=boot`, or whose `t` steps back by more than a hundredth of the `t` above, is
   the first after a reboot. The lines between reboots are a *stretch*, and `amy.log#3` is the third
   in amy.log.
+- A log with nothing but blanks and comments gets a warning that it has no lines.
 
 ## What the logs can't settle
 Each of these gets one simple rule, which has a limit.
@@ -86,7 +87,8 @@ prints
     # There may be other contradictions behind these.
 
 The exit code is 0 if the logs fit together, even with unplaced stretches, 1 for a contradiction,
-2 for bad input, and 3 if output was lost. [NOTES.md](NOTES.md) has the finer rules.
+2 for bad input, and 3 if output was lost. Warnings go to standard error, and never change the exit
+code. [NOTES.md](NOTES.md) has the finer rules.
 
 ## How sure it is
 **Proved,** from the bytes of the logs to the result that's handed to the printing:
@@ -123,7 +125,7 @@ it didn't, the program would crash and not blame the logs.
 - That the offset is halfway between its limits, and so is 0 for the reference.
 - The stretches' names, the command line, that no file is read twice, and that main passes each
   step's result to the next.
-- The printing, with the numbers in a contradiction, and the warning of receipts that nobody sent.
+- The printing, with the numbers in a contradiction, and the warnings.
 - That the rest of the output is the same with a line that's cut short as without it.
 - That contradictions share no message, and that the program finishes without a crash.
 

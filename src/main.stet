@@ -54,6 +54,19 @@ fn refuse_repeats(files: [cli.File]) {
 
 fn location(logs: [trial.Log], line: Line) -> Text { "{logs[line.log].name}:{line.number}" }
 
+fn warn_of_short_logs(logs: [trial.Log], parsed: Trial) {
+  var has_lines = Set.of(parsed.stretches.map(stretch => parsed.lines[stretch.first].log))
+  for cut in parsed.cut_lines {
+    has_lines.add(cut.log)
+    place = "{logs[cut.log].name}:{cut.number}"
+    say("warning: {place}: the last line is cut short, so it isn't merged")
+  }
+
+  for at, log in logs {
+    if not has_lines.has(at) { say("warning: {log.name} has no lines") }
+  }
+}
+
 fn match_messages(logs: [trial.Log], lines: [Line]) -> List<messages.Message> {
   traffic = messages.match_up(lines) catch reused {
     first = location(logs, lines[reused.first])
@@ -81,11 +94,7 @@ fn run(options: Options) {
     fail Failure.bad_input("{logs[bad.log].name}:{bad.number}: {bad.problem.message}")
   }
 
-  for cut in parsed.cut_lines {
-    place = "{logs[cut.log].name}:{cut.number}"
-    say("warning: {place}: the last line is cut short, so it isn't merged")
-  }
-
+  warn_of_short_logs(logs, parsed)
   matched = match_messages(logs, parsed.lines)
   reference = options.reference.map(name => find_stretch(parsed, name))
   alignment = align.align(parsed, matched, reference) catch e {

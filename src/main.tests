@@ -306,6 +306,34 @@ test "any other bad last line still stops the run" with scenarios {
   })
 }
 
+test "a log with no lines gets a warning, and the others are merged" with scenarios {
+  with_tool(() => {
+    write_file("base.log", two_requests)
+    write_file("amy.log", one_reply)
+    write_file("bob.log", "t=10000 battery=80\nt=9899 battery=79\nt=9898 event=boot\n")
+    write_file("cal.log", each("# nothing yet\n\n", "", "\u{feff}", " \r\n# no LF"))
+    expect run_command("base.log amy.log bob.log cal.log") == CommandResult {
+      stdout: """
+        # Stretches. A line's merged time is t + offset, in ms on the clock of base.log#1.
+        stretch=base.log#1 lines=1-3 offset=0 min=0 max=0 uncertainty=0
+        stretch=amy.log#1 lines=1-2 offset=40000 min=39996 max=40004 uncertainty=4
+        stretch=bob.log#1 lines=1-1 unplaced
+        stretch=bob.log#2 lines=2-2 unplaced
+        stretch=bob.log#3 lines=3-3 unplaced
+
+        {merged_reply}
+
+        # Unplaced. No chain of messages joins these to the merged log.
+        stretch=bob.log#1 line=1 | t=10000 battery=80
+        stretch=bob.log#2 line=2 | t=9899 battery=79
+        stretch=bob.log#3 line=3 | t=9898 event=boot
+
+        """,
+      stderr: "clock-align: warning: cal.log has no lines\n",
+    }
+  })
+}
+
 test "the largest times don't overflow, even across reboots" with scenarios {
   with_tool(() => {
     most = Int.max_value()

@@ -403,6 +403,10 @@ fn World.warnings(self) -> Text {
     }
   }
 
+  for robot in 0..robot_count {
+    if @log(robot) == preambles[robot] { warnings.push("r{robot} has no lines") }
+  }
+
   unsent = @receipts.filter(((message, _)) => message >= @sends.size).map(((_, row)) => row)
   if unsent.min_by(row => @rows[row].robot) is some(first) {
     count = if unsent.size == 1 { "1 receipt has" } else { "{unsent.size} receipts have" }
