@@ -334,6 +334,48 @@ test "a log with no lines gets a warning, and the others are merged" with scenar
   })
 }
 
+fn sent_again_warning(count: Str, place: Str) -> Text {
+  "clock-align: warning: {count} sent again, starting at {place}. "
+    + "Receipts are matched to the first send\n"
+}
+
+test "a counter that wraps is taken for a retry, with a warning" with scenarios {
+  with_tool(() => {
+    write_file(
+      "base.log",
+      "t=1000 event=send id=7\nt=1110 event=recv id=a1\nt=61000 event=send id=7\n",
+    )
+    write_file(
+      "amy.log",
+      "t=100 event=recv id=7\nt=108 event=send id=a1\nt=60002 event=recv id=7\n",
+    )
+    expect run_command("base.log amy.log") == CommandResult {
+      stdout: """
+        # Stretches. A line's merged time is t + offset, in ms on the clock of base.log#1.
+        stretch=base.log#1 lines=1-3 offset=0 min=0 max=0 uncertainty=0
+        stretch=amy.log#1 lines=1-3 offset=951 min=900 max=1002 uncertainty=51
+
+        # Merged log
+        at=1000 uncertainty=0 stretch=base.log#1 line=1 | t=1000 event=send id=7
+        at=1051 uncertainty=51 stretch=amy.log#1 line=1 | t=100 event=recv id=7
+        at=1059 uncertainty=51 stretch=amy.log#1 line=2 | t=108 event=send id=a1
+        at=1110 uncertainty=0 stretch=base.log#1 line=2 | t=1110 event=recv id=a1
+        at=60953 uncertainty=51 stretch=amy.log#1 line=3 | t=60002 event=recv id=7
+        at=61000 uncertainty=0 stretch=base.log#1 line=3 | t=61000 event=send id=7
+
+        """,
+      stderr: sent_again_warning("1 identifier was", "base.log:3"),
+    }
+  })
+}
+
+test "an identifier counts once, however often it's sent again" with scenarios {
+  with_tool(() => {
+    write_file("c", ["x", "y", "z", "y", "x", "y"].map(id => "t=1 event=send id={id}\n").join(""))
+    expect run_command("c").stderr == sent_again_warning("2 identifiers were", "c:4")
+  })
+}
+
 test "the largest times don't overflow, even across reboots" with scenarios {
   with_tool(() => {
     most = Int.max_value()
