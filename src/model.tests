@@ -407,6 +407,14 @@ fn World.warnings(self) -> Text {
     if @log(robot) == preambles[robot] { warnings.push("r{robot} has no lines") }
   }
 
+  if @resends.map(((_, row)) => row).min_by(row => @rows[row].robot) is some(first) {
+    ids = Set.of(@resends.map(((message, _)) => message))
+    count = if ids.size == 1 { "1 identifier was" } else { "{ids.size} identifiers were" }
+    warnings.push(
+      "{count} sent again, starting at {@place(first)}. Receipts are matched to the first send"
+    )
+  }
+
   unsent = @receipts.filter(((message, _)) => message >= @sends.size).map(((_, row)) => row)
   if unsent.min_by(row => @rows[row].robot) is some(first) {
     count = if unsent.size == 1 { "1 receipt has" } else { "{unsent.size} receipts have" }
