@@ -7,12 +7,6 @@
   the messages stop sooner, there's no warning, and a line an hour later is 179 ms out with
   `uncertainty=5`. A round trip of under a millisecond can be a contradiction too, since the logged
   times are taken as exact. The alternative is to allow for a stated drift and rounding.
-- **Can an identifier be sent twice?** Within one stretch it's taken as a retry, and a receipt only
-  has to follow the first try. So if a counter wraps, a receipt can be merged before the send that
-  it really belongs to, with no warning. Pairing the second receipt with the second send would mend
-  that, but would blame a network that delivers twice. If two stretches send it, the logs are
-  refused, since a guess at which one was received could give a wrong offset. That shuts out a robot
-  whose counter restarts at a reboot, and one that forwards a message under the same identifier.
 - **What are the keys called, and how are values quoted?** The spec doesn't say. They are `t`, `event`
   and `id`, and only a `"` at the start of a key or a value opens a quote. So the words in
   `note='saw event=boot twice'`, in `data={"text":"saw event=boot twice"}` or after a `#` in
@@ -25,7 +19,8 @@
   in a million lines gave a loop of 10 steps, and with 50,000 reboots one of 156.
 
 ## Rules that must always hold
-1. In the merged log, no message is received before it was sent, by time or by position.
+1. In the merged log, no message is received before it was sent, by time or by position. If its
+   identifier is sent again, that means its first send.
 2. Each robot's lines keep their order, across its reboots too.
 3. No line is lost, repeated or changed: each is merged, unplaced or cut short, exactly once.
 4. A stretch is merged only if a chain of messages joins it to the others, and otherwise is unplaced.
@@ -46,6 +41,7 @@
 - Unplaced lines are listed in the order of their logs, with no merged time.
 - A contradiction anywhere, even among unplaced stretches, means that nothing is merged. Up to ten
   are shown, which share no message. One of order alone is shown only once the times fit.
+- The first line that sends an identifier again is found in the order of the logs, not of time.
 - A receipt that no log sends bounds nothing, and gets a warning on standard error. A send that
   nobody received gets none.
 - The first line that's out of order, or can't be read and isn't cut short, stops the run. It's named,

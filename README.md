@@ -18,7 +18,7 @@ Give one file for each robot or base station, with the base station's first.
 
 - `t` is whole milliseconds since startup. Every line needs one, but for blanks and `#` comments.
 - `event=send` and `event=recv` are matched by `id`. Several robots may receive one message. Each
-  message needs an `id` of its own for the whole trial, since a second send is taken as a retry.
+  message needs an `id` of its own for the whole trial.
 - A line with `event=boot`, or whose `t` steps back by more than a hundredth of the `t` above, is
   the first after a reboot. The lines between reboots are a *stretch*, and `amy.log#3` is the third
   in amy.log.
@@ -43,6 +43,12 @@ contradiction, the output ends with all such lines:
 *The limit:* a cut line that can still be read is believed, with no warning. So `id=m12` cut to
 `id=m1` is taken for another message, and `t=60900` cut to `t=609` for a reboot. Any other
 line that can't be read still stops the run.
+
+**An identifier that's sent again** by the same stretch is taken as a retry, and its receipts are
+matched to the first send. One warning says how many identifiers were sent again, and names the
+first line that does so. *The limit:* a counter that wraps looks just like a retry, so a receipt can
+be merged before the send that it really answers. If two stretches send one identifier, the logs are
+refused, even if a counter only restarted at a reboot.
 
 ## The merged log
 The command above prints [examples/merged.txt](examples/merged.txt). In part:
@@ -99,7 +105,8 @@ code. [NOTES.md](NOTES.md) has the finer rules.
 - Reading stops just if a line is out of order, or can't be read and isn't cut short. It names the
   first such line.
 - Each receipt is matched to the first send of its identifier, if there is one. An identifier is
-  refused just if two stretches send it.
+  refused just if two stretches send it. Each one that's sent again is listed once for the warning,
+  by its second send and in the logs' order.
 - In the merged log, no receipt comes before that first send, each robot's lines keep their order,
   and merged times never go back.
 - Each line that isn't cut short is either merged or unplaced, exactly once. It's merged just if

@@ -74,6 +74,12 @@ fn match_messages(logs: [trial.Log], lines: [Line]) -> List<messages.Message> {
     fail Failure.bad_input("{second}: this id was also sent by another stretch, at {first}")
   }
 
+  if traffic.sent_again.first() is some(at) {
+    count = traffic.sent_again.size.with_noun("identifier was", "identifiers were")
+    place = location(logs, lines[at])
+    say("warning: {count} sent again, starting at {place}. Receipts are matched to the first send")
+  }
+
   if traffic.never_sent.first() is some(at) {
     count = traffic.never_sent.size.with_noun("receipt has", "receipts have")
     say("warning: {count} no send in these logs, starting at {location(logs, lines[at])}")
