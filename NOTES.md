@@ -7,16 +7,9 @@
   the messages stop sooner, there's no warning, and a line an hour later is 179 ms out with
   `uncertainty=5`. A round trip of under a millisecond can be a contradiction too, since the logged
   times are taken as exact. The alternative is to allow for a stated drift and rounding.
-- **What are the keys called, and how are values quoted?** The spec doesn't say. They are `t`, `event`
-  and `id`, and only a `"` at the start of a key or a value opens a quote. So the words in
-  `note='saw event=boot twice'`, in `data={"text":"saw event=boot twice"}` or after a `#` in
-  mid-line are read as keys, and may make a false reboot or get the line refused. Should single
-  quotes and JSON be understood?
-- **What if the stretches form several groups, with no message between them?** There is one merged
-  log, so one group is merged, and the rest are unplaced, even if the base station is among them.
-  The alternative is a merged log for each group.
-- **Should a contradiction be the shortest one?** It's the first that's found. One wrong identifier
-  in a million lines gave a loop of 10 steps, and with 50,000 reboots one of 156.
+- **Is the second stretch's send of an identifier one of the "bad lines of any kind"?** It's taken
+  as a clash between two good lines, and is looked for only once every log has been read. So a later
+  line that's out of order or can't be read is named before it. The exit code is 2 either way.
 
 ## Rules that must always hold
 1. In the merged log, no message is received before it was sent, by time or by position. If its
@@ -38,9 +31,11 @@
 - If no message joins two stretches, all are unplaced, even a single log. Of two groups with as many
   stretches, the one that comes first on the command line is merged. A stretch that's alone can't be
   the `--reference`.
+- Only one group is merged. The rest are unplaced, even if the base station is among them.
 - Unplaced lines are listed in the order of their logs, with no merged time.
 - A contradiction anywhere, even among unplaced stretches, means that nothing is merged. Up to ten
   are shown, which share no message. One of order alone is shown only once the times fit.
+  Each is the first that's found, and needn't be the shortest.
 - The first line that sends an identifier again is found in the order of the logs, not of time.
 - A receipt that no log sends bounds nothing, and gets a warning on standard error. A send that
   nobody received gets none.
@@ -52,6 +47,8 @@
   have started before the old one's last line. A reboot with neither sign is missed.
 - Lines end with LF or CR LF. A CR alone only parts words, so two lines that it joins are refused for
   having `t` twice. A comment with text after a CR is refused too.
+- The keys are `t`, `event` and `id`, and only a `"` at the start of a key or a value opens a quote.
+  So words in single quotes, in a JSON value or after a `#` in mid-line are read as keys.
 - Keys, events and identifiers are compared byte for byte, apart from quotes around them. Other
   keys, other events and bare words are passed on unread.
 - Blank lines and comments are left out of the output, as are a byte-order mark and the CR of CR LF.
