@@ -96,8 +96,9 @@ pub fn Trial.read(logs: [Log]) -> Trial {
 
   var lines = List<Line>(), stretches = List<Stretch>(), cut_lines = List<CutLine>()
   for log, source in logs {
-    invariant are_split_at_reboots(lines)
     invariant stretches.size == if lines.last() is some(line) { line.stretch + 1 } else { 0 }
+
+    // The earlier logs have no bad line, and those that are cut short have been set aside.
     invariant are_logs_good_before(logs, log)
     invariant are_set_aside(logs, log, cut_lines)
 
@@ -115,7 +116,6 @@ pub fn Trial.read(logs: [Log]) -> Trial {
       invariant are_split_at_reboots(lines)
       invariant are_ends_right(lines, stretches)
       invariant are_reboots_clear(lines)
-      invariant every line in lines { not is_cut_short(logs, line.log, line.number) }
       invariant are_set_aside(
         logs,
         if number == rows_of(source).size { log + 1 } else { log },
