@@ -1,31 +1,32 @@
 # Notes
 
 ## Open questions about the spec
-- **Do the clocks drift?** The spec speaks only of offsets, so a stretch has one offset from start
-  to end. If two clocks drift apart by more than a message takes there and back, that's shown as a
-  contradiction: at 50 parts in a million and a round trip of 10 ms, within about four minutes. If
-  the messages stop sooner, there's no warning, and a line an hour later is 179 ms out with
-  `uncertainty=5`. A round trip of under a millisecond can be a contradiction too, since the logged
-  times are taken as exact. The alternative is to allow for a stated drift and rounding.
-- **Is the second stretch's send of an identifier one of the "bad lines of any kind"?** It's taken
-  as a clash between two good lines, and is looked for only once every log has been read. So a later
-  line that's out of order or can't be read is named before it. The exit code is 2 either way.
+None.
 
 ## Rules that must always hold
+These hold with any `--drift`, and with none.
 1. In the merged log, no message is received before it was sent, by time or by position. If its
    identifier is sent again, that means its first send.
 2. Each robot's lines keep their order, across its reboots too.
 3. No line is lost, repeated or changed: each is merged, unplaced or cut short, exactly once.
 4. A stretch is merged only if a chain of messages joins it to the others, and otherwise is unplaced.
-5. The uncertainty is honest: the true offset is in the range shown, and no narrower range is sure.
-6. Logs are called contradictory only if no offsets and order fit them, and the messages shown are
-   enough to see why.
+5. The uncertainty is honest. If no clock drifts by more than is allowed, the true offset is in the
+   range shown, each merged line's true time is within its `uncertainty` of `at`, and no narrower
+   range or smaller whole number is sure.
+6. Logs are called contradictory only if no such clocks and order fit them, and the messages shown
+   are enough to see why.
 7. A line that's out of order never makes a reboot.
 8. A line that's cut short never changes any other line's time, range or place.
 
 ## Other rules
-- Where both limits are known, the offset is halfway between them, rounded down. Otherwise the stretch
-  sits as close as it can to those placed before it, as if its quickest message took no time.
+- Where both limits are known, the offset is halfway between them, to the nearest ms, with a half
+  going down. Otherwise the stretch sits as close as it can to those placed before it, as if its
+  quickest message took no time. With `--drift`, this goes for each line by itself.
+- With `--drift`, the reference's offset is always 0. Any other stretch's, placed or not, may change
+  by PPM millionths of the time between two of its lines, or between its startup and a line. The
+  table's `min` and `max` cover its lines, and not its startup.
+- Fractions are exact until they're printed. So a line that lacks a limit sits against the exact times
+  of the others. But lines with the same `at` are tied, whatever their fractions, and causes go first.
 - Reboots narrow the limits too, counting the length of any unplaced stretch in between, but only
   messages make a stretch placed.
 - If no message joins two stretches, all are unplaced, even a single log. Of two groups with as many
@@ -36,6 +37,11 @@
 - A contradiction anywhere, even among unplaced stretches, means that nothing is merged. Up to ten
   are shown, which share no message. One of order alone is shown only once the times fit.
   Each is the first that's found, and needn't be the shortest.
+- With `--drift`, contradictions of times are listed by their first lines, and several may be between
+  the same two stretches. The last line gives the least drift at which both the times and the order
+  fit. Without it, every contradiction suggests `--drift`, even one that no drift would mend.
+- An identifier that two stretches send is looked for only once every log has been read, so a later
+  bad line is named before it.
 - The first line that sends an identifier again is found in the order of the logs, not of time.
 - A receipt that no log sends bounds nothing, and gets a warning on standard error. A send that
   nobody received gets none.
