@@ -1,5 +1,5 @@
 // Solves bounds on the differences between clocks' offsets. It knows nothing of logs.
-part proofs/bounds
+part search, proofs/bounds
 
 // A chain of reboots adds up many uptimes, so an Int may be too small.
 pub type Offset = i128
@@ -120,6 +120,36 @@ pub fn conflict(bounds: [Bound], clocks: Size) -> Loop? {
   found
 }
 
+// The same for very many clocks, though it may find a different loop. It's quickest if it starts
+// at the clock that has the most bounds.
+pub fn conflict_by_search(bounds: [Bound], clocks: Size, start: Size?) -> Loop? {
+  claim if result is some(found) {
+    every at in found.steps { at < bounds.size }
+  }
+
+  claim if result is some(found) {
+    every truth: Clocks { not truth.meets_all(found.steps.map(at => bounds[at])) }
+  }
+
+  // No bound leads out of the clocks that a search reached, so later ones can leave them alone.
+  var search = Search(bounds, clocks), offsets = List<Offset?>.filled(clocks, none)
+  for turn in 0..clocks {
+    clock = (turn + (start else 0)) % clocks
+    if offsets[clock] is not none { continue }
+
+    offsets[clock] = 0
+    _ = search.spread([clock], edit offsets) catch found {
+      if not is_impossible(found.steps.map(at => bounds[at])) {
+        panic("a loop that raises itself gains time")
+      }
+
+      return found
+    }
+  }
+
+  none
+}
+
 // Whether the steps lead from a clock back to itself, and put it after itself.
 fn is_impossible(steps: [Bound]) -> Bool {
   claim if result {
@@ -190,18 +220,42 @@ fn fill_in(bounds: [Bound], known: [Offset?]) -> List<Offset> {
   claim result.size == known.size
   claim every bound in bounds { bound.is_met_by(result) }
 
-  var offsets = lowest(bounds, known)
-  while offsets.find_where(offset => offset is none) is some(unknown) {
-    invariant offsets.size == known.size
+  // The backward search raises the negated offsets, as `highest` does.
+  mirror = mirrored(bounds)
+  var forward = Search(bounds, known.size), backward = Search(mirror, known.size)
+  var offsets = copy known, opposites = negated(known), fresh = known_clocks(known)
+  for clock in 0..known.size {
+    while offsets[clock] is none {
+      // Nothing ties the rest to the known ones, so one of them can start anywhere.
+      if fresh.is_empty() {
+        offsets[clock] = 0
+        opposites[clock] = 0
+        fresh.push(clock)
+      }
 
-    var extended = highest(bounds, offsets)
-
-    // Nothing ties the rest to the known ones, so one of them can start anywhere.
-    if extended == offsets { extended[unknown] = 0 }
-    offsets = lowest(bounds, extended)
+      raised = forward.extend(fresh, edit offsets)
+      for at in raised { opposites[at] = offsets[at].map(ms => -ms) }
+      fresh = backward.extend(fresh + raised, edit opposites)
+      for at in fresh { offsets[at] = opposites[at].map(ms => -ms) }
+    }
   }
 
+  finish(bounds, edit offsets)
   offsets.map(offset => offset else panic("the loop ends when every offset is known"))
+}
+
+fn known_clocks(offsets: [Offset?]) -> List<Size> {
+  List<Size>.filled_by(offsets.size, clock => clock).filter(clock => offsets[clock] is not none)
+}
+
+// Spreads along bounds that can't conflict.
+fn Search.extend(edit self, starts: [Size], edit offsets: List<Offset?>) -> List<Size> {
+  @spread(starts, edit offsets) catch _ { panic("the bounds were checked for conflicts") }
+}
+
+// A search isn't proved to leave every bound met, but sweeps are. After a search, one is enough.
+fn finish(bounds: [Bound], edit offsets: List<Offset?>) {
+  if raise(bounds, edit offsets) is not none { panic("the bounds were checked for conflicts") }
 }
 
 // Adds the lower limits that the known offsets put on the others.
@@ -216,8 +270,9 @@ fn lowest(bounds: [Bound], known: [Offset?]) -> List<Offset?> {
     if truth.meets_all(bounds) and truth.is_above(known) { truth.is_above(result) }
   }
 
-  var offsets = copy known
-  if raise(bounds, edit offsets) is not none { panic("the bounds were checked for conflicts") }
+  var offsets = copy known, search = Search(bounds, known.size)
+  _ = search.extend(known_clocks(known), edit offsets)
+  finish(bounds, edit offsets)
   offsets
 }
 
@@ -233,9 +288,8 @@ fn highest(bounds: [Bound], known: [Offset?]) -> List<Offset?> {
     if truth.meets_all(bounds) and truth.is_below(known) { truth.is_below(result) }
   }
 
-  mirrored = bounds.map(bound => Bound { ..bound, earlier: bound.later, later: bound.earlier })
   mirrored_known = negated(known)
-  mirrored_lows = lowest(mirrored, mirrored_known)
+  mirrored_lows = lowest(mirrored(bounds), mirrored_known)
 
   // Negating offsets that meet the bounds gives offsets that meet the mirrored ones.
   prove every truth: Clocks {
@@ -245,6 +299,10 @@ fn highest(bounds: [Bound], known: [Offset?]) -> List<Offset?> {
   }
 
   negated(mirrored_lows)
+}
+
+fn mirrored(bounds: [Bound]) -> List<Bound> {
+  bounds.map(bound => Bound { ..bound, earlier: bound.later, later: bound.earlier })
 }
 
 fn negated(offsets: [Offset?]) -> List<Offset?> { offsets.map(known => known.map(ms => -ms)) }

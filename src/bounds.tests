@@ -1,3 +1,5 @@
+import random
+
 const clock_count = 4
 
 type SmallClock = Int where 0 <= it < clock_count
@@ -30,19 +32,26 @@ fn longest_gaps(bounds: [Bound]) -> List<List<Offset?>> {
   gaps
 }
 
+fn expect_loop(bounds: [Bound], found: Loop) {
+  steps = found.steps.map(at => bounds[at])
+  for at, step in steps { expect step.later == steps[(at + 1) % steps.size].earlier }
+  expect steps.sum(step => Int(step.gap)) > 0
+  expect Set.of(steps.map(step => step.later)).size == steps.size
+}
+
 test "finds offsets that meet the bounds, or a loop that shows why there are none" (
   small: List<SmallBound>,
   reference: SmallClock?,
 ) {
   bounds = widened(small)
+  searched = conflict_by_search(bounds, clock_count, reference)
   if conflict(bounds, clock_count) is some(found) {
-    steps = found.steps.map(at => bounds[at])
-    for at, step in steps { expect step.later == steps[(at + 1) % steps.size].earlier }
-    expect steps.sum(step => Int(step.gap)) > 0
-    expect Set.of(steps.map(step => step.later)).size == steps.size
+    expect_loop(bounds, found)
+    expect_loop(bounds, searched else panic("the search missed a loop"))
     return
   }
 
+  expect searched is none
   offsets = estimate(bounds, clock_count, reference).map(each => each.offset)
   for bound in bounds {
     expect offsets[bound.later] >= offsets[bound.earlier] + bound.gap
@@ -95,4 +104,49 @@ test "gaps may add up to more than an Int holds" {
   gap = Offset(Int.max_value())
   bounds = [Bound { earlier: 1, later: 2, gap }, Bound { earlier: 0, later: 1, gap }]
   expect estimate(bounds, 3, 0).map(each => each.offset) == [0, gap, 2 * gap]
+}
+
+// Fills in by sweeps alone, with time running forward and backward in turn.
+fn filled_by_sweeps(bounds: [Bound], known: [Offset?]) -> List<Offset?> {
+  var offsets = copy known
+  expect raise(bounds, edit offsets) is none
+  while offsets.find(none) is some(unknown) {
+    var opposites = negated(offsets)
+    expect raise(mirrored(bounds), edit opposites) is none
+    if negated(opposites) == offsets { opposites[unknown] = 0 }
+    offsets = negated(opposites)
+    expect raise(bounds, edit offsets) is none
+  }
+
+  offsets
+}
+
+// The last sweep of `lowest` would hide a search that stopped too soon, so this runs one by itself.
+test "searches agree with sweeps on larger sets of bounds" {
+  var rng = random.new(1), conflicts = 0
+  for _ in 0..500 {
+    count = Size(2 + rng.below(30))
+    truth = List.filled_by(count, _ => rng.below(1000))
+    bounds = List.filled_by(rng.below(4 * count), _ => {
+      earlier = Size(rng.below(count))
+      later = Size(rng.below(count))
+      Bound { earlier, later, gap: truth[later] - truth[earlier] + 3 - rng.below(20) }
+    })
+
+    start = Size(rng.below(count))
+    if conflict_by_search(bounds, count, start) is some(found) {
+      expect_loop(bounds, found)
+      conflicts += 1
+      continue
+    }
+
+    expect conflict(bounds, count) is none
+    known = List<Offset?>.filled_by(count, clock => if clock == start { 0 } else { none })
+    var searched = copy known, swept = copy known, search = Search(bounds, count)
+    _ = search.spread([start], edit searched)
+    expect raise(bounds, edit swept) is none and searched == swept
+    expect fill_in(bounds, known) == filled_by_sweeps(bounds, known).filter_map(each => each)
+  }
+
+  expect 50 < conflicts < 400
 }

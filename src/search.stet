@@ -1,0 +1,100 @@
+// Raises offsets by following the bounds outward from some clocks. Unlike a sweep, it looks only at
+// the bounds where something has changed, so it suits a million clocks in long chains.
+//
+// This is the Bellman-Ford algorithm with a queue, and with Tarjan's subtree disassembly.
+part of bounds
+
+type Progress =
+  | outside  // the search hasn't changed this clock
+  | waiting  // it has been raised, and its bounds have yet to be followed
+  | followed
+  | outdated  // what raised it has since risen, so it's sure to be raised again
+
+type Search {
+  bounds: [Bound],
+  first_bound: List<Size?>,  // for each clock, of the bounds that start at it
+  next_bound: List<Size?>,   // for each bound, of those that start at the same clock
+  raised_by: List<Size?>,
+  progress: List<Progress>,
+  is_queued: List<Bool>,
+}
+
+fn Search.new(bounds: [Bound], clocks: Size) -> Search {
+  var first_bound = List<Size?>.filled(clocks, none)
+  var next_bound = List<Size?>.filled(bounds.size, none)
+  for at, bound in reverse bounds {
+    next_bound[at] = first_bound[bound.earlier]
+    first_bound[bound.earlier] = at
+  }
+
+  Search {
+    bounds,
+    first_bound,
+    next_bound,
+    raised_by: List<Size?>.filled(clocks, none),
+    progress: List<Progress>.filled(clocks, :outside),
+    is_queued: List.filled(clocks, false),
+  }
+}
+
+// Gives each unknown clock the least offset that chains of bounds from `starts` allow, and returns
+// those clocks. Any other known clock is left alone. It fails if it finds a Loop.
+fn Search.spread(edit self, starts: [Size], edit offsets: List<Offset?>) -> List<Size> {
+  var queue = Deque<Size>(), reached = List<Size>(), stack = List<Size>()
+  for clock in starts {
+    @raised_by[clock] = none
+    @schedule(clock, edit queue)
+  }
+
+  while queue.pop_front() is some(clock) {
+    @is_queued[clock] = false
+    if @progress[clock] is not :waiting { continue }
+
+    @progress[clock] = :followed
+    var next = @first_bound[clock]
+    while next is some(at) {
+      next = @next_bound[at]
+      bound = @bounds[at]
+      least = (offsets[bound.earlier] else panic("a search starts from known clocks")) + bound.gap
+      if offsets[bound.later] is some(offset) {
+        if offset >= least or @progress[bound.later] is :outside { continue }
+        @outdate(bound.later, edit stack)
+      } else {
+        reached.push(bound.later)
+      }
+
+      offsets[bound.later] = least
+      @raised_by[bound.later] = at
+      if @progress[clock] is :outdated {
+        fail Loop { steps: loop_through(@bounds, @raised_by, clock) }
+      }
+
+      @schedule(bound.later, edit queue)
+    }
+  }
+
+  for clock in starts { @progress[clock] = :outside }
+  for clock in reached { @progress[clock] = :outside }
+  reached
+}
+
+fn Search.schedule(edit self, clock: Size, edit queue: Deque<Size>) {
+  @progress[clock] = :waiting
+  if not replace(edit @is_queued[clock], true) { queue.push_back(clock) }
+}
+
+// Marks the clock and all that it raised, so that no time is spent on passing their offsets along.
+// The stack is only lent, to save allocating one each time.
+fn Search.outdate(edit self, root: Size, edit stack: List<Size>) {
+  stack.push(root)
+  while stack.pop() is some(clock) {
+    if replace(edit @progress[clock], :outdated) is not :followed { continue }
+
+    var next = @first_bound[clock]
+    while next is some(at) {
+      next = @next_bound[at]
+      later = @bounds[at].later
+      if @raised_by[later] == at and @progress[later] is not :outside { stack.push(later) }
+    }
+  }
+}
