@@ -1,5 +1,5 @@
 // Aligns a trial's clocks and merges its lines, or finds the messages that contradict each other.
-import ./bounds { Clocks, Estimate }
+import ./bounds { Clocks, Estimate, Offset }
 import ./groups { Groups, group_size, has_chain, has_partner }
 import ./links { Link }
 import ./messages { Message }
@@ -12,6 +12,7 @@ const max_contradictions_shown = 10
 pub data Alignment {
   reference: Size?,           // the stretch whose clock the merged log uses
   estimates: List<Estimate>,  // for each stretch, though an unplaced one's says little
+  times: List<Offset>,        // the merged time of each line, likewise
   is_placed: List<Bool>,      // for each stretch
   merged: List<Size>,         // the indexes of lines
   unplaced: List<Size>,       // the same, in the order of their logs
@@ -38,10 +39,13 @@ pub fn align(trial: Trial, messages: [Message], wanted_reference: Size?) -> Alig
   claim if succeeds {
     every j in 0..result.merged.size {
       every i in 0..j {
-        order.time_of(trial.lines, result.estimates.map(each => each.offset), result.merged[i])
-          <= order.time_of(trial.lines, result.estimates.map(each => each.offset), result.merged[j])
+        result.times[result.merged[i]] <= result.times[result.merged[j]]
       }
     }
+  }
+
+  claim if succeeds {
+    are_times_offset(trial.lines, result.estimates, result.times)
   }
 
   // The claims on the limits below leave out no stretch.
@@ -122,15 +126,22 @@ pub fn align(trial: Trial, messages: [Message], wanted_reference: Size?) -> Alig
 
   lines = trial.lines
   (reference, is_placed) = place(trial, messages, wanted_reference)
-  estimates = estimate_offsets(trial, messages, reference)
-  by_time = order.by_time(lines, messages, estimates.map(each => each.offset)) catch circle {
+  (estimates, times) = estimate_offsets(trial, messages, reference)
+  by_time = order.by_time(lines, messages, times) catch circle {
     fail Contradiction.order(circle.links)
   }
 
   merged = by_time.filter(at => is_placed[lines[at].stretch])
   unplaced =
     List<Size>.filled_by(lines.size, at => at).filter(at => not is_placed[lines[at].stretch])
-  Alignment { reference, estimates, is_placed, merged, unplaced }
+  Alignment { reference, estimates, times, is_placed, merged, unplaced }
+}
+
+// Whether each line's merged time is its own time plus its stretch's offset.
+spec fn are_times_offset(lines: [Line], estimates: [Estimate], times: [Offset]) -> Bool {
+  times.size == lines.size and every at, line in lines {
+    estimates.get(line.stretch) is some(estimate) and times[at] == line.time + estimate.offset
+  }
 }
 
 spec fn follows_chains(
@@ -208,23 +219,27 @@ spec fn are_limits_tight(
   }
 }
 
-// Unplaced stretches are solved too, since one may stand between two placed ones in its log.
-fn estimate_offsets(trial: Trial, messages: [Message], reference: Size?) -> List<Estimate> {
-  claim if succeeds { result.size == trial.stretches.size }
-  claim if succeeds {
-    order.keeps_causes(trial.lines, messages, result.map(each => each.offset))
-  }
+// Returns each stretch's estimate, and each line's merged time. Unplaced stretches are solved too,
+// since one may stand between two placed ones in its log.
+fn estimate_offsets(
+  trial: Trial,
+  messages: [Message],
+  reference: Size?,
+) -> (List<Estimate>, List<Offset>) {
+  claim if succeeds { result.0.size == trial.stretches.size }
+  claim if succeeds { are_times_offset(trial.lines, result.0, result.1) }
+  claim if succeeds { order.keeps_causes(trial.lines, messages, result.1) }
 
   claim if succeeds and reference is some(first) {
     every truth: Clocks {
       if links.is_possible(trial.lines, messages, truth) and truth.of(first) == 0 {
-        truth.is_within(result)
+        truth.is_within(result.0)
       }
     }
   }
 
   claim if succeeds and reference is some(first) {
-    are_limits_tight(trial.lines, messages, first, result)
+    are_limits_tight(trial.lines, messages, first, result.0)
   }
 
   claim if fails {
@@ -246,14 +261,15 @@ fn estimate_offsets(trial: Trial, messages: [Message], reference: Size?) -> List
   }
 
   estimates = bounds.estimate(strongest, count, reference)
+  times = lines.map(line => line.time + estimates[line.stretch].offset)
 
   // The chosen offsets meet the bounds too, so they're among those that the logs allow.
   spec offsets = estimates.map(each => each.offset)
   spec chosen = Clocks { offsets: offsets.map(offset => offset + 0) }
   prove chosen.meets_all(strongest)
-  proof order.possible_offsets_keep_causes(lines, messages, offsets, chosen)
+  proof order.possible_offsets_keep_causes(lines, messages, times, chosen)
 
-  estimates
+  (estimates, times)
 }
 
 // Whether the steps are real messages and reboots, and no offsets fit all of them.

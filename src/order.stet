@@ -10,8 +10,6 @@ part proofs/order
 // Each link ends at or before the line where the next starts, and the last leads back to the first.
 pub data Circle { links: List<Link> }
 
-pub fn merged_time(line: Line, offsets: [Offset]) -> Offset { line.time + offsets[line.stretch] }
-
 // Whether the line `after` receives what `before` sent, or is the next one in its log.
 pub spec fn is_cause(lines: [Line], messages: [Message], before: Size, after: Size) -> Bool {
   after < lines.size
@@ -55,28 +53,20 @@ pub spec fn is_circle(lines: [Line], messages: [Message], steps: [Link]) -> Bool
     and is_at_or_below(lines, steps[steps.size - 1].after, steps[0].before)
 }
 
-pub spec fn time_of(lines: [Line], offsets: [Offset], at: Int) -> Int {
-  line = lines.get(at) else return 0
-  line.time + (offsets.get(line.stretch) else 0)
-}
-
-// Whether these offsets give no line an earlier merged time than one of its causes.
-pub spec fn keeps_causes(lines: [Line], messages: [Message], offsets: [Offset]) -> Bool {
-  every before in 0..lines.size {
+// Whether each line has a merged time, which is no earlier than those of its causes.
+pub spec fn keeps_causes(lines: [Line], messages: [Message], times: [Offset]) -> Bool {
+  times.size == lines.size and every before in 0..lines.size {
     every after in 0..lines.size {
-      if is_cause(lines, messages, before, after) {
-        time_of(lines, offsets, before) <= time_of(lines, offsets, after)
-      }
+      if is_cause(lines, messages, before, after) { times[before] <= times[after] }
     }
   }
 }
 
 // Returns the lines' indexes in order of merged time. Times alone can't order the lines of one
 // millisecond, so a tie goes by an order that has every cause first.
-pub fn by_time(lines: [Line], messages: [Message], offsets: [Offset]) -> List<Size> {
+pub fn by_time(lines: [Line], messages: [Message], times: [Offset]) -> List<Size> {
   proved require trial.is_in_order(lines)
-  proved require every line in lines { line.stretch < offsets.size }
-  proved require keeps_causes(lines, messages, offsets)
+  proved require keeps_causes(lines, messages, times)
   claim if succeeds {
     result.size == lines.size and every at in 0..lines.size { result.count_of(at) == 1 }
   }
@@ -88,7 +78,7 @@ pub fn by_time(lines: [Line], messages: [Message], offsets: [Offset]) -> List<Si
   claim if succeeds {
     every j in 0..result.size {
       every i in 0..j {
-        time_of(lines, offsets, result[i]) <= time_of(lines, offsets, result[j])
+        times[result[i]] <= times[result[j]]
           and not must_precede(lines, messages, result[j], result[i])
       }
     }
@@ -100,7 +90,7 @@ pub fn by_time(lines: [Line], messages: [Message], offsets: [Offset]) -> List<Si
   }
 
   ranks = causal_ranks(lines, messages)
-  keys = List.filled_by(lines.size, at => (merged_time(lines[at], offsets), ranks[at]))
+  keys = List.filled_by(lines.size, at => (times[at], ranks[at]))
   prove every before in 0..lines.size {
     every after in 0..lines.size {
       if must_precede(lines, messages, before, after) { keys[before] < keys[after] }

@@ -5,7 +5,11 @@ import ./trial { Trial }
 fn order_of(texts: [Str], offsets: [Offset]) -> List<Size> {
   logs = logs_of(texts)
   lines = Trial.read(logs).lines
-  by_time(lines, messages.match_up(lines).messages, offsets)
+  by_time(
+    lines,
+    messages.match_up(lines).messages,
+    lines.map(line => line.time + offsets[line.stretch]),
+  )
 }
 
 test "lines are ordered by their time plus their offset" {

@@ -3,7 +3,6 @@ import json
 import ./align { Alignment, Contradiction }
 import ./bounds { Bound, Offset }
 import ./links { Link }
-import ./order
 import ./trial { CutLine, Log, Trial }
 
 const plain_bytes =
@@ -44,11 +43,10 @@ fn add_stretches<E>(trial: Trial, alignment: Alignment, names: [Text], add: fn([
 }
 
 fn add_merged_lines<E>(trial: Trial, alignment: Alignment, names: [Text], add: fn([u8]) fails E) {
-  offsets = alignment.estimates.map(estimate => estimate.offset)
   uncertainties = alignment.estimates.map(estimate => limit(estimate.uncertainty()))
   for at in alignment.merged {
     line = trial.lines[at]
-    add("at={order.merged_time(line, offsets)} uncertainty={uncertainties[line.stretch]} ")
+    add("at={alignment.times[at]} uncertainty={uncertainties[line.stretch]} ")
     add(quoted_line(trial, names, at))
   }
 }

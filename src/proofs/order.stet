@@ -31,13 +31,11 @@ proof fn no_order_fits(lines: [Line], messages: [Message], steps: [Link], rankin
 pub proof fn possible_offsets_keep_causes(
   lines: [Line],
   messages: [Message],
-  offsets: [Offset],
+  times: [Offset],
   clocks: bounds.Clocks,
 ) {
   require trial.is_in_order(lines), links.is_possible(lines, messages, clocks)
-  require every line in lines {
-    offsets.get(line.stretch) is some(offset) and offset == clocks.of(line.stretch)
-  }
-
-  claim keeps_causes(lines, messages, offsets)
+  require times.size == lines.size
+  require every at, line in lines { times[at] == line.time + clocks.of(line.stretch) }
+  claim keeps_causes(lines, messages, times)
 }
