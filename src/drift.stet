@@ -1,0 +1,96 @@
+// Bounds the offsets of clocks that drift. Each line then has an offset of its own, and so does
+// each startup. These are the *points*, and `bounds` takes each for a clock.
+import ./bounds { Bound, Estimate, Offset }
+import ./links { Link }
+import ./trial { Line, Trial }
+
+pub const max_ppm = 100_000
+
+pub type Ppm = Int where 0 <= it <= max_ppm
+
+// A drift of 1 ppm is two ticks in each ms. So every limit is a whole and even number of ticks, and
+// halfway between two limits is exact too.
+const ticks_per_ms = 2_000_000
+const ticks_per_ppm = 2
+
+// How far the offset of each stretch but the reference may wander.
+pub data Allowance { ppm: Ppm, reference: Size? }
+
+// Messages and reboots that no clocks within the allowance fit. Each leads to the next.
+pub data Conflict { steps: List<Link>, miss_ms: Offset }
+
+// A line's point is its index, and the startups' points follow those.
+fn startup(lines: [Line], stretch: Size) -> Size { lines.size + stretch }
+
+fn point_count(trial: Trial) -> Size { trial.lines.size + trial.stretches.size }
+
+// The two bounds that tie a line's offset to the one before it in its stretch.
+fn Allowance.ties(self, lines: [Line], at: Size) -> [Bound; 2] {
+  line = lines[at]
+  start = startup(lines, line.stretch)
+
+  // The reference's lines are all tied straight to its startup, so a search reaches them at once.
+  (previous, elapsed) = if line.stretch == @reference {
+    (start, 0)
+  } else if at > 0 and lines[at - 1].stretch == line.stretch {
+    (Size(at - 1), line.time - lines[at - 1].time)
+  } else {
+    (start, line.time)
+  }
+
+  gap = -Offset(elapsed) * @ppm * ticks_per_ppm
+  [Bound { earlier: previous, later: at, gap }, Bound { earlier: at, later: previous, gap }]
+}
+
+fn bound_of(lines: [Line], link: Link) -> Bound {
+  later = match link.kind {
+    :message => link.after
+    :reboot => startup(lines, lines[link.after].stretch)
+  }
+
+  Bound { earlier: link.before, later, gap: link.bound(lines).gap * ticks_per_ms }
+}
+
+// Each link's bound has the link's own index.
+fn Allowance.bounds(self, lines: [Line], links: [Link]) -> List<Bound> {
+  var all = links.map(link => bound_of(lines, link))
+  all.reserve(2 * lines.size)
+  for at in 0..lines.size { all.extend(@ties(lines, at)) }
+  all
+}
+
+// Returns none if some clocks within the allowance fit all the links.
+pub fn Allowance.conflict(self, trial: Trial, links: [Link]) -> Conflict? {
+  all = @bounds(trial.lines, links)
+  start = @reference.map(stretch => startup(trial.lines, stretch))
+  found = try bounds.conflict_by_search(all, point_count(trial), start)
+  var miss = Offset(0)
+  for at in found.steps { miss += all[at].gap }
+
+  steps = found.steps.filter(at => at < links.size).map(at => links[at])
+  first = steps.find_min_by(link => link.before) else panic("ties alone never conflict")
+  Conflict { steps: steps[first..] + steps[..first], miss_ms: ceiling_ms(miss) }
+}
+
+// Estimates each line's offset in ms, with its limits rounded outward. The links can't conflict.
+pub fn Allowance.estimate(self, trial: Trial, links: [Link]) -> List<Estimate> {
+  lines = trial.lines
+  start = @reference.map(stretch => startup(lines, stretch))
+  exact = bounds.estimate(@bounds(lines, links), point_count(trial), start)
+  exact[..lines.size].map(rounded)
+}
+
+fn rounded(exact: Estimate) -> Estimate {
+  Estimate {
+    offset: nearest_ms(exact.offset),
+    low: exact.low.map(floor_ms),
+    high: exact.high.map(ceiling_ms),
+  }
+}
+
+fn floor_ms(ticks: Offset) -> Offset { ticks.floor_div(ticks_per_ms) }
+
+fn ceiling_ms(ticks: Offset) -> Offset { -floor_ms(-ticks) }
+
+// A half goes down, on both sides of zero.
+fn nearest_ms(ticks: Offset) -> Offset { ceiling_ms(ticks - ticks_per_ms / 2) }
