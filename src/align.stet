@@ -1,5 +1,6 @@
 // Aligns a trial's clocks and merges its lines, or finds the messages that contradict each other.
 import ./bounds { Clocks, Estimate, Offset }
+import ./drift { Allowance, Ppm }
 import ./groups { Groups, group_size, has_chain, has_partner }
 import ./links { Link }
 import ./messages { Message }
@@ -11,8 +12,9 @@ const max_contradictions_shown = 10
 
 pub data Alignment {
   reference: Size?,           // the stretch whose clock the merged log uses
-  estimates: List<Estimate>,  // for each stretch, though an unplaced one's says little
-  times: List<Offset>,        // the merged time of each line, likewise
+  ppm: Ppm?,                  // how far the other clocks may drift, if that was given
+  estimates: List<Estimate>,  // for each stretch, or with a ppm for each line
+  times: List<Offset>,        // the merged time of each line, though an unplaced one's says little
   is_placed: List<Bool>,      // for each stretch
   merged: List<Size>,         // the indexes of lines
   unplaced: List<Size>,       // the same, in the order of their logs
@@ -20,12 +22,18 @@ pub data Alignment {
 
 pub type Contradiction =
   | timing(List<List<Link>>)  // loops of links, each of which no offsets fit
-  | order(List<Link>)         // a circle of links whose times fit, but which no order does
+  | drifting(Ppm, List<drift.Conflict>)  // the same, of clocks that may drift this far
+  | order(List<Link>)  // a circle of links whose times fit, but which no order does
 
 // The stretch that was asked for as the reference exchanged no message with another.
 pub data LoneReference { stretch: Size }
 
-pub fn align(trial: Trial, messages: [Message], wanted_reference: Size?) -> Alignment {
+pub fn align(
+  trial: Trial,
+  messages: [Message],
+  wanted_reference: Size?,
+  ppm: Ppm? = none,
+) -> Alignment {
   // No message is received before it's sent, and no robot's line passes an earlier one.
   claim if succeeds {
     every j in 0..result.merged.size {
@@ -44,15 +52,15 @@ pub fn align(trial: Trial, messages: [Message], wanted_reference: Size?) -> Alig
     }
   }
 
-  claim if succeeds {
+  claim if succeeds and ppm is none {
     are_times_offset(trial.lines, result.estimates, result.times)
   }
 
   // The claims on the limits below leave out no stretch.
-  claim if succeeds { result.estimates.size == trial.stretches.size }
+  claim if succeeds and ppm is none { result.estimates.size == trial.stretches.size }
 
   // However the clocks really stood, each offset is within its limits.
-  claim if succeeds and result.reference is some(reference) {
+  claim if succeeds and ppm is none and result.reference is some(reference) {
     every truth: Clocks {
       if links.is_possible(trial.lines, messages, truth) and truth.of(reference) == 0 {
         truth.is_within(result.estimates)
@@ -61,7 +69,7 @@ pub fn align(trial: Trial, messages: [Message], wanted_reference: Size?) -> Alig
   }
 
   // No narrower limits are sure: the clocks could have stood anywhere between them.
-  claim if succeeds and result.reference is some(reference) {
+  claim if succeeds and ppm is none and result.reference is some(reference) {
     are_limits_tight(trial.lines, messages, reference, result.estimates)
   }
 
@@ -126,7 +134,11 @@ pub fn align(trial: Trial, messages: [Message], wanted_reference: Size?) -> Alig
 
   lines = trial.lines
   (reference, is_placed) = place(trial, messages, wanted_reference)
-  (estimates, times) = estimate_offsets(trial, messages, reference)
+  (estimates, times) = match ppm {
+    none => estimate_offsets(trial, messages, reference)
+    some(most) => estimate_drifting(trial, messages, Allowance { ppm: most, reference })
+  }
+
   by_time = order.by_time(lines, messages, times) catch circle {
     fail Contradiction.order(circle.links)
   }
@@ -134,7 +146,7 @@ pub fn align(trial: Trial, messages: [Message], wanted_reference: Size?) -> Alig
   merged = by_time.filter(at => is_placed[lines[at].stretch])
   unplaced =
     List<Size>.filled_by(lines.size, at => at).filter(at => not is_placed[lines[at].stretch])
-  Alignment { reference, estimates, times, is_placed, merged, unplaced }
+  Alignment { reference, ppm, estimates, times, is_placed, merged, unplaced }
 }
 
 // Whether each line's merged time is its own time plus its stretch's offset.
@@ -303,4 +315,33 @@ fn conflicts(lines: [Line], links: [Link], stretch_count: Size) -> List<List<Lin
   }
 
   loops
+}
+
+// Returns each line's estimate and its merged time.
+fn estimate_drifting(
+  trial: Trial,
+  messages: [Message],
+  allowance: Allowance,
+) -> (List<Estimate>, List<Offset>) {
+  all = links.all(trial.lines, messages)
+  found = drifting_conflicts(trial, all, allowance)
+  if not found.is_empty() { fail Contradiction.drifting(allowance.ppm, found) }
+
+  estimates = allowance.estimate(trial, all)
+  times = List.filled_by(trial.lines.size, at => trial.lines[at].time + estimates[at].offset)
+  (estimates, times)
+}
+
+// Finds conflicts that share no message. With drift, a slow message may be the one that matters, so
+// the tightest can't stand for the rest.
+fn drifting_conflicts(trial: Trial, links: [Link], allowance: Allowance) -> List<drift.Conflict> {
+  var found = List<drift.Conflict>(), left = copy links
+  while found.size < max_contradictions_shown {
+    conflict = allowance.conflict(trial, left) else break
+    explained = Set.of(conflict.steps.filter(link => link.kind is :message))
+    left.retain(link => not explained.has(link))
+    found.push(conflict)
+  }
+
+  found.sorted_by(conflict => conflict.steps[0].before)
 }

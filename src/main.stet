@@ -1,8 +1,9 @@
-// clock-align [--reference STRETCH] LOG...
+// clock-align [--reference STRETCH] [--drift PPM] LOG...
 import cli
 import io
 import system
 import ./align
+import ./drift
 import ./messages
 import ./report
 import ./trial { Line, Trial }
@@ -17,12 +18,15 @@ import ./trial { Line, Trial }
 // output was lost.
 data Options {
   logs: LogFiles,
-  reference: Text?,  // use this stretch's clock for the merged log, as in base.log#2
+  reference: Text?,   // use this stretch's clock for the merged log, as in base.log#2
+  drift: drift.Ppm?,  // let the other clocks gain or lose up to PPM parts in a million on that one
 }
 
 type LogFiles = List<cli.File> where it.size > 0
 
-Options is cli.Cli { logs as "LOG", reference as "--reference STRETCH" }
+Options is cli.Cli {
+  logs as "LOG", reference as "--reference STRETCH", drift as "--drift PPM"
+}
 
 // Each holds the message for the user.
 type Failure = contradiction(Text) | bad_input(Text)
@@ -103,7 +107,7 @@ fn run(options: Options) {
   warn_of_short_logs(logs, parsed)
   matched = match_messages(logs, parsed.lines)
   reference = options.reference.map(name => find_stretch(parsed, name))
-  alignment = align.align(parsed, matched, reference) catch e {
+  alignment = align.align(parsed, matched, reference, options.drift) catch e {
     match e {
       align.LoneReference(lone) => {
         name = parsed.stretches[lone.stretch].name

@@ -1,9 +1,11 @@
 // Writes what the command prints. A log's own line always follows " | ", byte for byte.
 import json
 import ./align { Alignment, Contradiction }
-import ./bounds { Bound, Offset }
+import ./bounds { Bound, Estimate, Offset }
 import ./links { Link }
 import ./trial { CutLine, Log, Trial }
+
+const there_may_be_others = "# There may be other contradictions behind these.\n"
 
 const plain_bytes =
   ascii_set_where(byte => byte > ' ' and byte != '"' and byte != '|' and byte != 127)
@@ -11,9 +13,12 @@ const plain_bytes =
 pub fn merged_log<E>(trial: Trial, alignment: Alignment, add: fn([u8]) fails E) {
   names = stretch_names(trial)
   if alignment.reference is some(reference) {
-    add(
-      "# Stretches. A line's merged time is t + offset, in ms on the clock of {names[reference]}.\n"
-    )
+    clock = "in ms on the clock of {names[reference]}"
+    add(match alignment.ppm {
+      none => "# Stretches. A line's merged time is t + offset, {clock}.\n"
+      some(ppm) => "# Stretches. Merged times are {clock}. The others may drift by {ppm} ppm.\n"
+    })
+
     add_stretches(trial, alignment, names, add)
     add("\n# Merged log\n")
     add_merged_lines(trial, alignment, names, add)
@@ -32,21 +37,33 @@ fn add_stretches<E>(trial: Trial, alignment: Alignment, names: [Text], add: fn([
     first = trial.lines[stretch.first].number
     last = trial.lines[stretch.last].number
     add("stretch={names[at]} lines={first}-{last} ")
-    if alignment.is_placed[at] {
-      estimate = alignment.estimates[at]
-      add("offset={estimate.offset} min={limit(estimate.low)} max={limit(estimate.high)} ")
-      add("uncertainty={limit(estimate.uncertainty())}\n")
-    } else {
+    if not alignment.is_placed[at] {
       add("unplaced\n")
+    } else if alignment.ppm is none {
+      estimate = alignment.estimates[at]
+      add("offset={estimate.offset} {range([estimate])}\n")
+    } else {
+      estimates = alignment.estimates[stretch.first..=stretch.last]
+      add("first_offset={estimates[0].offset} last_offset={estimates[estimates.size - 1].offset} ")
+      add("{range(estimates)}\n")
     }
   }
+}
+
+// The widest limits and the largest uncertainty in one stretch. All its lines have a limit or none
+// do.
+fn range(estimates: [Estimate]) -> Text {
+  low = estimates.filter_map(each => each.low).min()
+  high = estimates.filter_map(each => each.high).max()
+  uncertainty = estimates.filter_map(each => each.uncertainty()).max()
+  "min={limit(low)} max={limit(high)} uncertainty={limit(uncertainty)}"
 }
 
 fn add_merged_lines<E>(trial: Trial, alignment: Alignment, names: [Text], add: fn([u8]) fails E) {
   uncertainties = alignment.estimates.map(estimate => limit(estimate.uncertainty()))
   for at in alignment.merged {
-    line = trial.lines[at]
-    add("at={alignment.times[at]} uncertainty={uncertainties[line.stretch]} ")
+    estimate = if alignment.ppm is none { trial.lines[at].stretch } else { at }
+    add("at={alignment.times[at]} uncertainty={uncertainties[estimate]} ")
     add(quoted_line(trial, names, at))
   }
 }
@@ -65,15 +82,29 @@ pub fn contradiction<E>(trial: Trial, found: Contradiction, add: fn([u8]) fails 
   match found {
     :timing(loops) => {
       for steps in loops { add_loop(trial, steps, names, add) }
-      add("# There may be other contradictions behind these.\n")
+      add(there_may_be_others)
+    }
+    :drifting(ppm, conflicts) => {
+      for conflict in conflicts {
+        add("# Contradiction. No clocks that drift by {ppm} ppm fit all of these, ")
+        add("and they miss by {conflict.miss_ms} ms.\n")
+        add_steps(trial, conflict.steps, names, add)
+        add("\n")
+      }
+
+      add(there_may_be_others)
     }
     :order(steps) => {
       add("# Contradiction. Each of these comes before the next, and the last before the first.\n")
-      for link in steps {
-        add("# A {link.kind.name}:\n")
-        add_link(trial, link, names, add)
-      }
+      add_steps(trial, steps, names, add)
     }
+  }
+}
+
+fn add_steps<E>(trial: Trial, steps: [Link], names: [Text], add: fn([u8]) fails E) {
+  for link in steps {
+    add("# A {link.kind.name}:\n")
+    add_link(trial, link, names, add)
   }
 }
 
