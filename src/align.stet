@@ -149,6 +149,15 @@ pub fn align(
   Alignment { reference, ppm, estimates, times, is_placed, merged, unplaced }
 }
 
+// The least drift with which `align` merges the logs, or none if there's no such drift.
+pub fn least_drift(trial: Trial, messages: [Message], wanted_reference: Size?) -> Ppm? {
+  (reference, _) = place(trial, messages, wanted_reference)
+
+  // No drift mends a contradiction of order, and one may be hidden behind those of times.
+  if not order.is_possible(trial.lines, messages) { return none }
+  drift.least_ppm(trial, links.all(trial.lines, messages), reference)
+}
+
 // Whether each line's merged time is its own time plus its stretch's offset.
 spec fn are_times_offset(lines: [Line], estimates: [Estimate], times: [Offset]) -> Bool {
   times.size == lines.size and every at, line in lines {

@@ -72,6 +72,23 @@ pub fn Allowance.conflict(self, trial: Trial, links: [Link]) -> Conflict? {
   Conflict { steps: steps[first..] + steps[..first], miss_ms: ceiling_ms(miss) }
 }
 
+// The least drift that lets some clocks fit all the links, or none if even the most doesn't.
+pub fn least_ppm(trial: Trial, links: [Link], reference: Size?) -> Ppm? {
+  if Allowance { ppm: max_ppm, reference }.conflict(trial, links) is not none { return none }
+
+  var low = 0, high = max_ppm
+  while low < high {
+    ppm = Ppm((low + high) / 2)
+    if Allowance { ppm, reference }.conflict(trial, links) is none {
+      high = ppm
+    } else {
+      low = ppm + 1
+    }
+  }
+
+  Ppm(high)
+}
+
 // Estimates each line's offset in ms, with its limits rounded outward. The links can't conflict.
 pub fn Allowance.estimate(self, trial: Trial, links: [Link]) -> List<Estimate> {
   lines = trial.lines

@@ -98,6 +98,25 @@ fn find_stretch(trial: Trial, name: Str) -> Size {
   )
 }
 
+// If the logs contradict each other, it prints how, and fails.
+fn merge(
+  parsed: Trial,
+  matched: [messages.Message],
+  reference: Size?,
+  ppm: drift.Ppm?,
+) -> align.Alignment {
+  align.align(parsed, matched, reference, ppm) catch align.Contradiction(found) {
+    io.with_stdout(add => report.contradiction(parsed, found, add))
+    message = "the logs contradict each other, so nothing was merged"
+    if ppm is none {
+      fail Failure.contradiction("{message}. If the clocks drift, try --drift PPM")
+    }
+
+    io.write_stdout(report.least_drift(align.least_drift(parsed, matched, reference)))
+    fail Failure.contradiction(message)
+  }
+}
+
 fn run(options: Options) {
   logs = read_logs(options.logs)
   parsed = Trial.read(logs) catch bad {
@@ -107,17 +126,9 @@ fn run(options: Options) {
   warn_of_short_logs(logs, parsed)
   matched = match_messages(logs, parsed.lines)
   reference = options.reference.map(name => find_stretch(parsed, name))
-  alignment = align.align(parsed, matched, reference, options.drift) catch e {
-    match e {
-      align.LoneReference(lone) => {
-        name = parsed.stretches[lone.stretch].name
-        fail Failure.bad_input("--reference: {name} exchanged no message with another stretch")
-      }
-      align.Contradiction(found) => {
-        io.with_stdout(add => report.contradiction(parsed, found, add))
-        fail Failure.contradiction("the logs contradict each other, so nothing was merged")
-      }
-    }
+  alignment = merge(parsed, matched, reference, options.drift) catch align.LoneReference(lone) {
+    name = parsed.stretches[lone.stretch].name
+    fail Failure.bad_input("--reference: {name} exchanged no message with another stretch")
   }
 
   io.with_stdout(add => {

@@ -89,6 +89,12 @@ test "a name that could be misread is quoted" with scenarios {
 }
 
 fn contradicted(stdout: Str) -> CommandResult {
+  stderr = "clock-align: the logs contradict each other, so nothing was merged. "
+    + "If the clocks drift, try --drift PPM\n"
+  CommandResult { exit_code: 1, stdout, stderr }
+}
+
+fn contradicted_with_drift(stdout: Str) -> CommandResult {
   stderr = "clock-align: the logs contradict each other, so nothing was merged\n"
   CommandResult { exit_code: 1, stdout, stderr }
 }
@@ -654,11 +660,30 @@ test "with --drift, reboots and one-way messages still bound the clocks" with sc
   })
 }
 
+test "without --drift, clocks that drift are a contradiction, which suggests it" with scenarios {
+  with_tool(() => {
+    write_file("base.log", two_rounds)
+    write_file("amy.log", gaining_amy)
+    expect run_command("base.log amy.log") == contradicted("""
+      # Contradiction. No offsets fit all of these, and they miss by 22 ms.
+      # This message says that amy.log#1 started at least 39996 ms after base.log#1:
+      stretch=base.log#1 line=1 | t=100000 event=send id=m1
+      stretch=amy.log#1 line=1 | t=60004 event=recv id=m1
+      # This message says that amy.log#1 started at most 39974 ms after base.log#1:
+      stretch=amy.log#1 line=5 | t=660036 event=send id=a2
+      stretch=base.log#1 line=4 | t=700010 event=recv id=a2
+
+      # There may be other contradictions behind these.
+
+      """)
+  })
+}
+
 test "too small a drift is a contradiction" with scenarios {
   with_tool(() => {
     write_file("base.log", two_rounds)
     write_file("amy.log", gaining_amy)
-    expect run_command("--drift 20 base.log amy.log") == contradicted("""
+    expect run_command("--drift 20 base.log amy.log") == contradicted_with_drift("""
       # Contradiction. No clocks that drift by 20 ppm fit all of these, and they miss by 10 ms.
       # A message:
       stretch=base.log#1 line=1 | t=100000 event=send id=m1
@@ -668,6 +693,7 @@ test "too small a drift is a contradiction" with scenarios {
       stretch=base.log#1 line=4 | t=700010 event=recv id=a2
 
       # There may be other contradictions behind these.
+      # These logs fit with --drift 37.
 
       """)
   })
@@ -686,7 +712,7 @@ test "a contradiction with --drift may pass through a reboot" with scenarios {
 
         """,
     )
-    expect run_command("--drift 100 base.log amy.log") == contradicted("""
+    expect run_command("--drift 100 base.log amy.log") == contradicted_with_drift("""
       # Contradiction. No clocks that drift by 100 ppm fit all of these, and they miss by 2000 ms.
       # A message:
       stretch=base.log#1 line=1 | t=100000 event=send id=m1
@@ -699,6 +725,7 @@ test "a contradiction with --drift may pass through a reboot" with scenarios {
       stretch=base.log#1 line=2 | t=105000 event=recv id=a1
 
       # There may be other contradictions behind these.
+      # No drift up to 100000 fits these logs.
 
       """)
   })
@@ -711,5 +738,37 @@ test "--drift is a whole number from 0 to 100000" with scenarios {
       outcome = run_command("a b --drift {ppm}")
       expect outcome.exit_code == 2 and outcome.stdout == "" and outcome.stderr.contains("--drift")
     }
+  })
+}
+
+test "the least drift is for the reference in use, and may be the most that's allowed"
+    with scenarios {
+  with_tool(() => {
+    write_file("a", "t=0 event=send id=x\nt=900 event=recv id=y")
+    write_file("b", "t=0 event=recv id=x\nt=1000 event=send id=y")
+    expect run_command("a b --drift 0").stdout
+      .ends_with("\n# These logs fit with --drift 100000.\n")
+    expect run_command("a b --drift 100000").exit_code == 0
+    expect run_command("a b --drift 0 --reference b#1").stdout
+      .ends_with("\n# No drift up to 100000 fits these logs.\n")
+  })
+}
+
+test "no drift mends a contradiction of order, even behind one of times" with scenarios {
+  with_tool(() => {
+    write_file("base.log", two_rounds)
+    write_file("amy.log", gaining_amy)
+    write_file("c", "t=1 event=recv id=x\nt=1 event=send id=x\n")
+    expect run_command("--drift 37 base.log amy.log c") == contradicted_with_drift("""
+      # Contradiction. Each of these comes before the next, and the last before the first.
+      # A message:
+      stretch=c#1 line=2 | t=1 event=send id=x
+      stretch=c#1 line=1 | t=1 event=recv id=x
+      # No drift up to 100000 fits these logs.
+
+      """)
+    output = run_command("--drift 36 base.log amy.log c").stdout
+    expect output.starts_with("# Contradiction. No clocks that drift by 36 ppm fit all of these")
+    expect output.ends_with("\n# No drift up to 100000 fits these logs.\n")
   })
 }

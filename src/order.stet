@@ -104,6 +104,12 @@ pub fn by_time(lines: [Line], messages: [Message], times: [Offset]) -> List<Size
   order
 }
 
+// Whether any order at all has each line after its causes.
+pub fn is_possible(lines: [Line], messages: [Message]) -> Bool {
+  _ = causal_ranks(lines, messages) catch _ { return false }
+  true
+}
+
 // Ranks each line after the one above it in its log, and each receipt after its send.
 fn causal_ranks(lines: [Line], messages: [Message]) -> List<Size> {
   claim if succeeds { result.size == lines.size }

@@ -2,6 +2,7 @@
 import json
 import ./align { Alignment, Contradiction }
 import ./bounds { Bound, Estimate, Offset }
+import ./drift { Ppm }
 import ./links { Link }
 import ./trial { CutLine, Log, Trial }
 
@@ -99,6 +100,11 @@ pub fn contradiction<E>(trial: Trial, found: Contradiction, add: fn([u8]) fails 
       add_steps(trial, steps, names, add)
     }
   }
+}
+
+pub fn least_drift(least: Ppm?) -> Text {
+  ppm = least else return "# No drift up to {drift.max_ppm} fits these logs.\n"
+  "# These logs fit with --drift {ppm}.\n"
 }
 
 fn add_steps<E>(trial: Trial, steps: [Link], names: [Text], add: fn([u8]) fails E) {
