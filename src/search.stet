@@ -4,6 +4,13 @@
 // This is the Bellman-Ford algorithm with a queue, and with Tarjan's subtree disassembly.
 part of bounds
 
+// Clocks that lie side by side in memory are far quicker to visit, so this many in a row may jump
+// the queue. Many more would waste time on offsets that are about to be outdated.
+const longest_run = 32
+
+// A place in the queue. `run` counts the neighbors that led straight to this clock.
+data Visit { clock: Size, run: Int = 0 }
+
 type Progress =
   | outside  // the search hasn't changed this clock
   | waiting  // it has been raised, and its bounds have yet to be followed
@@ -40,13 +47,13 @@ fn Search.new(bounds: [Bound], clocks: Size) -> Search {
 // Gives each unknown clock the least offset that chains of bounds from `starts` allow, and returns
 // those clocks. Any other known clock is left alone. It fails if it finds a Loop.
 fn Search.spread(edit self, starts: [Size], edit offsets: List<Offset?>) -> List<Size> {
-  var queue = Deque<Size>(), reached = List<Size>(), stack = List<Size>()
+  var queue = Deque<Visit>(), reached = List<Size>(), stack = List<Size>()
   for clock in starts {
     @raised_by[clock] = none
-    @schedule(clock, edit queue)
+    @schedule(Visit { clock }, edit queue)
   }
 
-  while queue.pop_front() is some(clock) {
+  while queue.pop_front() is some(Visit { clock, run }) {
     @is_queued[clock] = false
     if @progress[clock] is not :waiting { continue }
 
@@ -69,7 +76,8 @@ fn Search.spread(edit self, starts: [Size], edit offsets: List<Offset?>) -> List
         fail Loop { steps: loop_through(@bounds, @raised_by, clock) }
       }
 
-      @schedule(bound.later, edit queue)
+      is_in_run = run < longest_run and (bound.later - clock).abs() == 1
+      @schedule(Visit { clock: bound.later, run: if is_in_run { run + 1 } else { 0 } }, edit queue)
     }
   }
 
@@ -78,9 +86,10 @@ fn Search.spread(edit self, starts: [Size], edit offsets: List<Offset?>) -> List
   reached
 }
 
-fn Search.schedule(edit self, clock: Size, edit queue: Deque<Size>) {
-  @progress[clock] = :waiting
-  if not replace(edit @is_queued[clock], true) { queue.push_back(clock) }
+fn Search.schedule(edit self, visit: Visit, edit queue: Deque<Visit>) {
+  @progress[visit.clock] = :waiting
+  if replace(edit @is_queued[visit.clock], true) { return }
+  if visit.run > 0 { queue.push_front(visit) } else { queue.push_back(visit) }
 }
 
 // Marks the clock and all that it raised, so that no time is spent on passing their offsets along.
