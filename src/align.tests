@@ -1,10 +1,10 @@
 import ./messages
 import ./samples { logs_of }
 
-fn align_logs(texts: [Str], reference: Size? = none) -> Alignment {
+fn align_logs(texts: [Str], reference: Size? = none, ppm: Ppm? = none) -> Alignment {
   logs = logs_of(texts)
   trial = Trial.read(logs)
-  align(trial, messages.match_up(trial.lines).messages, reference)
+  align(trial, messages.match_up(trial.lines).messages, reference, ppm)
 }
 
 const ping = "t=1000 event=send id=ping\nt=1030 event=recv id=pong"
@@ -42,20 +42,25 @@ test "without messages, nothing is placed" {
 
 // Makes a base station, and robots whose replies all come too soon. Counts the loops that are
 // shown.
-fn loops_shown(robot_count: Size) -> Size {
+fn loops_shown(robot_count: Size, ppm: Ppm?) -> Size {
   var texts: List<Text> = [""]
   for robot in 0..robot_count {
     texts[0].add("t=5 event=send id=to{robot}\nt=5 event=recv id=from{robot}\n")
     texts.push("t=1 event=recv id=to{robot}\nt=2 event=send id=from{robot}")
   }
 
-  _ = align_logs(texts.map(text => text[..])) catch Contradiction.timing(loops) {
-    return loops.size
+  _ = align_logs(texts.map(text => text[..]), none, ppm) catch Contradiction(found) {
+    return match found {
+      :timing(loops) => loops.size
+      :drifting(_, conflicts) => conflicts.size
+      :order(_) => panic("the times don't fit")
+    }
   }
 
   0
 }
 
 test "separate contradictions are all found, up to ten" {
-  expect loops_shown(0) == 0 and loops_shown(3) == 3 and loops_shown(11) == 10
+  ppm = each<Ppm?>(none, 100)
+  expect loops_shown(0, ppm) == 0 and loops_shown(3, ppm) == 3 and loops_shown(11, ppm) == 10
 }

@@ -23,6 +23,8 @@ type Stump = Int where 0 <= it < stumps.size
 type Robot = Int where 0 <= it < robot_count
 type Pause = Int where 0 <= it <= 5
 
+const ppms = [0, 1, 999, 12_500, 33_333, 50_000, 99_999, 100_000]
+
 type Step =
   | wait(Pause)
   | idle  // a long wait
@@ -32,12 +34,13 @@ type Step =
   | retry(Robot, age: Pause)    // one of the last few that it has sent since it started up
   | reuse(Robot, age: Pause)    // it sends one of the last few identifiers, whoever sent that
   | reboot(Robot, Pause, is_marked: Bool)
-  | jump(Robot, Pause)  // a fault: the clock skips ahead
-  | foresee(Robot)      // a fault: it receives the next message to be sent
-  | slip(Robot, Pause)  // a fault: a line is stamped a little earlier than the one above
-  | cut(Robot, Stump)   // its log will end in the middle of a line
+  | wander(Robot, is_fast: Bool)  // ten ms pass, and the clock gains or loses one
+  | jump(Robot, Pause)            // a fault: the clock skips ahead
+  | foresee(Robot)                // a fault: it receives the next message to be sent
+  | slip(Robot, Pause)            // a fault: a line is stamped a little earlier than the one above
+  | cut(Robot, Stump)             // its log will end in the middle of a line
 
-data Row { robot: Robot, number: Int, stretch: Size, time: Int, text: Text }
+data Row { robot: Robot, number: Int, stretch: Size, time: Int, true_time: Int, text: Text }
 data TrueStretch { robot: Robot, name: Text, start: Int }
 
 data World {
@@ -51,6 +54,7 @@ data World {
   last_stumps: List<Stump?> = List.filled(robot_count, none),  // for each robot
   clock_starts: List<Int> = [-7, -3, 0],
   is_honest: Bool = true,
+  is_steady: Bool = true,  // no clock has gained or lost
 }
 
 fn World.write(edit self, robot: Robot, rest: Str, is_startup: Bool = false) {
@@ -63,7 +67,7 @@ fn World.write(edit self, robot: Robot, rest: Str, is_startup: Bool = false) {
   stretch = @stretches.find_last_where(each => each.robot == robot) else panic("it has started")
   time = @now - @clock_starts[robot]
   number = preambles[robot].size + own.size + 1
-  @rows.push(Row { robot, number, stretch, time, text: "t={time}{rest}" })
+  @rows.push(Row { robot, number, stretch, time, true_time: @now, text: "t={time}{rest}" })
 }
 
 fn World.receive(edit self, robot: Robot, message: Size) {
@@ -118,7 +122,12 @@ fn World.act(edit self, step: Step) {
     }
     :jump(robot, pause) => {
       @clock_starts[robot] -= pause
-      @is_honest = false
+      @is_steady = false
+    }
+    :wander(robot, is_fast) => {
+      @now += 10
+      @clock_starts[robot] += if is_fast { -1 } else { 1 }
+      @is_steady = false
     }
     :foresee(robot) => {
       @receive(robot, @sends.size)
@@ -186,8 +195,10 @@ fn World.do_times_fit(self, messages: [(Size, Size)]) -> Bool {
 }
 
 fn World.is_contradictory(self, messages: [(Size, Size)]) -> Bool {
-  if not @do_times_fit(messages) { return true }
+  not @do_times_fit(messages) or @has_circle(messages)
+}
 
+fn World.has_circle(self, messages: [(Size, Size)]) -> Bool {
   // Takes any row that waits for no other, until there's none.
   var left = List<Size>.filled_by(@rows.size, at => at)
   while left.find_where(at => not left.any(other => @is_cause(messages, other, at))) is some(free) {
@@ -289,8 +300,13 @@ fn World.judge_circle(self, first_line: Str, steps: [Evidence]) {
   }
 }
 
-fn World.judge_contradictions(self, output: Str) -> Verdict {
-  is_of_order = @do_times_fit(@messages())
+fn World.judge_contradictions(
+  self,
+  output: Str,
+  is_of_order: Bool,
+  reference: Size?,
+  ppm: Int?,
+) -> Verdict {
   ending = if is_of_order { "" } else { "# There may be other contradictions behind these.\n" }
   body = output.strip_suffix(ending) else panic("it doesn't say that there may be others")
   blocks = body.split_text("# Contradiction. ").list()
@@ -300,7 +316,13 @@ fn World.judge_contradictions(self, output: Str) -> Verdict {
   for block in blocks[1..] {
     steps = @evidence_in(block)
     first_line = block.lines()[0]
-    if is_of_order { @judge_circle(first_line, steps) } else { @judge_loop(first_line, steps) }
+    if is_of_order {
+      @judge_circle(first_line, steps)
+    } else if ppm is some(most) {
+      @judge_drifting_loop(first_line, steps, reference, most)
+    } else {
+      @judge_loop(first_line, steps)
+    }
 
     // Each contradiction has to stand without the messages that aren't shown, and share none.
     shown = steps.filter(step => step.is_message).map(step => (step.before, step.after))
@@ -311,11 +333,15 @@ fn World.judge_contradictions(self, output: Str) -> Verdict {
   if is_of_order { :circle } else { :loops(blocks.size - 1) }
 }
 
-fn World.judge_merged_log(self, output: Str, wanted: Size?) {
-  in_log_order =
-    List<Size>.filled_by(@stretches.size, at => at).sorted_by(at => @stretches[at].robot)
-  best = in_log_order.filter(at => @group(at).size > 1).min_by(at => -@group(at).size)
-  reference = wanted else best
+fn World.in_log_order(self) -> List<Size> {
+  List<Size>.filled_by(@stretches.size, at => at).sorted_by(at => @stretches[at].robot)
+}
+
+fn World.reference(self, wanted: Size?) -> Size? {
+  wanted else @in_log_order().filter(at => @group(at).size > 1).min_by(at => -@group(at).size)
+}
+
+fn World.judge_merged_log(self, output: Str, reference: Size?, ppm: Int?) {
   placed = if reference is some(at) { @group(at) } else { Set<Size>() }
 
   lines = output.lines()
@@ -334,15 +360,20 @@ fn World.judge_merged_log(self, output: Str, wanted: Size?) {
   }
 
   if reference is some(origin) {
-    expect lines[0].ends_with(" on the clock of {@stretches[origin].name}.")
-    for position, stretch in in_log_order {
+    others = if ppm is some(most) { " The others may drift by {most} ppm." } else { "" }
+    expect lines[0].ends_with(" on the clock of {@stretches[origin].name}.{others}")
+    for position, stretch in @in_log_order() {
       numbers = @rows.filter(row => row.stretch == stretch).map(row => row.number)
       start = "stretch={@stretches[stretch].name} lines={numbers[0]}-{numbers[numbers.size - 1]} "
       expect lines[position + 1].strip_prefix(start) is some(rest)
         and (rest == "unplaced") == not placed.has(stretch)
     }
 
-    for stretch in placed { @judge_stretch(lines, origin, stretch) }
+    if ppm is some(most) {
+      @judge_drifting_stretches(lines, origin, most)
+    } else {
+      for stretch in placed { @judge_stretch(lines, origin, stretch) }
+    }
   }
 }
 
@@ -361,12 +392,182 @@ fn World.judge_stretch(self, lines: [Str], reference: Size, stretch: Size) {
   if low is some(a) and high is some(b) { expect (b - offset) - (offset - a) is 0 | 1 }
 
   truth = @stretches[stretch].start - @stretches[reference].start
-  if @is_honest { expect (low else truth) <= truth <= (high else truth) }
+  if @is_honest and @is_steady { expect (low else truth) <= truth <= (high else truth) }
 
   for line in lines.filter(line => line.starts_with("at=") and line.contains("={name} ")) {
     expect value_of(line, "at") == @rows[@row_of(line)].time + offset
     expect value_of(line, "uncertainty") == uncertainty
   }
+}
+
+// With drift, the model counts half-millionths of a ms, so that halfway points are whole numbers.
+const units_per_ms = 2_000_000
+
+// The stretch and the `t` of each row, and then of each startup.
+fn World.points(self) -> List<(Size, Int)> {
+  @rows.map(row => (row.stretch, row.time)) + List.filled_by(@stretches.size, at => (Size(at), 0))
+}
+
+// How far the offset may change between two points of one stretch.
+fn leeway(a: (Size, Int), b: (Size, Int), reference: Size?, ppm: Int) -> Int {
+  if a.0 == reference { 0 } else { (a.1 - b.1).abs() * ppm * units_per_ms / 1_000_000 }
+}
+
+// delays[a][b] is the least merged time from point a to point b. It returns none if no clocks fit.
+fn World.delays(self, reference: Size?, ppm: Int) -> List<List<Int?>>? {
+  points = @points()
+  var delays = points.map(a => points.map(b => {
+    if a.0 == b.0 {
+      some((b.1 - a.1) * units_per_ms - leeway(a, b, reference, ppm))
+    } else {
+      none
+    }
+  }))
+
+  for (send, receive) in @messages() { widen(edit delays[send][receive], 0) }
+  for at, row in @rows {
+    for later in row.stretch + 1..@stretches.size {
+      if @stretches[later].robot == row.robot { widen(edit delays[at][@rows.size + later], 0) }
+    }
+  }
+
+  for via in 0..points.size {
+    for a in 0..points.size {
+      first = delays[a][via] else continue
+      for b in 0..points.size {
+        if delays[via][b] is some(second) { widen(edit delays[a][b], first + second) }
+      }
+
+      if delays[a][a] != 0 { return none }
+    }
+  }
+
+  delays
+}
+
+// Each point's merged time: halfway between its limits, or else against those placed before it.
+fn exact_times(delays: [List<Int?>], origin: Size) -> List<Int?> {
+  count = delays.size
+  var times =
+    List<Int?>.filled_by(count, at => { (try delays[origin][at] - try delays[at][origin]) / 2 })
+
+  loop {
+    earliest = List<Int?>.filled_by(count, at => times[at] else {
+      List<Int?>
+        .filled_by(count, from => try times[from] + try delays[from][at])
+        .filter_map(time => time)
+        .max()
+    })
+
+    latest = List<Int?>.filled_by(count, at => earliest[at] else {
+      List<Int?>
+        .filled_by(count, to => try earliest[to] - try delays[at][to])
+        .filter_map(time => time)
+        .min()
+    })
+
+    if latest == times { return times }
+    times = latest
+  }
+}
+
+// Whether what really happened is among the things that this drift allows.
+fn World.keeps_to(self, reference: Size?, ppm: Int) -> Bool {
+  points = @points()
+  offsets = @rows.map(row => row.true_time - row.time) + @stretches.map(each => each.start)
+  for a in 0..points.size {
+    for b in 0..a {
+      change = (offsets[a] - offsets[b]).abs() * units_per_ms
+      if points[a].0 == points[b].0 and change > leeway(points[a], points[b], reference, ppm) {
+        return false
+      }
+    }
+  }
+
+  @is_honest
+}
+
+fn limit_text(ms: Int?) -> Text { ms.map(known => "{known}") else "unbounded" }
+
+fn World.judge_drifting_stretches(self, lines: [Str], reference: Size, ppm: Int) {
+  delays = @delays(reference, ppm) else panic("logs that no clocks fit were merged")
+  origin = Size(@rows.size + reference)
+  times = exact_times(delays, origin)
+  is_truth_allowed = @keeps_to(reference, ppm)
+  for stretch in @group(reference) {
+    name = @stretches[stretch].name
+    var offsets = List<Int>(), lows = List<Int?>(), highs = List<Int?>(), errors = List<Int?>()
+    for line in lines.filter(line => line.starts_with("at=") and line.contains("={name} ")) {
+      index = @row_of(line)
+      row = @rows[index]
+      at = value_of(line, "at") else panic("no time")
+      exact = times[index] else panic("a merged line has a time")
+      expect -units_per_ms < 2 * (exact - at * units_per_ms) <= units_per_ms
+
+      earliest = delays[origin][index]
+      latest = delays[index][origin].map(delay => -delay)
+      error = if earliest is some(a) and latest is some(b) {
+        some(max(at * units_per_ms - a, b - at * units_per_ms).ceil_div(units_per_ms))
+      } else {
+        none
+      }
+
+      expect line.starts_with("at={at} uncertainty={limit_text(error)} ")
+      if is_truth_allowed and error is some(most) {
+        expect (row.true_time - @stretches[reference].start - at).abs() <= most
+      }
+
+      offsets.push(at - row.time)
+      lows.push(earliest.map(time => time.floor_div(units_per_ms) - row.time))
+      highs.push(latest.map(time => time.ceil_div(units_per_ms) - row.time))
+      errors.push(error)
+    }
+
+    low = if lows.has(none) { none } else { lows.filter_map(ms => ms).min() }
+    high = if highs.has(none) { none } else { highs.filter_map(ms => ms).max() }
+    error = if errors.has(none) { none } else { errors.filter_map(ms => ms).max() }
+    summary =
+      lines.first_where(line => line.starts_with("stretch={name} lines=")) else panic("no {name}")
+    expect summary.ends_with(
+      " first_offset={offsets[0]} last_offset={offsets[offsets.size - 1]} "
+        + "min={limit_text(low)} max={limit_text(high)} uncertainty={limit_text(error)}"
+    )
+  }
+}
+
+// Each step ends in the stretch where the next starts, and a trip round them ends before it began.
+fn World.judge_drifting_loop(self, first_line: Str, steps: [Evidence], reference: Size?, ppm: Int) {
+  points = @points()
+  var miss = 0
+  for at, step in steps {
+    expect step.words.size == 3 and step.words[1] == "A"
+    arrival = if step.is_message { points[step.after] } else { (@rows[step.after].stretch, 0) }
+    departure = points[steps[(at + 1) % steps.size].before]
+    expect arrival.0 == departure.0
+    miss += (departure.1 - arrival.1) * units_per_ms - leeway(arrival, departure, reference, ppm)
+  }
+
+  expect steps.find_min_by(step => (@rows[step.before].robot, step.before)) == 0
+  expect miss > 0
+    and first_line
+      == "No clocks that drift by {ppm} ppm fit all of these, "
+        + "and they miss by {miss.ceil_div(units_per_ms)} ms."
+}
+
+// Judges the last line of a contradiction, and returns what's above it.
+fn World.judge_least_drift(self, output: Str, reference: Size?) -> Text {
+  has_circle = @has_circle(@messages())
+  if output.strip_suffix("# No drift up to 100000 fits these logs.\n") is some(rest) {
+    expect has_circle or @delays(reference, 100_000) is none
+    return rest
+  }
+
+  (rest, some(ending)) = output.cut_text("# These logs fit with --drift ")
+    else panic("it doesn't say what drift would fit")
+  least = whole_number(ending.strip_suffix(".\n") else panic("that isn't the last line"))
+  expect least <= 100_000 and not has_circle
+  expect @delays(reference, least) is not none and @delays(reference, least - 1) is none
+  rest
 }
 
 fn expect_refusal(outcome: CommandResult, reason: Str) {
@@ -424,7 +625,7 @@ fn World.warnings(self) -> Text {
   warnings.map(warning => "clock-align: warning: {warning}\n").join("")
 }
 
-fn World.judge(self, outcome: CommandResult, wanted: Size?) -> Verdict {
+fn World.judge(self, outcome: CommandResult, wanted: Size?, ppm: Int? = none) -> Verdict {
   if @out_of_order.min_by(row => @rows[row].robot) is some(row) {
     reason = "t= steps back a little, so the line is out of order. A real reboot needs event=boot"
     expect_refusal(outcome, "{@place(row)}: {reason}")
@@ -446,31 +647,47 @@ fn World.judge(self, outcome: CommandResult, wanted: Size?) -> Verdict {
     return :lone_reference
   }
 
-  if @is_contradictory(@messages()) {
-    expect outcome.exit_code == 1 and not @is_honest
+  reference = @reference(wanted)
+  do_times_fit = match ppm {
+    none => @do_times_fit(@messages())
+    some(most) => @delays(reference, most) is not none
+  }
+
+  if not do_times_fit or @has_circle(@messages()) {
+    expect outcome.exit_code == 1 and not @keeps_to(reference, ppm else 0)
     expect outcome.stderr.starts_with(@warnings())
-    return @judge_contradictions(outcome.stdout)
+    expect outcome.stderr.contains("--drift") == (ppm is none)
+    shown = if ppm is none { outcome.stdout } else { @judge_least_drift(outcome.stdout, reference) }
+    return @judge_contradictions(shown, do_times_fit, reference, ppm)
   }
 
   expect outcome.exit_code == 0 and outcome.stderr == @warnings()
   rest = outcome.stdout.strip_suffix(@cut_section()) else panic("a line that's cut short is lost")
   expect not rest.contains("# Cut short")
-  @judge_merged_log(rest, wanted)
+  @judge_merged_log(rest, reference, ppm)
   :merged
 }
 
-// Runs the command with no option, and then with the stretch that `choice` picks as the reference.
-// Returns the verdict of each run.
-fn try_trial(steps: [Step], choice: u8) -> List<Verdict> {
+fn act_out(steps: [Step]) -> World {
   var world = World {}
   for step in steps { world.act(step) }
   for robot in 0..robot_count { write_file("r{robot}", world.log(robot).join("\n")) }
+  world
+}
 
-  plain = world.judge(run_command("r0 r1 r2"), none)
+// Runs the command with no reference, and then with the stretch that `choice` picks as that.
+// Returns the verdict of each run.
+fn try_trial(steps: [Step], choice: u8, ppm: Int? = none) -> List<Verdict> {
+  world = act_out(steps)
+  command = if ppm is some(most) { "r0 r1 r2 --drift {most}" } else { "r0 r1 r2" }
+  plain = world.judge(run_command(command), none, ppm)
   if world.stretches.is_empty() { return [plain] }
 
   wanted = Size(Int(choice) % world.stretches.size)
-  [plain, world.judge(run_command("r0 r1 r2 --reference {world.stretches[wanted].name}"), wanted)]
+  [
+    plain,
+    world.judge(run_command("{command} --reference {world.stretches[wanted].name}"), wanted, ppm),
+  ]
 }
 
 test "the output agrees with the model" (steps: List<Step>, choice: u8) with scenarios {
@@ -530,9 +747,64 @@ test "trials with lines out of order agree with the model" with scenarios {
   })
 }
 
+test "the output with --drift agrees with the model" (steps: List<Step>, choice: u8, pick: u8)
+    with scenarios {
+  ppm = ppms[Int(pick) % ppms.size]
+  scenarios.run(main.main, autostart: false, () => { _ = try_trial(steps, choice, ppm) })
+}
+
+// The first robot's clock is steady, so the truth can often be compared with what's printed.
+fn wandering_steps(edit rng: random.Rng, count: Size) -> List<Step> {
+  List<Step>.filled_by(count, _ => {
+    if rng.below(5) == 0 {
+      :wander(Robot(1 + rng.below(2)), rng.below(4) > 0)
+    } else {
+      random_step(edit rng)
+    }
+  })
+}
+
+test "trials whose clocks wander agree with the model" with scenarios {
+  set_time_limit(120s)
+  scenarios.run(main.main, autostart: false, () => {
+    var rng = random.new(4)
+    verdicts = List.filled_by(600, turn => {
+      var steps = wandering_steps(edit rng, 45)
+      if turn % 3 == 0 { steps = steps.map(step => random_fault(edit rng) else step) }
+      if turn % 10 == 0 {
+        steps = (steps + [:foresee(1), :send(1)]).filter_map(without_delay)
+      }
+
+      try_trial(steps, u8.wrap(turn), ppms[rng.below(ppms.size)])
+    })
+
+    expect verdicts.count(runs => runs[0] == :merged) > 150
+    expect verdicts.count(runs => runs[1] == :merged) > 150
+    expect verdicts.count(runs => runs[0] == :loops(1)) > 10
+    expect verdicts.count(runs => runs[0] is :loops(count) and count > 1) > 5
+    expect verdicts.count(runs => runs[0] == :circle) > 5
+  })
+}
+
+test "--drift 0 changes only the table of a merged log" with scenarios {
+  set_time_limit(120s)
+  scenarios.run(main.main, autostart: false, () => {
+    var rng = random.new(5)
+    for _ in 0..200 {
+      _ = act_out(List.filled_by(rng.below(50), _ => random_step(edit rng)))
+      plain = run_command("r0 r1 r2")
+      drifting = run_command("r0 r1 r2 --drift 0")
+      expect drifting.exit_code == plain.exit_code
+      if plain.exit_code == 0 {
+        expect drifting.stdout.cut_text("\n\n").1 == plain.stdout.cut_text("\n\n").1
+      }
+    }
+  })
+}
+
 fn without_delay(step: Step) -> Step? {
   match step {
-    :wait(_) | :jump(_, _) => none
+    :wait(_) | :wander(_, _) | :jump(_, _) => none
     :reboot(robot, _, is_marked) => :reboot(robot, 0, is_marked)
     else => step
   }
