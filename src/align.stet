@@ -73,6 +73,19 @@ pub fn align(
     are_limits_tight(trial.lines, messages, reference, result.estimates)
   }
 
+  // With drift, each line's true time is within its uncertainty, and no smaller number is sure.
+  claim if succeeds and ppm is some(most) and result.reference is not none {
+    are_lines_honest(
+      trial.lines,
+      messages,
+      Allowance { ppm: most, reference: result.reference },
+      result.estimates,
+      result.times,
+    )
+  }
+
+  claim if succeeds { result.ppm == ppm }
+
   // Each line is either merged or unplaced, once.
   claim if succeeds {
     every at in 0..trial.lines.size {
@@ -118,12 +131,20 @@ pub fn align(
 
   // Logs that real clocks could have written are never blamed for their times.
   claim if fails Contradiction.timing(_) {
-    every truth: Clocks { not links.is_possible(trial.lines, messages, truth) }
+    ppm is none and every truth: Clocks { not links.is_possible(trial.lines, messages, truth) }
   }
 
   // Some loop is shown, and each one is enough by itself.
   claim if fails Contradiction.timing(loops) {
     loops.size > 0 and every steps in loops { is_evidence(trial.lines, messages, steps) }
+  }
+
+  // The same holds of clocks that drift, against the reference that would have been used.
+  claim if fails Contradiction.drifting(most, found) {
+    ppm == most and any reference: Size? {
+      is_right_reference(trial, messages, wanted_reference, reference)
+        and are_grounds(trial.lines, messages, Allowance { ppm: most, reference }, found)
+    }
   }
 
   // Logs are blamed for their order only if no order fits them, and the links shown are a circle.
@@ -151,11 +172,23 @@ pub fn align(
 
 // The least drift with which `align` merges the logs, or none if there's no such drift.
 pub fn least_drift(trial: Trial, messages: [Message], wanted_reference: Size?) -> Ppm? {
+  // Each drift that's passed over is too small, unless no order fits the logs at all.
+  claim if succeeds {
+    (result is none and every ranking: order.Ranking { not ranking.fits(trial.lines, messages) })
+      or any reference: Size? {
+        is_right_reference(trial, messages, wanted_reference, reference) and every ppm: Ppm {
+          if ppm < (result else (drift.max_ppm + 1)) {
+            Allowance { ppm, reference }.is_too_small(trial.lines, messages)
+          }
+        }
+      }
+  }
+
   (reference, _) = place(trial, messages, wanted_reference)
 
   // No drift mends a contradiction of order, and one may be hidden behind those of times.
   if not order.is_possible(trial.lines, messages) { return none }
-  drift.least_ppm(trial, links.all(trial.lines, messages), reference)
+  drift.least_ppm(trial, messages, reference)
 }
 
 // Whether each line's merged time is its own time plus its stretch's offset.
@@ -326,26 +359,70 @@ fn conflicts(lines: [Line], links: [Link], stretch_count: Size) -> List<List<Lin
   loops
 }
 
+// Whether each line has the closest limits that are sure, and the least uncertainty that's sure.
+spec fn are_lines_honest(
+  lines: [Line],
+  messages: [Message],
+  allowance: Allowance,
+  estimates: [Estimate],
+  times: [Offset],
+) -> Bool {
+  opaque
+
+  estimates.size == lines.size and times.size == lines.size and every at, estimate in estimates {
+    times[at] == lines[at].time + estimate.offset
+      and allowance.has_limits(lines, messages, at, estimate)
+      and if estimate.low is some(low) and estimate.high is some(high) {
+        most = max(estimate.offset - low, high - estimate.offset)
+        allowance.is_sure(lines, messages, at, times[at], most)
+          and not allowance.is_sure(lines, messages, at, times[at], most - 1)
+      }
+  }
+}
+
+// Whether no clocks within the allowance fit the logs, and each conflict is enough to show it.
+spec fn are_grounds(
+  lines: [Line],
+  messages: [Message],
+  allowance: Allowance,
+  found: [drift.Conflict],
+) -> Bool {
+  allowance.is_too_small(lines, messages)
+    and found.size > 0
+    and every conflict in found { allowance.is_broken_by(lines, messages, conflict.steps) }
+}
+
 // Returns each line's estimate and its merged time.
 fn estimate_drifting(
   trial: Trial,
   messages: [Message],
   allowance: Allowance,
 ) -> (List<Estimate>, List<Offset>) {
-  all = links.all(trial.lines, messages)
-  found = drifting_conflicts(trial, all, allowance)
-  if not found.is_empty() { fail Contradiction.drifting(allowance.ppm, found) }
+  claim if succeeds { order.keeps_causes(trial.lines, messages, result.1) }
+  claim if succeeds and allowance.reference is not none {
+    are_lines_honest(trial.lines, messages, allowance, result.0, result.1)
+  }
 
-  estimates = allowance.estimate(trial, all)
-  times = List.filled_by(trial.lines.size, at => trial.lines[at].time + estimates[at].offset)
-  (estimates, times)
+  claim if fails {
+    fails Contradiction.drifting(ppm, found)
+      and ppm == allowance.ppm
+      and are_grounds(trial.lines, messages, allowance, found)
+  }
+
+  found = drifting_conflicts(trial, links.all(trial.lines, messages), allowance)
+  if not found.is_empty() { fail Contradiction.drifting(allowance.ppm, found) }
+  allowance.estimate(trial, messages)
 }
 
 // Finds conflicts that share no message. With drift, a slow message may be the one that matters, so
 // the tightest can't stand for the rest.
 fn drifting_conflicts(trial: Trial, links: [Link], allowance: Allowance) -> List<drift.Conflict> {
+  claim every conflict in result { allowance.rules_out(trial.lines, links, conflict.steps) }
+
   var found = List<drift.Conflict>(), left = copy links
   while found.size < max_contradictions_shown {
+    invariant every link in left { links.has(link) }
+
     conflict = allowance.conflict(trial, left) else break
     explained = Set.of(conflict.steps.filter(link => link.kind is :message))
     left.retain(link => not explained.has(link))

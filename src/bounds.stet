@@ -181,6 +181,10 @@ pub fn estimate(bounds: [Bound], clocks: Size, reference: Size?) -> List<Estimat
     }
   }
 
+  claim every found in result {
+    if reference is not none and found.low is some(low) and found.high is some(high) { low <= high }
+  }
+
   // No narrower limits are sure, since a clock could be anywhere between them.
   claim if reference is some(first) {
     every clock in 0..clocks {
@@ -199,6 +203,11 @@ pub fn estimate(bounds: [Bound], clocks: Size, reference: Size?) -> List<Estimat
   middles = List<Offset?>.filled_by(clocks, clock => halfway(lows[clock], highs[clock]))
   offsets = fill_in(bounds, middles)
   if reference is some(first) {
+    // The chosen offsets, moved to put the reference at zero, are between the limits.
+    spec moved = Clocks { offsets: offsets.map(offset => offset - offsets[first]) }
+    prove moved.meets_all(bounds) and moved.is_above(known) and moved.is_below(known)
+    prove moved.is_above(lows) and moved.is_below(highs)
+
     proof reference_stays_at_zero(bounds, offsets, known, lows, first)
     prove every clock in 0..clocks {
       every offset: Offset {

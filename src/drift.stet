@@ -1,8 +1,12 @@
 // Bounds the offsets of clocks that drift. Each line then has an offset of its own, and so does
 // each startup. These are the *points*, and `bounds` takes each for a clock.
-import ./bounds { Bound, Estimate, Offset }
+import ./bounds { Bound, Clocks, Estimate, Offset }
 import ./links { Link }
+import ./messages { Message }
+import ./order
 import ./trial { Line, Trial }
+
+part drift_rules, proofs/drift
 
 pub const max_ppm = 100_000
 
@@ -26,6 +30,12 @@ fn point_count(trial: Trial) -> Size { trial.lines.size + trial.stretches.size }
 
 // The two bounds that tie a line's offset to the one before it in its stretch.
 fn Allowance.ties(self, lines: [Line], at: Size) -> [Bound; 2] {
+  claim every truth: Clocks {
+    if @is_anchored(lines, truth) {
+      (truth.meets(result[0]) and truth.meets(result[1])) == @is_kept_at(lines, truth, at)
+    }
+  }
+
   line = lines[at]
   start = startup(lines, line.stretch)
 
@@ -43,6 +53,9 @@ fn Allowance.ties(self, lines: [Line], at: Size) -> [Bound; 2] {
 }
 
 fn bound_of(lines: [Line], link: Link) -> Bound {
+  claim link.is_within(lines)
+  claim every truth: Clocks { truth.meets(result) == is_met(lines, truth, link) }
+
   later = match link.kind {
     :message => link.after
     :reboot => startup(lines, lines[link.after].stretch)
@@ -53,14 +66,42 @@ fn bound_of(lines: [Line], link: Link) -> Bound {
 
 // Each link's bound has the link's own index.
 fn Allowance.bounds(self, lines: [Line], links: [Link]) -> List<Bound> {
+  claim result.size >= links.size and every link in links { link.is_within(lines) }
+  claim every truth: Clocks {
+    every at, link in links { truth.meets(result[at]) == is_met(lines, truth, link) }
+  }
+
+  claim every truth: Clocks {
+    if @is_anchored(lines, truth) {
+      @is_kept(lines, truth) == every at in links.size..result.size { truth.meets(result[at]) }
+    }
+  }
+
   var all = links.map(link => bound_of(lines, link))
   all.reserve(2 * lines.size)
-  for at in 0..lines.size { all.extend(@ties(lines, at)) }
+  for at in 0..lines.size {
+    invariant all.size == links.size + 2 * at
+    invariant every truth: Clocks {
+      every i, link in links { truth.meets(all[i]) == is_met(lines, truth, link) }
+    }
+
+    invariant every truth: Clocks {
+      if @is_anchored(lines, truth) {
+        (every done in 0..at { @is_kept_at(lines, truth, done) })
+          == every i in links.size..all.size { truth.meets(all[i]) }
+      }
+    }
+
+    all.extend(@ties(lines, at))
+  }
+
   all
 }
 
 // Returns none if some clocks within the allowance fit all the links.
 pub fn Allowance.conflict(self, trial: Trial, links: [Link]) -> Conflict? {
+  claim if result is some(found) { @rules_out(trial.lines, links, found.steps) }
+
   all = @bounds(trial.lines, links)
   start = @reference.map(stretch => startup(trial.lines, stretch))
   found = try bounds.conflict_by_search(all, point_count(trial), start)
@@ -72,14 +113,27 @@ pub fn Allowance.conflict(self, trial: Trial, links: [Link]) -> Conflict? {
   Conflict { steps: steps[first..] + steps[..first], miss_ms: ceiling_ms(miss) }
 }
 
-// The least drift that lets some clocks fit all the links, or none if even the most doesn't.
-pub fn least_ppm(trial: Trial, links: [Link], reference: Size?) -> Ppm? {
-  if Allowance { ppm: max_ppm, reference }.conflict(trial, links) is not none { return none }
+// The least drift that lets some clocks fit the logs, or none if even the most doesn't.
+pub fn least_ppm(trial: Trial, messages: [Message], reference: Size?) -> Ppm? {
+  claim every ppm: Ppm {
+    if ppm < (result else (max_ppm + 1)) {
+      Allowance { ppm, reference }.is_too_small(trial.lines, messages)
+    }
+  }
+
+  all = links.all(trial.lines, messages)
+  if Allowance { ppm: max_ppm, reference }.conflict(trial, all) is not none { return none }
 
   var low = 0, high = max_ppm
   while low < high {
+    invariant every ppm: Ppm {
+      if ppm < low {
+        Allowance { ppm, reference }.is_too_small(trial.lines, messages)
+      }
+    }
+
     ppm = Ppm((low + high) / 2)
-    if Allowance { ppm, reference }.conflict(trial, links) is none {
+    if Allowance { ppm, reference }.conflict(trial, all) is none {
       high = ppm
     } else {
       low = ppm + 1
@@ -89,15 +143,45 @@ pub fn least_ppm(trial: Trial, links: [Link], reference: Size?) -> Ppm? {
   Ppm(high)
 }
 
-// Estimates each line's offset in ms, with its limits rounded outward. The links can't conflict.
-pub fn Allowance.estimate(self, trial: Trial, links: [Link]) -> List<Estimate> {
+// Returns each line's offset in ms, with its limits rounded outward, and each line's merged time.
+// The logs can't have a conflict.
+pub fn Allowance.estimate(
+  self,
+  trial: Trial,
+  messages: [Message],
+) -> (List<Estimate>, List<Offset>) {
+  claim order.keeps_causes(trial.lines, messages, result.1)
+  claim result.0.size == trial.lines.size
+    and every at, line in trial.lines { result.1[at] == line.time + result.0[at].offset }
+
+  claim if @reference is not none {
+    every at, estimate in result.0 { @has_limits(trial.lines, messages, at, estimate) }
+  }
+
   lines = trial.lines
+  all = @bounds(lines, links.all(lines, messages))
+  prove @is_stated_by(lines, messages, all)
+
   start = @reference.map(stretch => startup(lines, stretch))
-  exact = bounds.estimate(@bounds(lines, links), point_count(trial), start)
-  exact[..lines.size].map(rounded)
+  exact = bounds.estimate(all, point_count(trial), start)
+  estimates = exact[..lines.size].map(rounded)
+  times = List.filled_by(lines.size, at => lines[at].time + estimates[at].offset)
+
+  spec chosen = Clocks { offsets: exact.map(each => each.offset + 0) }
+  prove chosen.meets_all(all)
+  proof @rounding_keeps_causes(lines, messages, all, chosen, times)
+  if start is some(origin) {
+    prove every at, estimate in estimates { @has_limits(lines, messages, at, estimate) } by {
+      @limits_round_outward(lines, messages, all, origin, at, exact[at], estimate)
+    }
+  }
+
+  (estimates, times)
 }
 
 fn rounded(exact: Estimate) -> Estimate {
+  claim is_rounded(exact, result)
+
   Estimate {
     offset: nearest_ms(exact.offset),
     low: exact.low.map(floor_ms),

@@ -4,8 +4,7 @@ import ./samples { logs_of }
 fn estimates_of(texts: [Str], ppm: Ppm) -> List<Estimate> {
   logs = logs_of(texts)
   trial = Trial.read(logs)
-  all = links.all(trial.lines, messages.match_up(trial.lines).messages)
-  Allowance { ppm, reference: 0 }.estimate(trial, all)
+  Allowance { ppm, reference: 0 }.estimate(trial, messages.match_up(trial.lines).messages).0
 }
 
 fn conflict_of(texts: [Str], ppm: Ppm, reference: Size? = 0) -> Conflict? {

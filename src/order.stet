@@ -106,6 +106,10 @@ pub fn by_time(lines: [Line], messages: [Message], times: [Offset]) -> List<Size
 
 // Whether any order at all has each line after its causes.
 pub fn is_possible(lines: [Line], messages: [Message]) -> Bool {
+  claim if not result {
+    every ranking: Ranking { not ranking.fits(lines, messages) }
+  }
+
   _ = causal_ranks(lines, messages) catch _ { return false }
   true
 }

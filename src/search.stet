@@ -44,9 +44,23 @@ fn Search.new(bounds: [Bound], clocks: Size) -> Search {
   }
 }
 
+// Whether the offsets have only risen, and no further than the bounds force them.
+spec fn is_forced(bounds: [Bound], before: [Offset?], after: [Offset?]) -> Bool {
+  after.size == before.size
+    and (every clock in 0..before.size {
+      if before[clock] is some(given) { after[clock] is some(raised) and raised >= given }
+    })
+    and every truth: Clocks {
+      if truth.meets_all(bounds) and truth.is_above(before) { truth.is_above(after) }
+    }
+}
+
 // Gives each unknown clock the least offset that chains of bounds from `starts` allow, and returns
 // those clocks. Any other known clock is left alone. It fails if it finds a Loop.
 fn Search.spread(edit self, starts: [Size], edit offsets: List<Offset?>) -> List<Size> {
+  claim @bounds == old @bounds
+  claim is_forced(@bounds, old offsets, offsets)
+
   var queue = Deque<Visit>(), reached = List<Size>(), stack = List<Size>()
   for clock in starts {
     @raised_by[clock] = none
@@ -54,12 +68,16 @@ fn Search.spread(edit self, starts: [Size], edit offsets: List<Offset?>) -> List
   }
 
   while queue.pop_front() is some(Visit { clock, run }) {
+    invariant @bounds == old @bounds and is_forced(@bounds, old offsets, offsets)
+
     @is_queued[clock] = false
     if @progress[clock] is not :waiting { continue }
 
     @progress[clock] = :followed
     var next = @first_bound[clock]
     while next is some(at) {
+      invariant @bounds == old @bounds and is_forced(@bounds, old offsets, offsets)
+
       next = @next_bound[at]
       bound = @bounds[at]
       least = (offsets[bound.earlier] else panic("a search starts from known clocks")) + bound.gap
