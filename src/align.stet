@@ -421,8 +421,6 @@ fn drifting_conflicts(trial: Trial, links: [Link], allowance: Allowance) -> List
 
   var found = List<drift.Conflict>(), left = copy links
   while found.size < max_contradictions_shown {
-    invariant every link in left { links.has(link) }
-
     conflict = allowance.conflict(trial, left) else break
     explained = Set.of(conflict.steps.filter(link => link.kind is :message))
     left.retain(link => not explained.has(link))

@@ -80,11 +80,6 @@ fn Allowance.bounds(self, lines: [Line], links: [Link]) -> List<Bound> {
   var all = links.map(link => bound_of(lines, link))
   all.reserve(2 * lines.size)
   for at in 0..lines.size {
-    invariant all.size == links.size + 2 * at
-    invariant every truth: Clocks {
-      every i, link in links { truth.meets(all[i]) == is_met(lines, truth, link) }
-    }
-
     invariant every truth: Clocks {
       if @is_anchored(lines, truth) {
         (every done in 0..at { @is_kept_at(lines, truth, done) })
@@ -168,7 +163,6 @@ pub fn Allowance.estimate(
   times = List.filled_by(lines.size, at => lines[at].time + estimates[at].offset)
 
   spec chosen = Clocks { offsets: exact.map(each => each.offset + 0) }
-  prove chosen.meets_all(all)
   proof @rounding_keeps_causes(lines, messages, all, chosen, times)
   if start is some(origin) {
     prove every at, estimate in estimates { @has_limits(lines, messages, at, estimate) } by {

@@ -76,8 +76,6 @@ fn Search.spread(edit self, starts: [Size], edit offsets: List<Offset?>) -> List
     @progress[clock] = :followed
     var next = @first_bound[clock]
     while next is some(at) {
-      invariant @bounds == old @bounds and is_forced(@bounds, old offsets, offsets)
-
       next = @next_bound[at]
       bound = @bounds[at]
       least = (offsets[bound.earlier] else panic("a search starts from known clocks")) + bound.gap

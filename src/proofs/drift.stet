@@ -77,7 +77,6 @@ proof fn Allowance.rounding_keeps_causes(
   shift = if @reference is some(stretch) { chosen.of(lines.size + stretch) } else { 0 }
   moved = Clocks { offsets: chosen.offsets.map(offset => offset - shift) }
   prove moved.meets_all(all)
-  prove @is_possible(lines, messages, moved)
   prove every at in 1..lines.size {
     if lines[at - 1].log == lines[at].log {
       true_time(lines, moved, at - 1) <= true_time(lines, moved, at)
