@@ -772,3 +772,15 @@ test "no drift mends a contradiction of order, even behind one of times" with sc
     expect output.ends_with("\n# No drift up to 100000 fits these logs.\n")
   })
 }
+
+test "the largest times don't overflow with the largest drift" with scenarios {
+  with_tool(() => {
+    most = Int.max_value()
+    write_file("a", "t={most} event=send id=x\n")
+    write_file("b", "t=0 event=recv id=x\nt={most}\nt=0 event=recv id=x\nt={most}\n")
+
+    // That's 2.8 times the largest, since each of b's clocks may have run a tenth too fast.
+    expect run_command("a b --drift 100000").stdout
+      .ends_with("at=25825441703193372260 uncertainty=unbounded stretch=b#2 line=4 | t={most}\n")
+  })
+}
