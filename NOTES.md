@@ -25,6 +25,7 @@ These hold with any `--drift`, and with none.
 - With `--drift`, the reference's offset is always 0. Any other stretch's, placed or not, may change
   by PPM millionths of the time between two of its lines, or between its startup and a line. The
   table's `min` and `max` cover its lines, and not its startup.
+- PPM may have a sign or leading zeros, as in `+020`. If `--drift` is given twice, the last one counts.
 - Fractions are exact until they're printed. So a line that lacks a limit sits against the exact times
   of the others. But lines with the same `at` are tied, whatever their fractions, and causes go first.
 - Reboots narrow the limits too, counting the length of any unplaced stretch in between, but only

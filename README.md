@@ -71,10 +71,44 @@ listened, so nothing limits how late his lines were.
 
 The range can be trusted only if the clocks don't drift, and the logs are split at just their real
 reboots. Drift, or a line that's out of order by more than a hundredth, can make it wrong with no
-warning.
+warning. Real clocks do drift, so for a trial of more than a minute or so, use `--drift`.
 
 The largest group of stretches that messages join is merged, on the clock of its first stretch.
 `--reference amy.log#3` uses that stretch's clock and group instead.
+
+## Clocks that drift
+
+    ../tmp/main --drift 100 base.log amy.log bob.log
+
+lets every clock but the reference's gain or lose up to 100 parts in a million against it, at a rate
+that may change. PPM is a whole number from 0 to 100000. In part, it prints
+
+    # Stretches. Merged times are in ms on the clock of base.log#1. The others may drift by 100 ppm.
+    stretch=amy.log#1 lines=1-4 first_offset=40000 last_offset=40000 min=39977 max=40023 uncertainty=23
+
+    # Merged log
+    at=40000 uncertainty=23 stretch=amy.log#1 line=1 | t=0 event=boot
+    at=60020 uncertainty=21 stretch=amy.log#1 line=2 | t=20020 event=recv id=job1
+
+Each line now has its own earliest and latest possible time. `at` is halfway between them, and
+`uncertainty` is the distance to the farther one, rounded up. It grows with the time from the nearest
+messages. A line that lacks a limit sits as close as it can to those placed before it, with
+`uncertainty=unbounded`.
+
+In the table, `first_offset` and `last_offset` are `at` less `t` for the stretch's first and last
+lines. `min` and `max` are the least and greatest offset that any of its lines could have, and
+`uncertainty` is its lines' largest.
+
+**To choose PPM,** add the tolerance of the reference's crystal to that of the worst other one, since
+one may run fast while the other runs slow. Take them from the data sheets, with temperature and age,
+and round up. Two crystals that are each within 20 ppm can part by just over 40, so use `--drift 50`.
+Too large a PPM only makes the uncertainties larger.
+
+*The limits:*
+- Too small a PPM can give too small an uncertainty, with no warning. The logs only show drift that's
+  more than their messages' delays, and none after the last message.
+- Logged times are taken as exact, though they're whole milliseconds. So a message that takes under a
+  millisecond can seem a contradiction, with `--drift` or without.
 
 ## Contradictions
 
@@ -91,6 +125,24 @@ prints
     stretch=base.log#1 line=4 | t=75030 event=recv id=hello
 
     # There may be other contradictions behind these.
+
+and suggests `--drift` on standard error. With `--drift 100`, it prints
+
+    # Contradiction. No clocks that drift by 100 ppm fit all of these, and they miss by 49 ms.
+    # A message:
+    stretch=base.log#1 line=1 | t=60000 event=send id=job1 to=amy shelf=A4
+    stretch=drifting.log#1 line=1 | t=20020 event=recv id=job1
+    # A message:
+    stretch=drifting.log#1 line=3 | t=35100 event=send id=hello
+    stretch=base.log#1 line=4 | t=75030 event=recv id=hello
+
+    # There may be other contradictions behind these.
+    # These logs fit with --drift 3316.
+
+The last line gives the least PPM that merges with this reference, or else is `# No drift up to 100000
+fits these logs.` If it's far more than your crystals could drift, suspect a message. A larger
+`--drift` then clears away the small misses, and leaves the bad one. Don't take that least PPM for the
+real drift, which may be more.
 
 The exit code is 0 if the logs fit together, even with unplaced stretches, 1 for a contradiction,
 2 for bad input, and 3 if output was lost. Warnings go to standard error, and never change the exit
@@ -114,22 +166,31 @@ code. [NOTES.md](NOTES.md) has the finer rules.
   always go together.
 - The reference is the stretch that was asked for, or else the first of the largest group. There's
   none only if no message joins two stretches, and one is refused just if it's alone.
-- If each split is a real reboot, and each stretch's clock differs from the reference's by a fixed
+- Without `--drift`, if each split is a real reboot, and each stretch's clock differs from the reference's by a fixed
   whole number of milliseconds, that number is from `min` to `max`, and within `uncertainty` of the
   offset.
 - No narrower range is sure: each number from `min` to `max` fits all the messages and reboots, with
   some offsets for the other stretches. `uncertainty` is the distance to the farther limit.
+- With `--drift`, if each split is a real reboot, and no offset changes by more than PPM allows from
+  a startup to its first line or from one line to the next, each merged line's true time is within its
+  `uncertainty` of `at`. No smaller whole number is sure. Each line's limits are likewise sure, and the
+  closest whole numbers that are. The proof counts true times in halves of a nanosecond.
+- The rules above on order, on which lines are merged and on the reference hold at any drift.
 
 Each step is proved for whatever the step before it gives. The proofs say nothing of a run that
 crashes or never ends, except that finding the keys in one line does neither.
 
 **Checked on every run:** before the logs are called contradictory, a proved check confirms that no
-offsets fit the messages and reboots to be shown, or that they form a circle which no order fits. If
-it didn't, the program would crash and not blame the logs.
+offsets, or with `--drift` no clocks within PPM, fit the messages and reboots to be shown, or that they
+form a circle which no order fits. If it didn't, the program would crash and not blame the logs. The
+same check rules out every drift below the one on the last line, or all of them if it says none fits.
 
 **Only tested:**
 - Finding `t`, `event` and `id` in a line, and which lines can't be read.
-- That the offset is halfway between its limits, and so is 0 for the reference.
+- That the offset is halfway between its limits, and so is 0 for the reference, and where a line that
+  lacks a limit sits.
+- With `--drift`: the table's figures for each stretch, that the drift on a contradiction's last
+  line does merge, and that `--drift 0` gives the same rows as no option.
 - The stretches' names, the command line, that no file is read twice, and that main passes each
   step's result to the next.
 - The printing, with the numbers in a contradiction, and the warnings.
@@ -137,9 +198,11 @@ it didn't, the program would crash and not blame the logs.
 - That contradictions share no message, and that the program finishes without a crash.
 
 The tests compare the output with a slow model on generated trials, which have reboots, retries,
-reused identifiers, faulty clocks and lines that are out of order or cut short, with and without
-`--reference`.
+reused identifiers, faulty or wandering clocks and lines that are out of order or cut short, with and
+without `--reference` and `--drift`. A script compares a million merged lines with their true times.
 
 The logs are held in memory. A million lines from 200 robots with 2,500 reboots take under two seconds
-and 220 MB. The worst case that was tried is a single chain of messages through 50,000 reboots, which
-takes 30 s.
+and 240 MB. With `--drift` they take under three seconds and 460 MB, or about eight seconds if there's a
+contradiction, since the least drift takes a search for each guess. The worst that were tried, with
+chains of 2,000 robots or 200,000 reboots among them, took 5 s to merge with `--drift`, and 12 s to
+report a contradiction.
