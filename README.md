@@ -169,7 +169,7 @@ code. [NOTES.md](NOTES.md) has the finer rules.
 - Without `--drift`, if each split is a real reboot, and each stretch's clock differs from the reference's by a fixed
   whole number of milliseconds, that number is from `min` to `max`, and within `uncertainty` of the
   offset.
-- No narrower range is sure: each number from `min` to `max` fits all the messages and reboots, with
+  No narrower range is sure: each number from `min` to `max` fits all the messages and reboots, with
   some offsets for the other stretches. `uncertainty` is the distance to the farther limit.
 - With `--drift`, if each split is a real reboot, and no offset changes by more than PPM allows from
   a startup to its first line or from one line to the next, each merged line's true time is within its
