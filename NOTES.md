@@ -4,7 +4,7 @@
 None.
 
 ## Rules that must always hold
-These hold with any `--drift`, and with none.
+These hold with any `--drift` or `--zero`, and with none.
 1. In the merged log, no message is received before it was sent, by time or by position. If its
    identifier is sent again, that means its first send.
 2. Each robot's lines keep their order, across its reboots too.
@@ -12,19 +12,27 @@ These hold with any `--drift`, and with none.
 4. A stretch is merged only if a chain of messages joins it to the others, and otherwise is unplaced.
 5. The uncertainty is honest. If no clock drifts by more than is allowed, the true offset is in the
    range shown, each merged line's true time is within its `uncertainty` of `at`, and no narrower
-   range or smaller whole number is sure.
+   range or smaller whole number is sure. With `--zero`, true times count from when the chosen line
+   was really written.
 6. Logs are called contradictory only if no such clocks and order fit them, and the messages shown
    are enough to see why.
 7. A line that's out of order never makes a reboot.
 8. A line that's cut short never changes any other line's time, range or place.
+9. The line that `--zero` chooses has `at=0`. A valid `--zero` never changes which lines are merged,
+   or whether the logs contradict each other.
 
 ## Other rules
 - Where both limits are known, the offset is halfway between them, to the nearest ms, with a half
   going down. Otherwise the stretch sits as close as it can to those placed before it, as if its
   quickest message took no time. With `--drift`, this goes for each line by itself.
-- With `--drift`, the reference's offset is always 0. Any other stretch's, placed or not, may change
-  by PPM millionths of the time between two of its lines, or between its startup and a line. The
-  table's `min` and `max` cover its lines, and not its startup.
+- With `--drift`, the reference's offset never changes, and is 0 without `--zero`. Any other
+  stretch's, placed or not, may change by PPM millionths of the time between two of its lines, or
+  between its startup and a line. The table's `min` and `max` cover its lines, and not its startup.
+- With `--zero`, the limits are worked out from the chosen line, which is placed first, since rule 5
+  would break if the times were only moved. So the reference may be uncertain or unbounded, and lines
+  whose order the logs don't settle may change places. The reference is still the clock that can't drift.
+- `--zero`'s LINE follows the last colon, and may have leading zeros but no sign. Its form and its LOG
+  are checked before any log is read, and its line only once the logs and `--reference` are found good.
 - PPM may have a sign or leading zeros, as in `+020`. If `--drift` is given twice, the last one counts.
 - Fractions are exact until they're printed. So a line that lacks a limit sits against the exact times
   of the others. But lines with the same `at` are tied, whatever their fractions, and causes go first.
