@@ -1,5 +1,5 @@
 // Aligns a trial's clocks and merges its lines, or finds the messages that contradict each other.
-import ./bounds { Clocks, Estimate, Offset }
+import ./bounds { Anchor, Clocks, Estimate, Offset }
 import ./drift { Allowance, Ppm }
 import ./groups { Groups, group_size, has_chain, has_partner }
 import ./links { Link }
@@ -314,7 +314,7 @@ fn estimate_offsets(
     truth.meets_all(strongest) == links.is_possible(lines, messages, truth)
   }
 
-  estimates = bounds.estimate(strongest, count, reference)
+  estimates = bounds.estimate(strongest, count, reference.map(clock => Anchor { clock }))
   times = lines.map(line => line.time + estimates[line.stretch].offset)
 
   // The chosen offsets meet the bounds too, so they're among those that the logs allow.

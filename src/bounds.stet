@@ -15,6 +15,9 @@ pub data Loop { steps: List<Size> }
 // A limit is none if the bounds set none.
 pub data Estimate { offset: Offset, low: Offset?, high: Offset? }
 
+// The one clock whose offset is given. The others' are worked out from it.
+pub data Anchor { clock: Size, offset: Offset = 0 }
+
 pub spec fn Bound.is_met_by(self, offsets: [Offset]) -> Bool {
   @earlier < offsets.size and @later < offsets.size and offsets[@later] >= offsets[@earlier] + @gap
 }
@@ -43,6 +46,8 @@ pub spec fn Clocks.meets(self, bound: Bound) -> Bool {
 pub spec fn Clocks.meets_all(self, bounds: [Bound]) -> Bool {
   every bound in bounds { @meets(bound) }
 }
+
+pub spec fn Clocks.holds(self, anchor: Anchor) -> Bool { @of(anchor.clock) == anchor.offset }
 
 spec fn Clocks.is_above(self, lows: [Offset?]) -> Bool {
   every clock in 0..lows.size {
@@ -75,12 +80,12 @@ spec fn is_between(low: Offset?, offset: Int, high: Offset?) -> Bool {
 
 pub spec fn Estimate.allows(self, offset: Int) -> Bool { is_between(@low, offset, @high) }
 
-// Whether some offsets meet the bounds, and put the clock this far after the reference.
-pub spec fn can_be_at(bounds: [Bound], reference: Int, clock: Int, offset: Int) -> Bool {
+// Whether some offsets meet the bounds and the anchor, and give the clock this one.
+pub spec fn can_be_at(bounds: [Bound], anchor: Anchor, clock: Int, offset: Int) -> Bool {
   opaque
 
   any truth: Clocks {
-    truth.meets_all(bounds) and truth.of(reference) == 0 and truth.of(clock) == offset
+    truth.meets_all(bounds) and truth.holds(anchor) and truth.of(clock) == offset
   }
 }
 
@@ -171,50 +176,55 @@ fn is_impossible(steps: [Bound]) -> Bool {
   clock == first.earlier and total > 0
 }
 
-// Estimates each clock's offset, given that the reference's is zero. The bounds can't conflict.
-pub fn estimate(bounds: [Bound], clocks: Size, reference: Size?) -> List<Estimate> {
+// Estimates each clock's offset, given the anchor's. The bounds can't conflict.
+pub fn estimate(bounds: [Bound], clocks: Size, anchor: Anchor?) -> List<Estimate> {
   claim result.size == clocks
+  claim if anchor is some(given) {
+    given.clock < clocks and result[given.clock].offset == given.offset
+  }
+
   claim every bound in bounds { bound.is_met_by(result.map(each => each.offset)) }
   claim every truth: Clocks {
-    if truth.meets_all(bounds) and reference is some(clock) and truth.of(clock) == 0 {
+    if truth.meets_all(bounds) and anchor is some(given) and truth.holds(given) {
       truth.is_within(result)
     }
   }
 
   claim every found in result {
-    if reference is not none and found.low is some(low) and found.high is some(high) { low <= high }
+    if anchor is not none and found.low is some(low) and found.high is some(high) { low <= high }
   }
 
   // No narrower limits are sure, since a clock could be anywhere between them.
-  claim if reference is some(first) {
+  claim if anchor is some(given) {
     every clock in 0..clocks {
       every offset: Offset {
-        if result[clock].allows(offset) { can_be_at(bounds, first, clock, offset) }
+        if result[clock].allows(offset) { can_be_at(bounds, given, clock, offset) }
       }
     }
   }
 
   var known = List<Offset?>.filled(clocks, none)
-  if reference is some(clock) { known[clock] = 0 }
+  if anchor is some(given) { known[given.clock] = given.offset }
   lows = lowest(bounds, known)
   highs = highest(bounds, known)
 
   // The lows meet the bounds together, and so do the highs, so the points halfway between do too.
   middles = List<Offset?>.filled_by(clocks, clock => halfway(lows[clock], highs[clock]))
   offsets = fill_in(bounds, middles)
-  if reference is some(first) {
-    // The chosen offsets, moved to put the reference at zero, are between the limits.
-    spec moved = Clocks { offsets: offsets.map(offset => offset - offsets[first]) }
-    prove moved.meets_all(bounds) and moved.is_above(known) and moved.is_below(known)
-    prove moved.is_above(lows) and moved.is_below(highs)
+  if anchor is some(given) {
+    if offsets[given.clock] != given.offset { panic("filling in leaves the known offsets alone") }
 
-    proof reference_stays_at_zero(bounds, offsets, known, lows, first)
+    // The chosen offsets are between the limits.
+    spec chosen = Clocks { offsets: offsets.map(offset => offset + 0) }
+    prove chosen.meets_all(bounds) and chosen.is_above(known) and chosen.is_below(known)
+    prove chosen.is_above(lows) and chosen.is_below(highs)
+
     prove every clock in 0..clocks {
       every offset: Offset {
-        if is_between(lows[clock], offset, highs[clock]) { can_be_at(bounds, first, clock, offset) }
+        if is_between(lows[clock], offset, highs[clock]) { can_be_at(bounds, given, clock, offset) }
       }
     } by {
-      limits_are_reached(bounds, offsets, lows, highs, first, clock, offset)
+      limits_are_reached(bounds, offsets, lows, highs, given, clock, offset)
     }
   }
 

@@ -52,7 +52,8 @@ test "finds offsets that meet the bounds, or a loop that shows why there are non
   }
 
   expect searched is none
-  offsets = estimate(bounds, clock_count, reference).map(each => each.offset)
+  anchor = reference.map(clock => Anchor { clock })
+  offsets = estimate(bounds, clock_count, anchor).map(each => each.offset)
   for bound in bounds {
     expect offsets[bound.later] >= offsets[bound.earlier] + bound.gap
   }
@@ -61,6 +62,7 @@ test "finds offsets that meet the bounds, or a loop that shows why there are non
 test "the limits are exact, and the offset is halfway between them" (
   small: List<SmallBound>,
   reference: SmallClock,
+  offset: Int,
 ) {
   var bounds = List<Bound>()
   for bound in widened(small) {
@@ -68,9 +70,9 @@ test "the limits are exact, and the offset is halfway between them" (
   }
 
   gaps = longest_gaps(bounds)
-  for clock, found in estimate(bounds, clock_count, reference) {
-    expect found.low == gaps[reference][clock]
-    expect found.high == gaps[clock][reference].map(gap => -gap)
+  for clock, found in estimate(bounds, clock_count, Anchor { clock: reference, offset }) {
+    expect found.low == gaps[reference][clock].map(gap => offset + gap)
+    expect found.high == gaps[clock][reference].map(gap => offset - gap)
     if found.low is some(low) and found.high is some(high) {
       expect (high - found.offset) - (found.offset - low) is 0 | 1
       expect found.uncertainty() == high - found.offset
@@ -86,7 +88,7 @@ test "a clock that's bounded on one side or by neither sits against its neighbor
     Bound { earlier: 2, later: 1, gap: 30 },
     Bound { earlier: 3, later: 0, gap: -7 },
   ]
-  expect estimate(bounds, 4, 0) == [
+  expect estimate(bounds, 4, Anchor { clock: 0 }) == [
     Estimate { offset: 0, low: 0, high: 0 },
     Estimate { offset: 100, low: 100, high: none },
     Estimate { offset: 70, low: none, high: none },
@@ -96,14 +98,17 @@ test "a clock that's bounded on one side or by neither sits against its neighbor
 
 test "a loop whose gaps add up to zero can be met, and one millisecond more can't" {
   there = Bound { earlier: 0, later: 1, gap: 5 }
-  expect estimate([there, Bound { earlier: 1, later: 0, gap: -5 }], 2, 0)[1].offset == 5
+  expect estimate([there, Bound { earlier: 1, later: 0, gap: -5 }], 2, Anchor {
+    clock: 0,
+  })[1].offset == 5
+
   expect conflict([there, Bound { earlier: 1, later: 0, gap: -4 }], 2) is not none
 }
 
 test "gaps may add up to more than an Int holds" {
   gap = Offset(Int.max_value())
   bounds = [Bound { earlier: 1, later: 2, gap }, Bound { earlier: 0, later: 1, gap }]
-  expect estimate(bounds, 3, 0).map(each => each.offset) == [0, gap, 2 * gap]
+  expect estimate(bounds, 3, Anchor { clock: 0 }).map(each => each.offset) == [0, gap, 2 * gap]
 }
 
 // Fills in by sweeps alone, with time running forward and backward in turn.

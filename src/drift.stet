@@ -1,6 +1,6 @@
 // Bounds the offsets of clocks that drift. Each line then has an offset of its own, and so does
 // each startup. These are the *points*, and `bounds` takes each for a clock.
-import ./bounds { Bound, Clocks, Estimate, Offset }
+import ./bounds { Anchor, Bound, Clocks, Estimate, Offset }
 import ./links { Link }
 import ./messages { Message }
 import ./order
@@ -157,16 +157,16 @@ pub fn Allowance.estimate(
   all = @bounds(lines, links.all(lines, messages))
   prove @is_stated_by(lines, messages, all)
 
-  start = @reference.map(stretch => startup(lines, stretch))
-  exact = bounds.estimate(all, point_count(trial), start)
+  anchor = @reference.map(stretch => Anchor { clock: startup(lines, stretch) })
+  exact = bounds.estimate(all, point_count(trial), anchor)
   estimates = exact[..lines.size].map(rounded)
   times = List.filled_by(lines.size, at => lines[at].time + estimates[at].offset)
 
   spec chosen = Clocks { offsets: exact.map(each => each.offset + 0) }
   proof @rounding_keeps_causes(lines, messages, all, chosen, times)
-  if start is some(origin) {
+  if anchor is some(given) {
     prove every at, estimate in estimates { @has_limits(lines, messages, at, estimate) } by {
-      @limits_round_outward(lines, messages, all, origin, at, exact[at], estimate)
+      @limits_round_outward(lines, messages, all, given, at, exact[at], estimate)
     }
   }
 

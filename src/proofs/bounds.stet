@@ -33,57 +33,32 @@ spec fn Clocks.held_below(self, highs: [Offset?], shift: Int) -> Clocks {
   }
 }
 
-// Any solution can be moved to put the reference at zero, so its lower limit is no more than that.
-proof fn reference_stays_at_zero(
-  bounds: [Bound],
-  solution: [Offset],
-  known: [Offset?],
-  lows: [Offset?],
-  reference: Int,
-) {
-  require 0 <= reference < solution.size, known.size == solution.size, lows.size == solution.size
-  require every bound in bounds { bound.is_met_by(solution) }
-  require every clock in 0..known.size {
-    if known[clock] is some(given) { clock == reference and given == 0 }
-  }
-
-  require every truth: Clocks {
-    if truth.meets_all(bounds) and truth.is_above(known) { truth.is_above(lows) }
-  }
-
-  claim if lows[reference] is some(low) { low <= 0 }
-
-  moved = Clocks { offsets: solution.map(offset => offset - solution[reference]) }
-  prove moved.meets_all(bounds)
-  prove moved.is_above(known)
-  prove moved.is_above(lows)
-}
-
 // Moves a solution so that the clock is at the offset, and then holds every clock within its
-// limits. That puts the reference back at zero, leaves the clock where it is, and breaks no bound.
+// limits. That puts the anchor back in its place, leaves the clock where it is, and breaks no
+// bound.
 proof fn limits_are_reached(
   bounds: [Bound],
   solution: [Offset],
   lows: [Offset?],
   highs: [Offset?],
-  reference: Int,
+  anchor: Anchor,
   clock: Int,
   offset: Int,
 ) {
   require lows.size == solution.size, highs.size == solution.size
-  require 0 <= reference < solution.size, 0 <= clock < solution.size
+  require anchor.clock < solution.size, 0 <= clock < solution.size
   require every bound in bounds {
     bound.is_met_by(solution) and bound.is_met_if_known(lows) and bound.is_met_if_end_known(highs)
   }
 
-  require lows[reference] == 0, highs[reference] is some(most) and most <= 0
+  require lows[anchor.clock] == anchor.offset, highs[anchor.clock] == anchor.offset
   require is_between(lows[clock], offset, highs[clock])
-  claim can_be_at(bounds, reference, clock, offset)
+  claim can_be_at(bounds, anchor, clock, offset)
 
   start = Clocks { offsets: solution.map(each => each + 0) }
   prove start.meets_all(bounds)
   raised = start.held_below(highs, offset - start.of(clock))
   prove raised.meets_all(bounds)
   lowered = raised.held_above(lows, 0)
-  prove lowered.meets_all(bounds) and lowered.of(reference) == 0 and lowered.of(clock) == offset
+  prove lowered.meets_all(bounds) and lowered.holds(anchor) and lowered.of(clock) == offset
 }

@@ -14,12 +14,14 @@ proof fn Allowance.limits_round_outward(
   lines: [Line],
   messages: [Message],
   all: [Bound],
-  start: Int,
+  anchor: Anchor,
   at: Int,
   exact: Estimate,
   estimate: Estimate,
 ) {
-  require @reference is some(stretch) and start == lines.size + stretch
+  require @reference is some(stretch)
+    and anchor.clock == lines.size + stretch
+    and anchor.offset == 0
   require @is_stated_by(lines, messages, all), is_rounded(exact, estimate)
   require if exact.low is some(low) and exact.high is some(high) { low <= high }
   require every truth: Clocks {
@@ -27,15 +29,15 @@ proof fn Allowance.limits_round_outward(
   }
 
   require every offset: Offset {
-    if exact.allows(offset) { bounds.can_be_at(all, start, at, offset) }
+    if exact.allows(offset) { bounds.can_be_at(all, anchor, at, offset) }
   }
 
   claim @has_limits(lines, messages, at, estimate)
 
   below = Int.min_value() * ticks_per_ms - 1
   above = Int.max_value() * ticks_per_ms + 1
-  prove bounds.can_be_at(all, start, at, exact.low else min(exact.high else below, below))
-  prove bounds.can_be_at(all, start, at, exact.high else max(exact.low else above, above))
+  prove bounds.can_be_at(all, anchor, at, exact.low else min(exact.high else below, below))
+  prove bounds.can_be_at(all, anchor, at, exact.high else max(exact.low else above, above))
 }
 
 pub proof fn Allowance.uncertainty_is_least(
