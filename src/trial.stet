@@ -53,6 +53,14 @@ spec fn are_reboots_clear(lines: [Line]) -> Bool {
 
 pub data BadLine { log: Size, number: Size, problem: fields.Problem }
 
+// Why a log's line is in no stretch.
+pub table NoLine | message: Str {
+  before_start   | "is before the log's first line, which is 1"
+  skipped        | "is blank or a comment"
+  cut_short      | "is cut short, so it isn't merged"
+  past_end       | "is past the log's end"
+}
+
 pub fn Trial.read(logs: [Log]) -> Trial {
   // No line is lost, but for blanks, comments and those that are cut short.
   claim if succeeds {
@@ -103,7 +111,7 @@ pub fn Trial.read(logs: [Log]) -> Trial {
     invariant are_set_aside(logs, log, cut_lines)
 
     var number = 0, startups = 0
-    contents = source.contents.strip_prefix(byte_order_mark) else source.contents[..]
+    contents = source.body()
     for raw in contents.split('\n') {
       invariant 0 <= number <= rows_of(source).size
         and _rest.remaining() == rows_of(source)[number..]
@@ -152,6 +160,28 @@ pub fn Trial.read(logs: [Log]) -> Trial {
   }
 
   Trial { lines, stretches, cut_lines }
+}
+
+// Returns the index of the line with this number. `logs` are those that the trial was read from.
+pub fn Trial.find_line(self, logs: [Log], log: Size, number: Size) -> Size {
+  claim succeeds == any line in @lines { line.log == log and line.number == number }
+  claim if succeeds {
+    @lines.get(result) is some(line) and line.log == log and line.number == number
+  }
+
+  if @lines.find_where(line => line.log == log and line.number == number) is some(at) { return at }
+  if number == 0 { fail NoLine.before_start }
+  if number > logs[log].line_count() { fail NoLine.past_end }
+  if @cut_lines.any(cut => cut.log == log and cut.number == number) { fail NoLine.cut_short }
+  fail NoLine.skipped
+}
+
+fn Log.body(self) -> [u8] { @contents.strip_prefix(byte_order_mark) else @contents[..] }
+
+// The last LF ends a line, and doesn't start another.
+fn Log.line_count(self) -> Int {
+  body = @body()
+  body.count(byte => byte == '\n') + if body.is_empty() or body.ends_with("\n") { 0 } else { 1 }
 }
 
 // Two threads may log a little out of order, while a reboot takes the time back much further.

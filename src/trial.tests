@@ -92,3 +92,23 @@ test "however its lines end, a log is read whole or refused" (rows: List<(Row, E
     expect line.time == 7 and line.event == if written[at] == :send { :send("x") } else { :other }
   }
 }
+
+fn find_in(texts: [Str], log: Size, number: Size) -> Size {
+  logs = logs_of(texts)
+  Trial.read(logs).find_line(logs, log, number)
+}
+
+test "a line is found by its number in its own file, or else the reason is given" {
+  texts = ["t=1\nt=2\nt=3\nt=4\nt=5\nt=6", "# b\nt=5\n\nt=1\nt="]
+  expect find_in(texts, 0, 6) == 5 and find_in(texts, 1, 2) == 6 and find_in(texts, 1, 4) == 7
+  expect find_in(texts, 1, 0) fails NoLine.before_start
+  expect find_in(texts, 1, each(1, 3)) fails NoLine.skipped
+  expect find_in(texts, 1, 5) fails NoLine.cut_short
+  expect find_in(texts, 1, 6) fails NoLine.past_end
+}
+
+test "no blank line follows a log's last LF" {
+  expect find_in([each("t=1", "t=1\n", "t=1\r\n")], 0, 2) fails NoLine.past_end
+  expect find_in([each("t=1\n\n", "t=1\n ", "t=1\n#")], 0, 2) fails NoLine.skipped
+  expect find_in([each("", "\u{feff}")], 0, 1) fails NoLine.past_end
+}
