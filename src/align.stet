@@ -12,6 +12,7 @@ const max_contradictions_shown = 10
 
 pub data Alignment {
   reference: Size?,           // the stretch whose clock the merged log uses
+  zero: Size?,                // the line that merged times count from, if that was given
   ppm: Ppm?,                  // how far the other clocks may drift, if that was given
   estimates: List<Estimate>,  // for each stretch, or with a ppm for each line
   times: List<Offset>,        // the merged time of each line, though an unplaced one's says little
@@ -28,11 +29,15 @@ pub type Contradiction =
 // The stretch that was asked for as the reference exchanged no message with another.
 pub data LoneReference { stretch: Size }
 
+// The line that was asked for as time 0 wouldn't be merged.
+pub data UnplacedZero { line: Size }
+
 pub fn align(
   trial: Trial,
   messages: [Message],
   wanted_reference: Size?,
   ppm: Ppm? = none,
+  zero: Size? = none,
 ) -> Alignment {
   // No message is received before it's sent, and no robot's line passes an earlier one.
   claim if succeeds {
@@ -52,6 +57,9 @@ pub fn align(
     }
   }
 
+  // The line that time counts from is merged, at 0.
+  claim if succeeds and zero is some(at) { result.merged.has(at) and result.times[at] == 0 }
+
   claim if succeeds and ppm is none {
     are_times_offset(trial.lines, result.estimates, result.times)
   }
@@ -62,7 +70,8 @@ pub fn align(
   // However the clocks really stood, each offset is within its limits.
   claim if succeeds and ppm is none and result.reference is some(reference) {
     every truth: Clocks {
-      if links.is_possible(trial.lines, messages, truth) and truth.of(reference) == 0 {
+      if links.is_possible(trial.lines, messages, truth)
+          and starts_at_zero(trial.lines, reference, zero, truth) {
         truth.is_within(result.estimates)
       }
     }
@@ -70,7 +79,7 @@ pub fn align(
 
   // No narrower limits are sure: the clocks could have stood anywhere between them.
   claim if succeeds and ppm is none and result.reference is some(reference) {
-    are_limits_tight(trial.lines, messages, reference, result.estimates)
+    are_limits_tight(trial.lines, messages, reference, zero, result.estimates)
   }
 
   // With drift, each line's true time is within its uncertainty, and no smaller number is sure.
@@ -79,12 +88,13 @@ pub fn align(
       trial.lines,
       messages,
       Allowance { ppm: most, reference: result.reference },
+      zero,
       result.estimates,
       result.times,
     )
   }
 
-  claim if succeeds { result.ppm == ppm }
+  claim if succeeds { result.ppm == ppm and result.zero == zero }
 
   // Each line is either merged or unplaced, once.
   claim if succeeds {
@@ -129,6 +139,22 @@ pub fn align(
   claim (fails LoneReference { .. })
     == (wanted_reference is some(stretch) and not has_partner(trial.lines, messages, stretch))
 
+  // Time 0 is refused only if its line is unplaced, and then even if the logs contradict each
+  // other.
+  claim if fails UnplacedZero { line } {
+    zero == line and any reference: Size? {
+      is_right_reference(trial, messages, wanted_reference, reference)
+        and not is_joined(trial.lines, messages, reference, line)
+    }
+  }
+
+  claim if fails Contradiction(_) and zero is some(at) {
+    any reference: Size? {
+      is_right_reference(trial, messages, wanted_reference, reference)
+        and is_joined(trial.lines, messages, reference, at)
+    }
+  }
+
   // Logs that real clocks could have written are never blamed for their times.
   claim if fails Contradiction.timing(_) {
     ppm is none and every truth: Clocks { not links.is_possible(trial.lines, messages, truth) }
@@ -155,9 +181,11 @@ pub fn align(
 
   lines = trial.lines
   (reference, is_placed) = place(trial, messages, wanted_reference)
+  if zero is some(at) and not is_placed[lines[at].stretch] { fail UnplacedZero { line: at } }
+
   (estimates, times) = match ppm {
-    none => estimate_offsets(trial, messages, reference)
-    some(most) => estimate_drifting(trial, messages, Allowance { ppm: most, reference })
+    none => estimate_offsets(trial, messages, reference, zero)
+    some(most) => estimate_drifting(trial, messages, Allowance { ppm: most, reference }, zero)
   }
 
   by_time = order.by_time(lines, messages, times) catch circle {
@@ -167,7 +195,7 @@ pub fn align(
   merged = by_time.filter(at => is_placed[lines[at].stretch])
   unplaced =
     List<Size>.filled_by(lines.size, at => at).filter(at => not is_placed[lines[at].stretch])
-  Alignment { reference, ppm, estimates, times, is_placed, merged, unplaced }
+  Alignment { reference, zero, ppm, estimates, times, is_placed, merged, unplaced }
 }
 
 // The least drift with which `align` merges the logs, or none if there's no such drift.
@@ -196,6 +224,19 @@ spec fn are_times_offset(lines: [Line], estimates: [Estimate], times: [Offset]) 
   times.size == lines.size and every at, line in lines {
     estimates.get(line.stretch) is some(estimate) and times[at] == line.time + estimate.offset
   }
+}
+
+// Whether these offsets put time 0 at the line `zero`, or else at the reference's startup.
+spec fn starts_at_zero(lines: [Line], reference: Int, zero: Size?, truth: Clocks) -> Bool {
+  at = zero else return truth.of(reference) == 0
+  lines.get(at) is some(line) and line.time + truth.of(line.stretch) == 0
+}
+
+// Whether a chain of messages joins the line's stretch to the reference.
+spec fn is_joined(lines: [Line], messages: [Message], reference: Size?, at: Int) -> Bool {
+  reference is some(first)
+    and lines.get(at) is some(line)
+    and has_chain(lines, messages, first, line.stretch)
 }
 
 spec fn follows_chains(
@@ -260,6 +301,7 @@ spec fn are_limits_tight(
   lines: [Line],
   messages: [Message],
   reference: Int,
+  zero: Size?,
   estimates: [Estimate],
 ) -> Bool {
   opaque
@@ -267,7 +309,11 @@ spec fn are_limits_tight(
   every stretch in 0..estimates.size {
     every offset: bounds.Offset {
       if estimates[stretch].allows(offset) {
-        links.can_start_at(lines, messages, reference, stretch, offset)
+        any truth: Clocks {
+          links.is_possible(lines, messages, truth)
+            and starts_at_zero(lines, reference, zero, truth)
+            and truth.of(stretch) == offset
+        }
       }
     }
   }
@@ -279,21 +325,24 @@ fn estimate_offsets(
   trial: Trial,
   messages: [Message],
   reference: Size?,
+  zero: Size?,
 ) -> (List<Estimate>, List<Offset>) {
+  claim if succeeds and zero is some(at) { result.1.get(at) == 0 }
   claim if succeeds { result.0.size == trial.stretches.size }
   claim if succeeds { are_times_offset(trial.lines, result.0, result.1) }
   claim if succeeds { order.keeps_causes(trial.lines, messages, result.1) }
 
   claim if succeeds and reference is some(first) {
     every truth: Clocks {
-      if links.is_possible(trial.lines, messages, truth) and truth.of(first) == 0 {
+      if links.is_possible(trial.lines, messages, truth)
+          and starts_at_zero(trial.lines, first, zero, truth) {
         truth.is_within(result.0)
       }
     }
   }
 
   claim if succeeds and reference is some(first) {
-    are_limits_tight(trial.lines, messages, first, result.0)
+    are_limits_tight(trial.lines, messages, first, zero, result.0)
   }
 
   claim if fails {
@@ -314,7 +363,14 @@ fn estimate_offsets(
     truth.meets_all(strongest) == links.is_possible(lines, messages, truth)
   }
 
-  estimates = bounds.estimate(strongest, count, reference.map(clock => Anchor { clock }))
+  // Moving the reference's times wouldn't do, since it isn't known just when `zero` was on that
+  // clock.
+  anchor = match zero {
+    some(at) => some(Anchor { clock: lines[at].stretch, offset: -lines[at].time })
+    none => reference.map(clock => Anchor { clock })
+  }
+
+  estimates = bounds.estimate(strongest, count, anchor)
   times = lines.map(line => line.time + estimates[line.stretch].offset)
 
   // The chosen offsets meet the bounds too, so they're among those that the logs allow.
@@ -364,6 +420,7 @@ spec fn are_lines_honest(
   lines: [Line],
   messages: [Message],
   allowance: Allowance,
+  zero: Size?,
   estimates: [Estimate],
   times: [Offset],
 ) -> Bool {
@@ -371,11 +428,11 @@ spec fn are_lines_honest(
 
   estimates.size == lines.size and times.size == lines.size and every at, estimate in estimates {
     times[at] == lines[at].time + estimate.offset
-      and allowance.has_limits(lines, messages, at, estimate)
+      and allowance.has_limits(lines, messages, zero, at, estimate)
       and if estimate.low is some(low) and estimate.high is some(high) {
         most = max(estimate.offset - low, high - estimate.offset)
-        allowance.is_sure(lines, messages, at, times[at], most)
-          and not allowance.is_sure(lines, messages, at, times[at], most - 1)
+        allowance.is_sure(lines, messages, zero, at, times[at], most)
+          and not allowance.is_sure(lines, messages, zero, at, times[at], most - 1)
       }
   }
 }
@@ -397,10 +454,12 @@ fn estimate_drifting(
   trial: Trial,
   messages: [Message],
   allowance: Allowance,
+  zero: Size?,
 ) -> (List<Estimate>, List<Offset>) {
+  claim if succeeds and zero is some(at) { result.1.get(at) == 0 }
   claim if succeeds { order.keeps_causes(trial.lines, messages, result.1) }
   claim if succeeds and allowance.reference is not none {
-    are_lines_honest(trial.lines, messages, allowance, result.0, result.1)
+    are_lines_honest(trial.lines, messages, allowance, zero, result.0, result.1)
   }
 
   claim if fails {
@@ -411,7 +470,7 @@ fn estimate_drifting(
 
   found = drifting_conflicts(trial, links.all(trial.lines, messages), allowance)
   if not found.is_empty() { fail Contradiction.drifting(allowance.ppm, found) }
-  allowance.estimate(trial, messages)
+  allowance.estimate(trial, messages, zero)
 }
 
 // Finds conflicts that share no message. With drift, a slow message may be the one that matters, so

@@ -1,10 +1,15 @@
 import ./messages
 import ./samples { logs_of }
 
-fn align_logs(texts: [Str], reference: Size? = none, ppm: Ppm? = none) -> Alignment {
+fn align_logs(
+  texts: [Str],
+  reference: Size? = none,
+  ppm: Ppm? = none,
+  zero: Size? = none,
+) -> Alignment {
   logs = logs_of(texts)
   trial = Trial.read(logs)
-  align(trial, messages.match_up(trial.lines).messages, reference, ppm)
+  align(trial, messages.match_up(trial.lines).messages, reference, ppm, zero)
 }
 
 const ping = "t=1000 event=send id=ping\nt=1030 event=recv id=pong"
@@ -20,6 +25,34 @@ test "any stretch with messages can be the reference" {
   expect align_logs([ping, pong], 1).estimates[0]
     == Estimate { offset: -900, low: -910, high: -890 }
   expect align_logs([ping, pong, "t=1"], 2) fails LoneReference { stretch: 2 }
+}
+
+test "from a robot's line, it's the reference's times that are uncertain" {
+  alignment = align_logs([ping, pong], zero: 3)
+  expect alignment.reference == 0 and alignment.times == [-20, 10, -10, 0]
+  expect alignment.estimates == [
+    Estimate { offset: -1020, low: -1030, high: -1010 },
+    Estimate { offset: -120, low: -120, high: -120 },
+  ]
+}
+
+test "the reference still doesn't drift when time counts from another clock's line" {
+  alignment = align_logs(["{ping}\nt=9000", "{pong}\nt=1120"], ppm: 10_000, zero: 5)
+  expect alignment.estimates == [
+    Estimate { offset: -2020, low: -2040, high: -1999 },
+    Estimate { offset: -2020, low: -2040, high: -1999 },
+    Estimate { offset: -2020, low: -2040, high: -1999 },
+    Estimate { offset: -1120, low: -1131, high: -1109 },
+    Estimate { offset: -1120, low: -1130, high: -1110 },
+    Estimate { offset: -1120, low: -1120, high: -1120 },
+  ]
+}
+
+test "time can't count from an unplaced line, even in logs that contradict each other" {
+  ppm = each<Ppm?>(none, 100)
+  reply = each(pong, "t=110 event=recv id=ping\nt=900 event=send id=pong")
+  expect align_logs([ping, reply, "t=1"], none, ppm, 4) fails UnplacedZero { line: 4 }
+  expect align_logs(["t=1"], none, ppm, 0) fails UnplacedZero { line: 0 }
 }
 
 test "a silent stretch is unplaced, but its length still parts its neighbors" {

@@ -139,34 +139,42 @@ pub fn least_ppm(trial: Trial, messages: [Message], reference: Size?) -> Ppm? {
 }
 
 // Returns each line's offset in ms, with its limits rounded outward, and each line's merged time.
-// The logs can't have a conflict.
+// Those count from the line `zero`, or else from the reference's startup. The logs can't have a
+// conflict.
 pub fn Allowance.estimate(
   self,
   trial: Trial,
   messages: [Message],
+  zero: Size? = none,
 ) -> (List<Estimate>, List<Offset>) {
+  claim if zero is some(at) { result.1.get(at) == 0 }
   claim order.keeps_causes(trial.lines, messages, result.1)
   claim result.0.size == trial.lines.size
     and every at, line in trial.lines { result.1[at] == line.time + result.0[at].offset }
 
   claim if @reference is not none {
-    every at, estimate in result.0 { @has_limits(trial.lines, messages, at, estimate) }
+    every at, estimate in result.0 { @has_limits(trial.lines, messages, zero, at, estimate) }
   }
 
   lines = trial.lines
   all = @bounds(lines, links.all(lines, messages))
   prove @is_stated_by(lines, messages, all)
 
-  anchor = @reference.map(stretch => Anchor { clock: startup(lines, stretch) })
+  // Bounds are only on differences, so any point can be the anchor, and the reference stays steady.
+  anchor = match zero {
+    some(at) => some(Anchor { clock: at, offset: -Offset(lines[at].time) * ticks_per_ms })
+    none => @reference.map(stretch => Anchor { clock: startup(lines, stretch) })
+  }
+
   exact = bounds.estimate(all, point_count(trial), anchor)
   estimates = exact[..lines.size].map(rounded)
   times = List.filled_by(lines.size, at => lines[at].time + estimates[at].offset)
 
   spec chosen = Clocks { offsets: exact.map(each => each.offset + 0) }
   proof @rounding_keeps_causes(lines, messages, all, chosen, times)
-  if anchor is some(given) {
-    prove every at, estimate in estimates { @has_limits(lines, messages, at, estimate) } by {
-      @limits_round_outward(lines, messages, all, given, at, exact[at], estimate)
+  if @reference is not none and anchor is some(given) {
+    prove every at, estimate in estimates { @has_limits(lines, messages, zero, at, estimate) } by {
+      @limits_round_outward(lines, messages, all, zero, given, at, exact[at], estimate)
     }
   }
 

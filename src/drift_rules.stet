@@ -8,6 +8,11 @@ spec fn true_time(lines: [Line], truth: Clocks, at: Int) -> Int {
   line.time * ticks_per_ms + truth.of(at)
 }
 
+// The true merged time that counts as 0: that of the line `zero`, or else the reference's startup.
+spec fn true_zero(lines: [Line], truth: Clocks, zero: Size?) -> Int {
+  if zero is some(at) { true_time(lines, truth, at) } else { 0 }
+}
+
 spec fn Allowance.covers(self, change: Int, elapsed_ms: Int) -> Bool {
   change.abs() * 1_000_000 <= elapsed_ms * @ppm * ticks_per_ms
 }
@@ -90,15 +95,33 @@ pub spec fn Allowance.is_broken_by(
 }
 
 // Whether the line's offset is at least so many ms, however the clocks really ran.
-spec fn Allowance.is_at_least(self, lines: [Line], messages: [Message], at: Int, ms: Int) -> Bool {
+spec fn Allowance.is_at_least(
+  self,
+  lines: [Line],
+  messages: [Message],
+  zero: Size?,
+  at: Int,
+  ms: Int,
+) -> Bool {
   every truth: Clocks {
-    if @is_possible(lines, messages, truth) { truth.of(at) >= ms * ticks_per_ms }
+    if @is_possible(lines, messages, truth) {
+      truth.of(at) - true_zero(lines, truth, zero) >= ms * ticks_per_ms
+    }
   }
 }
 
-spec fn Allowance.is_at_most(self, lines: [Line], messages: [Message], at: Int, ms: Int) -> Bool {
+spec fn Allowance.is_at_most(
+  self,
+  lines: [Line],
+  messages: [Message],
+  zero: Size?,
+  at: Int,
+  ms: Int,
+) -> Bool {
   every truth: Clocks {
-    if @is_possible(lines, messages, truth) { truth.of(at) <= ms * ticks_per_ms }
+    if @is_possible(lines, messages, truth) {
+      truth.of(at) - true_zero(lines, truth, zero) <= ms * ticks_per_ms
+    }
   }
 }
 
@@ -107,20 +130,21 @@ pub spec fn Allowance.has_limits(
   self,
   lines: [Line],
   messages: [Message],
+  zero: Size?,
   at: Int,
   estimate: Estimate,
 ) -> Bool {
   opaque
 
   (match estimate.low {
-    some(low) =>
-      @is_at_least(lines, messages, at, low) and not @is_at_least(lines, messages, at, low + 1)
-    none => not @is_at_least(lines, messages, at, Int.min_value())
+    some(low) => @is_at_least(lines, messages, zero, at, low)
+      and not @is_at_least(lines, messages, zero, at, low + 1)
+    none => not @is_at_least(lines, messages, zero, at, Int.min_value())
   })
     and match estimate.high {
-      some(high) =>
-        @is_at_most(lines, messages, at, high) and not @is_at_most(lines, messages, at, high - 1)
-      none => not @is_at_most(lines, messages, at, Int.max_value())
+      some(high) => @is_at_most(lines, messages, zero, at, high)
+        and not @is_at_most(lines, messages, zero, at, high - 1)
+      none => not @is_at_most(lines, messages, zero, at, Int.max_value())
     }
 }
 
@@ -129,6 +153,7 @@ pub spec fn Allowance.is_sure(
   self,
   lines: [Line],
   messages: [Message],
+  zero: Size?,
   at: Int,
   time: Int,
   most: Int,
@@ -137,7 +162,8 @@ pub spec fn Allowance.is_sure(
 
   every truth: Clocks {
     if @is_possible(lines, messages, truth) {
-      (true_time(lines, truth, at) - time * ticks_per_ms).abs() <= most * ticks_per_ms
+      elapsed = true_time(lines, truth, at) - true_zero(lines, truth, zero)
+      (elapsed - time * ticks_per_ms).abs() <= most * ticks_per_ms
     }
   }
 }

@@ -29,21 +29,6 @@ pub spec fn is_possible(lines: [Line], messages: [Message], truth: Clocks) -> Bo
     }
 }
 
-// Whether the logs could have come from clocks with the stretch this far after the reference.
-pub spec fn can_start_at(
-  lines: [Line],
-  messages: [Message],
-  reference: Int,
-  stretch: Int,
-  offset: Int,
-) -> Bool {
-  opaque
-
-  any truth: Clocks {
-    is_possible(lines, messages, truth) and truth.of(reference) == 0 and truth.of(stretch) == offset
-  }
-}
-
 pub spec fn Link.is_real(self, lines: [Line], messages: [Message]) -> Bool {
   match @kind {
     :message => messages.has(Message { send: @before, receive: @after })

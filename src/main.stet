@@ -1,4 +1,4 @@
-// clock-align [--reference STRETCH] [--drift PPM] LOG...
+// clock-align [--reference STRETCH] [--drift PPM] [--zero LOG:LINE] LOG...
 import cli
 import io
 import system
@@ -18,18 +18,37 @@ import ./trial { Line, Trial }
 // output was lost.
 data Options {
   logs: LogFiles,
-  reference: Text?,   // use this stretch's clock for the merged log, as in base.log#2
-  drift: drift.Ppm?,  // let the other clocks gain or lose up to PPM parts in a million on that one
+  reference: Text?,    // use this stretch's clock for the merged log, as in base.log#2
+  drift: drift.Ppm?,   // let the other clocks gain or lose up to PPM parts in a million on that one
+  zero: cli.AnyText?,  // count time from this line of this log, as in amy.log:57
 }
 
 type LogFiles = List<cli.File> where it.size > 0
 
 Options is cli.Cli {
-  logs as "LOG", reference as "--reference STRETCH", drift as "--drift PPM"
+  logs as "LOG",
+  reference as "--reference STRETCH",
+  drift as "--drift PPM",
+  zero as "--zero LOG:LINE"
 }
 
 // Each holds the message for the user.
 type Failure = contradiction(Text) | bad_input(Text)
+
+// What --zero names. `text` is its value as it was typed.
+data ChosenLine { log: Size, number: Size, text: Text }
+
+fn parse_zero(files: [cli.File], text: Str) -> ChosenLine {
+  (name, digits) = text.cut_last(':')
+  number = digits?.parse_size_clamped()
+    else fail Failure.bad_input("--zero: write LOG:LINE, with LINE in digits, as in amy.log:57")
+
+  log = files.find_where(file => file.text() == name) else fail Failure.bad_input(
+    "--zero: there's no log {name}. Write its name just as it is on the command line"
+  )
+
+  ChosenLine { log, number, text }
+}
 
 fn read_logs(files: [cli.File]) -> List<trial.Log> {
   {
@@ -98,14 +117,21 @@ fn find_stretch(trial: Trial, name: Str) -> Size {
   )
 }
 
+fn find_zero(logs: [trial.Log], parsed: Trial, chosen: ChosenLine) -> Size {
+  parsed.find_line(logs, chosen.log, chosen.number) catch reason {
+    fail Failure.bad_input("--zero: {chosen.text} {reason.message}")
+  }
+}
+
 // If the logs contradict each other, it prints how, and fails.
 fn merge(
   parsed: Trial,
   matched: [messages.Message],
   reference: Size?,
   ppm: drift.Ppm?,
+  zero: Size?,
 ) -> align.Alignment {
-  align.align(parsed, matched, reference, ppm) catch align.Contradiction(found) {
+  align.align(parsed, matched, reference, ppm, zero) catch align.Contradiction(found) {
     io.with_stdout(add => report.contradiction(parsed, found, add))
     message = "the logs contradict each other, so nothing was merged"
     if ppm is none {
@@ -118,6 +144,7 @@ fn merge(
 }
 
 fn run(options: Options) {
+  chosen = options.zero.map(value => parse_zero(options.logs, value.text()))
   logs = read_logs(options.logs)
   parsed = Trial.read(logs) catch bad {
     fail Failure.bad_input("{logs[bad.log].name}:{bad.number}: {bad.problem.message}")
@@ -126,9 +153,19 @@ fn run(options: Options) {
   warn_of_short_logs(logs, parsed)
   matched = match_messages(logs, parsed.lines)
   reference = options.reference.map(name => find_stretch(parsed, name))
-  alignment = merge(parsed, matched, reference, options.drift) catch align.LoneReference(lone) {
-    name = parsed.stretches[lone.stretch].name
-    fail Failure.bad_input("--reference: {name} exchanged no message with another stretch")
+  zero = chosen.map(line => find_zero(logs, parsed, line))
+  alignment = merge(parsed, matched, reference, options.drift, zero) catch e {
+    match e {
+      align.LoneReference(lone) => {
+        name = parsed.stretches[lone.stretch].name
+        fail Failure.bad_input("--reference: {name} exchanged no message with another stretch")
+      }
+      align.UnplacedZero(unplaced) => {
+        place = location(logs, parsed.lines[unplaced.line])
+        fail Failure.bad_input("--zero: {place} is unplaced, so it has no merged time")
+      }
+      else => fail e
+    }
   }
 
   io.with_stdout(add => {

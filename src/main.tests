@@ -784,3 +784,162 @@ test "the largest times don't overflow with the largest drift" with scenarios {
       .ends_with("at=25825441703193372260 uncertainty=unbounded stretch=b#2 line=4 | t={most}\n")
   })
 }
+
+const estop_base = """
+  t=60000 event=send id=job1
+  t=60100 event=recv id=ack1
+  t=75000 event=estop zone=A
+  t=75400 event=all_clear
+
+  """
+
+const bumping_amy = """
+  t=0 event=boot
+  t=20020 event=recv id=job1
+  t=20080 event=send id=ack1
+  t=34700 event=bump
+
+  """
+
+test "--zero counts time from a line" with scenarios {
+  with_tool(() => {
+    write_file("base.log", estop_base)
+    write_file("amy.log", bumping_amy)
+    expect run_command("--zero base.log:3 base.log amy.log") == CommandResult {
+      stdout: """
+        # Stretches. A line's merged time is t + offset, in ms on the clock of base.log#1.
+        # Time 0 is line 3 of base.log#1.
+        stretch=base.log#1 lines=1-4 offset=-75000 min=-75000 max=-75000 uncertainty=0
+        stretch=amy.log#1 lines=1-4 offset=-35000 min=-35020 max=-34980 uncertainty=20
+
+        # Merged log
+        at=-35000 uncertainty=20 stretch=amy.log#1 line=1 | t=0 event=boot
+        at=-15000 uncertainty=0 stretch=base.log#1 line=1 | t=60000 event=send id=job1
+        at=-14980 uncertainty=20 stretch=amy.log#1 line=2 | t=20020 event=recv id=job1
+        at=-14920 uncertainty=20 stretch=amy.log#1 line=3 | t=20080 event=send id=ack1
+        at=-14900 uncertainty=0 stretch=base.log#1 line=2 | t=60100 event=recv id=ack1
+        at=-300 uncertainty=20 stretch=amy.log#1 line=4 | t=34700 event=bump
+        at=0 uncertainty=0 stretch=base.log#1 line=3 | t=75000 event=estop zone=A
+        at=400 uncertainty=0 stretch=base.log#1 line=4 | t=75400 event=all_clear
+
+        """,
+    }
+  })
+}
+
+test "--zero works with --reference, and the last one counts" with scenarios {
+  with_tool(() => {
+    write_file("base.log", estop_base)
+    write_file(
+      "amy.log",
+      """
+        t=5000 event=idle
+        t=9000 event=fault
+
+        # power cycled
+        t=0 event=boot
+        t=20020 event=recv id=job1
+        t=20081 event=send id=ack1
+        t=34700 event=bump
+
+        """,
+    )
+    expect run_command("--zero base.log:1 --reference amy.log#2 --zero amy.log:8 base.log amy.log")
+      == CommandResult {
+        stdout: """
+          # Stretches. A line's merged time is t + offset, in ms on the clock of amy.log#2.
+          # Time 0 is line 8 of amy.log#2.
+          stretch=base.log#1 lines=1-4 offset=-74700 min=-74719 max=-74680 uncertainty=20
+          stretch=amy.log#1 lines=1-2 unplaced
+          stretch=amy.log#2 lines=5-8 offset=-34700 min=-34700 max=-34700 uncertainty=0
+
+          # Merged log
+          at=-34700 uncertainty=0 stretch=amy.log#2 line=5 | t=0 event=boot
+          at=-14700 uncertainty=20 stretch=base.log#1 line=1 | t=60000 event=send id=job1
+          at=-14680 uncertainty=0 stretch=amy.log#2 line=6 | t=20020 event=recv id=job1
+          at=-14619 uncertainty=0 stretch=amy.log#2 line=7 | t=20081 event=send id=ack1
+          at=-14600 uncertainty=20 stretch=base.log#1 line=2 | t=60100 event=recv id=ack1
+          at=0 uncertainty=0 stretch=amy.log#2 line=8 | t=34700 event=bump
+          at=300 uncertainty=20 stretch=base.log#1 line=3 | t=75000 event=estop zone=A
+          at=700 uncertainty=20 stretch=base.log#1 line=4 | t=75400 event=all_clear
+
+          # Unplaced. No chain of messages joins these to the merged log.
+          stretch=amy.log#1 line=1 | t=5000 event=idle
+          stretch=amy.log#1 line=2 | t=9000 event=fault
+
+          """,
+      }
+  })
+}
+
+test "--zero works with --drift" with scenarios {
+  with_tool(() => {
+    write_file(
+      "base.log",
+      """
+        t=60000 event=send id=job1
+        t=60100 event=recv id=ack1
+        t=61000 event=send id=all
+        t=175000 event=estop zone=A
+
+        """,
+    )
+    write_file(
+      "amy.log",
+      "t=20020 event=recv id=job1\nt=20080 event=send id=ack1\nt=140080 event=bump\n",
+    )
+    write_file("bob.log", "t=3000 event=recv id=all\nt=3500 event=move\nt=3600 note=\"batt")
+    expect run_command("--drift 100 --zero base.log:4 base.log amy.log bob.log") == CommandResult {
+      stdout: """
+        # Stretches. Merged times are in ms on the clock of base.log#1. The others may drift by 100 ppm.
+        # Time 0 is line 4 of base.log#1.
+        stretch=base.log#1 lines=1-4 first_offset=-175000 last_offset=-175000 min=-175000 max=-175000 uncertainty=0
+        stretch=amy.log#1 lines=1-3 first_offset=-135000 last_offset=-135000 min=-135033 max=-134968 uncertainty=33
+        stretch=bob.log#1 lines=1-2 first_offset=-117000 last_offset=-117000 min=-117001 max=unbounded uncertainty=unbounded
+
+        # Merged log
+        at=-115000 uncertainty=0 stretch=base.log#1 line=1 | t=60000 event=send id=job1
+        at=-114980 uncertainty=21 stretch=amy.log#1 line=1 | t=20020 event=recv id=job1
+        at=-114920 uncertainty=21 stretch=amy.log#1 line=2 | t=20080 event=send id=ack1
+        at=-114900 uncertainty=0 stretch=base.log#1 line=2 | t=60100 event=recv id=ack1
+        at=-114000 uncertainty=0 stretch=base.log#1 line=3 | t=61000 event=send id=all
+        at=-114000 uncertainty=unbounded stretch=bob.log#1 line=1 | t=3000 event=recv id=all
+        at=-113500 uncertainty=unbounded stretch=bob.log#1 line=2 | t=3500 event=move
+        at=0 uncertainty=0 stretch=base.log#1 line=4 | t=175000 event=estop zone=A
+        at=5080 uncertainty=33 stretch=amy.log#1 line=3 | t=140080 event=bump
+
+        # Cut short. These last lines can't be read.
+        log=bob.log line=3 | t=3600 note="batt
+
+        """,
+      stderr: cut_warning("bob.log:3"),
+    }
+  })
+}
+
+test "the log that --zero names may have colons" with scenarios {
+  with_tool(() => {
+    write_file("base.log", "t=5000 event=send id=a\nt=5010 event=recv id=b\nt=5900 event=estop\n")
+    write_file(
+      "amy 12:30.log",
+      "t=1000 event=recv id=a\nt=1010 event=send id=b\nt=1500 event=bump\n",
+    )
+    expect run_command("--zero 'amy 12:30.log:3' base.log 'amy 12:30.log'") == CommandResult {
+      stdout: """
+        # Stretches. A line's merged time is t + offset, in ms on the clock of base.log#1.
+        # Time 0 is line 3 of "amy 12:30.log#1".
+        stretch=base.log#1 lines=1-3 offset=-5500 min=-5500 max=-5500 uncertainty=0
+        stretch="amy 12:30.log#1" lines=1-3 offset=-1500 min=-1500 max=-1500 uncertainty=0
+
+        # Merged log
+        at=-500 uncertainty=0 stretch=base.log#1 line=1 | t=5000 event=send id=a
+        at=-500 uncertainty=0 stretch="amy 12:30.log#1" line=1 | t=1000 event=recv id=a
+        at=-490 uncertainty=0 stretch="amy 12:30.log#1" line=2 | t=1010 event=send id=b
+        at=-490 uncertainty=0 stretch=base.log#1 line=2 | t=5010 event=recv id=b
+        at=0 uncertainty=0 stretch="amy 12:30.log#1" line=3 | t=1500 event=bump
+        at=400 uncertainty=0 stretch=base.log#1 line=3 | t=5900 event=estop
+
+        """,
+    }
+  })
+}

@@ -20,6 +20,11 @@ pub fn merged_log<E>(trial: Trial, alignment: Alignment, add: fn([u8]) fails E) 
       some(ppm) => "# Stretches. Merged times are {clock}. The others may drift by {ppm} ppm.\n"
     })
 
+    if alignment.zero is some(at) {
+      line = trial.lines[at]
+      add("# Time 0 is line {line.number} of {names[line.stretch]}.\n")
+    }
+
     add_stretches(trial, alignment, names, add)
     add("\n# Merged log\n")
     add_merged_lines(trial, alignment, names, add)

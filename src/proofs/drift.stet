@@ -14,6 +14,7 @@ proof fn Allowance.limits_round_outward(
   lines: [Line],
   messages: [Message],
   all: [Bound],
+  zero: Size?,
   anchor: Anchor,
   at: Int,
   exact: Estimate,
@@ -32,7 +33,7 @@ proof fn Allowance.limits_round_outward(
     if exact.allows(offset) { bounds.can_be_at(all, anchor, at, offset) }
   }
 
-  claim @has_limits(lines, messages, at, estimate)
+  claim @has_limits(lines, messages, zero, at, estimate)
 
   below = Int.min_value() * ticks_per_ms - 1
   above = Int.max_value() * ticks_per_ms + 1
@@ -44,15 +45,17 @@ pub proof fn Allowance.uncertainty_is_least(
   self,
   lines: [Line],
   messages: [Message],
+  zero: Size?,
   at: Int,
   estimate: Estimate,
   time: Int,
 ) {
   require 0 <= at < lines.size, time == lines[at].time + estimate.offset
-  require @has_limits(lines, messages, at, estimate)
+  require @has_limits(lines, messages, zero, at, estimate)
   claim if estimate.low is some(low) and estimate.high is some(high) {
     most = max(estimate.offset - low, high - estimate.offset)
-    @is_sure(lines, messages, at, time, most) and not @is_sure(lines, messages, at, time, most - 1)
+    @is_sure(lines, messages, zero, at, time, most)
+      and not @is_sure(lines, messages, zero, at, time, most - 1)
   }
 }
 
