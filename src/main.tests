@@ -943,3 +943,130 @@ test "the log that --zero names may have colons" with scenarios {
     }
   })
 }
+
+// Amy's bump may have come 20 ms either side of where the merged log puts it.
+test "from a robot's line, its own times are exact and the reference's aren't" with scenarios {
+  with_tool(() => {
+    write_file("base.log", estop_base)
+    write_file("amy.log", bumping_amy)
+    expect run_command("--zero amy.log:{each("4", "004")} base.log amy.log") == CommandResult {
+      stdout: """
+        # Stretches. A line's merged time is t + offset, in ms on the clock of base.log#1.
+        # Time 0 is line 4 of amy.log#1.
+        stretch=base.log#1 lines=1-4 offset=-74700 min=-74720 max=-74680 uncertainty=20
+        stretch=amy.log#1 lines=1-4 offset=-34700 min=-34700 max=-34700 uncertainty=0
+
+        # Merged log
+        at=-34700 uncertainty=0 stretch=amy.log#1 line=1 | t=0 event=boot
+        at=-14700 uncertainty=20 stretch=base.log#1 line=1 | t=60000 event=send id=job1
+        at=-14680 uncertainty=0 stretch=amy.log#1 line=2 | t=20020 event=recv id=job1
+        at=-14620 uncertainty=0 stretch=amy.log#1 line=3 | t=20080 event=send id=ack1
+        at=-14600 uncertainty=20 stretch=base.log#1 line=2 | t=60100 event=recv id=ack1
+        at=0 uncertainty=0 stretch=amy.log#1 line=4 | t=34700 event=bump
+        at=300 uncertainty=20 stretch=base.log#1 line=3 | t=75000 event=estop zone=A
+        at=700 uncertainty=20 stretch=base.log#1 line=4 | t=75400 event=all_clear
+
+        """,
+    }
+  })
+}
+
+test "from the line of a robot that only listened, the others are unbounded" with scenarios {
+  with_tool(() => {
+    write_file("-c", "t=5 event=recv id=ping\nt=25 event=bump\n")
+    expect run_command("--zero -c:2 -- a b -c") == CommandResult {
+      stdout: """
+        # Stretches. A line's merged time is t + offset, in ms on the clock of a#1.
+        # Time 0 is line 2 of -c#1.
+        stretch=a#1 lines=1-2 offset=-1020 min=unbounded max=-1020 uncertainty=unbounded
+        stretch=b#1 lines=1-2 offset=-111 min=unbounded max=-111 uncertainty=unbounded
+        stretch=-c#1 lines=1-2 offset=-25 min=-25 max=-25 uncertainty=0
+
+        # Merged log
+        at=-20 uncertainty=unbounded stretch=a#1 line=1 | t=1000 event=send id=ping
+        at=-20 uncertainty=0 stretch=-c#1 line=1 | t=5 event=recv id=ping
+        at=-1 uncertainty=unbounded stretch=b#1 line=1 | t=110 event=recv id=ping
+        at=0 uncertainty=0 stretch=-c#1 line=2 | t=25 event=bump
+        at=10 uncertainty=unbounded stretch=b#1 line=2 | t=121 event=send id=pong
+        at=10 uncertainty=unbounded stretch=a#1 line=2 | t=1030 event=recv id=pong
+
+        """,
+    }
+  })
+}
+
+test "--zero needs a given log's name, a colon and digits" with scenarios {
+  with_tool(() => {
+    for value in ["amy.log#1", "a", "1", "a:", "a:+1", "a:-1", "a:1.0", "a:1:", "'a: 1'", "''"] {
+      expect run_command("--zero {value} a b")
+        == refusal("--zero: write LOG:LINE, with LINE in digits, as in amy.log:57")
+    }
+
+    for name in ["c", "./a", "a#1", "a:1", ""] {
+      expect run_command("--zero {name}:1 a b") == refusal(
+        "--zero: there's no log {name}. Write its name just as it is on the command line"
+      )
+    }
+
+    expect run_command("--zero nonsense a b --zero a:1").exit_code == 0
+    expect run_command("--help").stdout.contains("--zero LOG:LINE")
+  })
+}
+
+const hasty_amy = "# amy, second run\nt=20020 event=recv id=job1\nt=20170 event=send id=ack1\n"
+
+test "a line that isn't merged can't be time 0, even if the logs contradict each other"
+    with scenarios {
+  with_tool(() => {
+    write_file("base.log", estop_base)
+    amy = each(hasty_amy, hasty_amy.replace("20170", "20080"))
+    write_file("amy.log", "{amy}\nt=0 event=boot\nt=800 event=fault\nt=")
+    drift = each("", " --drift 100")
+    for (number, reason) in [
+      ("0", "is before the log's first line, which is 1"),
+      ("1", "is blank or a comment"),
+      ("4", "is blank or a comment"),
+      ("6", "is unplaced, so it has no merged time"),
+      ("7", "is cut short, so it isn't merged"),
+      ("8", "is past the log's end"),
+      ("99999999999999999999", "is past the log's end"),
+    ] {
+      expect run_command("--zero amy.log:{number} base.log amy.log{drift}") == CommandResult {
+        exit_code: 2,
+        stderr: "{cut_warning("amy.log:7")}clock-align: --zero: amy.log:{number} {reason}\n",
+      }
+    }
+  })
+}
+
+test "a valid --zero leaves a contradiction as it is" with scenarios {
+  with_tool(() => {
+    write_file("base.log", estop_base)
+    write_file("amy.log", hasty_amy)
+    expect run_command("--zero base.log:3 base.log amy.log") == contradicted("""
+      # Contradiction. No offsets fit all of these, and they miss by 50 ms.
+      # This message says that amy.log#1 started at least 39980 ms after base.log#1:
+      stretch=base.log#1 line=1 | t=60000 event=send id=job1
+      stretch=amy.log#1 line=2 | t=20020 event=recv id=job1
+      # This message says that amy.log#1 started at most 39930 ms after base.log#1:
+      stretch=amy.log#1 line=3 | t=20170 event=send id=ack1
+      stretch=base.log#1 line=2 | t=60100 event=recv id=ack1
+
+      # There may be other contradictions behind these.
+
+      """)
+  })
+}
+
+test "the largest times don't overflow when they count back from the last" with scenarios {
+  with_tool(() => {
+    most = Int.max_value()
+    write_file("a", "t={most} event=send id=x\n")
+    write_file("b", "t=0 event=recv id=x\nt={most}\nt=0 event=recv id=x\nt={most}\n")
+
+    // That's twice the largest. With drift it's 1.9 times, as b#1 sits as close as it can to b#2.
+    (drift, at) = each(("", "-18446744073709551614"), (" --drift 100000", "-17524406870024074033"))
+    expect run_command("a b --zero b:4{drift}").stdout
+      .contains("\nat={at} uncertainty=unbounded stretch=a#1 line=1 | ")
+  })
+}
