@@ -341,10 +341,16 @@ fn World.reference(self, wanted: Size?) -> Size? {
   wanted else @in_log_order().filter(at => @group(at).size > 1).min_by(at => -@group(at).size)
 }
 
-fn World.judge_merged_log(self, output: Str, reference: Size?, ppm: Int?) {
+fn World.judge_merged_log(self, output: Str, reference: Size?, ppm: Int?, zero: Size?) {
   placed = if reference is some(at) { @group(at) } else { Set<Size>() }
 
-  lines = output.lines()
+  var lines = output.lines()
+  if zero is some(at) {
+    row = @rows[at]
+    expect lines.remove(1) == "# Time 0 is line {row.number} of {@stretches[row.stretch].name}."
+    expect lines.any(line => line.starts_with("at=0 uncertainty=0 ") and @row_of(line) == at)
+  }
+
   merged = lines.filter(line => line.starts_with("at="))
   order = merged.map(line => @row_of(line))
   unplaced = lines.filter(line => line.starts_with("stretch=") and line.contains(" | "))
@@ -370,28 +376,34 @@ fn World.judge_merged_log(self, output: Str, reference: Size?, ppm: Int?) {
     }
 
     if ppm is some(most) {
-      @judge_drifting_stretches(lines, origin, most)
+      @judge_drifting_stretches(lines, origin, most, zero)
     } else {
-      for stretch in placed { @judge_stretch(lines, origin, stretch) }
+      for stretch in placed { @judge_stretch(lines, origin, stretch, zero) }
     }
   }
 }
 
-fn World.judge_stretch(self, lines: [Str], reference: Size, stretch: Size) {
+// When the row `zero` was really written, or else when the reference started.
+fn World.true_zero(self, reference: Size, zero: Size?) -> Int {
+  if zero is some(at) { @rows[at].true_time } else { @stretches[reference].start }
+}
+
+fn World.judge_stretch(self, lines: [Str], reference: Size, stretch: Size, zero: Size?) {
   name = @stretches[stretch].name
   summary =
     lines.first_where(line => line.starts_with("stretch={name} lines=")) else panic("no {name}")
   offset = value_of(summary, "offset") else panic("no offset")
   gaps = @gaps(@messages())
-  low = gaps[reference][stretch]
-  high = gaps[stretch][reference].map(gap => -gap)
+  (origin, uptime) = @points()[zero else (@rows.size + reference)]
+  low = gaps[origin][stretch].map(gap => gap - uptime)
+  high = gaps[stretch][origin].map(gap => -gap - uptime)
   uncertainty = if low is some(a) and high is some(b) { max(offset - a, b - offset) } else { none }
   expect value_of(summary, "min") == low and value_of(summary, "max") == high
   expect value_of(summary, "uncertainty") == uncertainty
   expect (low else offset) <= offset <= (high else offset)
   if low is some(a) and high is some(b) { expect (b - offset) - (offset - a) is 0 | 1 }
 
-  truth = @stretches[stretch].start - @stretches[reference].start
+  truth = @stretches[stretch].start - @true_zero(reference, zero)
   if @is_honest and @is_steady { expect (low else truth) <= truth <= (high else truth) }
 
   for line in lines.filter(line => line.starts_with("at=") and line.contains("={name} ")) {
@@ -489,9 +501,9 @@ fn World.keeps_to(self, reference: Size?, ppm: Int) -> Bool {
 
 fn limit_text(ms: Int?) -> Text { ms.map(known => "{known}") else "unbounded" }
 
-fn World.judge_drifting_stretches(self, lines: [Str], reference: Size, ppm: Int) {
+fn World.judge_drifting_stretches(self, lines: [Str], reference: Size, ppm: Int, zero: Size?) {
   delays = @delays(reference, ppm) else panic("logs that no clocks fit were merged")
-  origin = Size(@rows.size + reference)
+  origin = zero else Size(@rows.size + reference)
   times = exact_times(delays, origin)
   is_truth_allowed = @keeps_to(reference, ppm)
   for stretch in @group(reference) {
@@ -514,7 +526,7 @@ fn World.judge_drifting_stretches(self, lines: [Str], reference: Size, ppm: Int)
 
       expect line.starts_with("at={at} uncertainty={limit_text(error)} ")
       if is_truth_allowed and error is some(most) {
-        expect (row.true_time - @stretches[reference].start - at).abs() <= most
+        expect (row.true_time - @true_zero(reference, zero) - at).abs() <= most
       }
 
       offsets.push(at - row.time)
@@ -577,7 +589,14 @@ fn expect_refusal(outcome: CommandResult, reason: Str) {
 
 fn World.place(self, row: Size) -> Text { "r{@rows[row].robot}:{@rows[row].number}" }
 
-type Verdict = merged | loops(Int) | circle | lone_reference | reused_id | out_of_order
+type Verdict =
+  | merged
+  | loops(Int)
+  | circle
+  | lone_reference
+  | unplaced_zero
+  | reused_id
+  | out_of_order
 
 // The lines of the robot's file.
 fn World.log(self, robot: Robot) -> List<Text> {
@@ -625,7 +644,13 @@ fn World.warnings(self) -> Text {
   warnings.map(warning => "clock-align: warning: {warning}\n").join("")
 }
 
-fn World.judge(self, outcome: CommandResult, wanted: Size?, ppm: Int? = none) -> Verdict {
+fn World.judge(
+  self,
+  outcome: CommandResult,
+  wanted: Size?,
+  ppm: Int? = none,
+  zero: Size? = none,
+) -> Verdict {
   if @out_of_order.min_by(row => @rows[row].robot) is some(row) {
     reason = "t= steps back a little, so the line is out of order. A real reboot needs event=boot"
     expect_refusal(outcome, "{@place(row)}: {reason}")
@@ -648,6 +673,12 @@ fn World.judge(self, outcome: CommandResult, wanted: Size?, ppm: Int? = none) ->
   }
 
   reference = @reference(wanted)
+  if zero is some(row)
+      and not (reference is some(first) and @group(first).has(@rows[row].stretch)) {
+    expect_refusal(outcome, "--zero: {@place(row)} is unplaced, so it has no merged time")
+    return :unplaced_zero
+  }
+
   do_times_fit = match ppm {
     none => @do_times_fit(@messages())
     some(most) => @delays(reference, most) is not none
@@ -664,7 +695,7 @@ fn World.judge(self, outcome: CommandResult, wanted: Size?, ppm: Int? = none) ->
   expect outcome.exit_code == 0 and outcome.stderr == @warnings()
   rest = outcome.stdout.strip_suffix(@cut_section()) else panic("a line that's cut short is lost")
   expect not rest.contains("# Cut short")
-  @judge_merged_log(rest, reference, ppm)
+  @judge_merged_log(rest, reference, ppm, zero)
   :merged
 }
 
@@ -786,14 +817,62 @@ test "trials whose clocks wander agree with the model" with scenarios {
   })
 }
 
+// Runs the command with the row that `choice` picks as time 0, and half the time with a reference.
+fn try_zero(steps: [Step], choice: u16, ppm: Int?) -> Verdict {
+  world = act_out(steps + [:note(0)])
+  zero = Size(Int(choice) / 2 % world.rows.size)
+  wanted = if choice % 2 == 0 { none } else { some(Size(Int(choice) / 64 % world.stretches.size)) }
+  var command = if ppm is some(most) { "r0 r1 r2 --drift {most}" } else { "r0 r1 r2" }
+  if wanted is some(stretch) { command.add(" --reference {world.stretches[stretch].name}") }
+
+  outcome = run_command("{command} --zero {world.place(zero)}")
+  verdict = world.judge(outcome, wanted, ppm, zero)
+  if verdict is :loops(_) | :circle { expect outcome == run_command(command) }
+  verdict
+}
+
+test "the output with --zero agrees with the model" (steps: List<Step>, choice: u16, pick: u8?)
+    with scenarios {
+  ppm = pick.map(at => ppms[Int(at) % ppms.size])
+  scenarios.run(main.main, autostart: false, () => { _ = try_zero(steps, choice, ppm) })
+}
+
+test "long trials with --zero agree with the model" with scenarios {
+  set_time_limit(120s)
+  has_drift = each(false, true)
+  scenarios.run(main.main, autostart: false, () => {
+    var rng = random.new(6)
+    verdicts = List.filled_by(400, turn => {
+      var steps = if has_drift {
+        wandering_steps(edit rng, 45)
+      } else {
+        List.filled_by(45, _ => random_step(edit rng))
+      }
+
+      if turn % 10 == 0 {
+        steps = (steps + [:foresee(1), :send(1)]).filter_map(without_delay)
+      }
+
+      ppm = if has_drift { some(ppms[rng.below(ppms.size)]) } else { none }
+      try_zero(steps, u16(rng.below(65536)), ppm)
+    })
+
+    expect verdicts.count(verdict => verdict == :merged) > 100
+    expect verdicts.count(verdict => verdict == :unplaced_zero) > 10
+    expect verdicts.count(verdict => verdict is :loops(_)) > 10
+    expect verdicts.count(verdict => verdict == :circle) > 10
+  })
+}
+
 test "--drift 0 changes only the table of a merged log" with scenarios {
   set_time_limit(120s)
+  zero = each("", " --zero r1:3")
   scenarios.run(main.main, autostart: false, () => {
     var rng = random.new(5)
     for _ in 0..200 {
       _ = act_out(List.filled_by(rng.below(50), _ => random_step(edit rng)))
-      plain = run_command("r0 r1 r2")
-      drifting = run_command("r0 r1 r2 --drift 0")
+      plain = run_command("r0 r1 r2{zero}")
+      drifting = run_command("r0 r1 r2{zero} --drift 0")
       expect drifting.exit_code == plain.exit_code
       if plain.exit_code == 0 {
         expect drifting.stdout.cut_text("\n\n").1 == plain.stdout.cut_text("\n\n").1
