@@ -5,11 +5,12 @@ import random
 import subprocess
 
 
-def align(logs):
+def align(logs, options=()):
     for name, lines in logs.items():
         with open(name, "w") as file:
             file.write("\n".join(lines))
-    return subprocess.run([os.environ["PROGRAM"], *logs], capture_output=True, text=True, timeout=50)
+    command = [os.environ["PROGRAM"], *options, *logs]
+    return subprocess.run(command, capture_output=True, text=True, timeout=50)
 
 
 def pairs(text):
@@ -39,10 +40,15 @@ class Trial:
         self.now += delay
         self.write(receiver, f"event=recv id={self.sent}")
 
-    def check(self):
-        done = align(self.logs)
+    def mark(self, name):
+        """Writes a line for time to count from. Returns its LOG:LINE and its true time."""
+        self.write(name, "event=bump")
+        return f"{name}:{len(self.logs[name])}", self.now
+
+    def check(self, zero=None):
+        done = align(self.logs, ["--zero", zero[0]] if zero else [])
         assert done.returncode == 0, done.stderr
-        origin = next(iter(self.starts.values()))[0]
+        origin = zero[1] if zero else next(iter(self.starts.values()))[0]
         last_time, last_number, sent, count = -float("inf"), {}, set(), 0
         for line in done.stdout.splitlines():
             if not line or line.startswith("#") or line.endswith(" unplaced"):
@@ -82,7 +88,10 @@ def fleet():
         ends = [robot, "base" if rng.random() < 0.8 else rng.choice(robots)]
         rng.shuffle(ends)
         trial.send(*ends, rng.randrange(20))
+    trial.send("base", robots[7], 5)
+    trial.send(robots[7], "base", 5)
     trial.check()
+    trial.check(trial.mark(robots[7]))
 
 
 def leapfrog(turns):
@@ -91,8 +100,11 @@ def leapfrog(turns):
     for turn in range(turns):
         trial.send("a", "b", 2)
         trial.send("b", "a", 3)
+        if turn == turns // 2:
+            zero = trial.mark("b")
         trial.reboot("ab"[turn % 2])
     trial.check()
+    trial.check(zero)
 
 
 def backward():

@@ -44,15 +44,17 @@ class Trial:
         self.now += self.rng.randrange(20_000_000)
         self.write(receiver, f"event=recv id={self.sent}")
 
-    def align(self, ppm):
+    def align(self, ppm, options=()):
         for name, lines in self.logs.items():
             with open(name, "w") as file:
                 file.write("\n".join(lines))
-        command = [os.environ["PROGRAM"], "--drift", str(ppm), *self.logs]
+        command = [os.environ["PROGRAM"], "--drift", str(ppm), *options, *self.logs]
         return subprocess.run(command, capture_output=True, text=True, timeout=50)
 
-    def check(self):
-        done = self.align(self.ppm)
+    def check(self, zero=None):
+        """`zero` is the log and the number of the line that time counts from."""
+        done = self.align(self.ppm, ["--zero", f"{zero[0]}:{zero[1]}"] if zero else [])
+        origin = self.truths[zero[0]][zero[1] - 1] if zero else 0
         assert done.returncode == 0, done.stderr
         merged, _, unplaced = done.stdout.split("# Merged log\n")[1].partition("\n# Unplaced.")
         rows = merged.splitlines()
@@ -67,7 +69,7 @@ class Trial:
             if event == "send":
                 sent.add(identifier)
             assert event != "recv" or identifier in sent, row
-            error = abs(self.truths[name][number - 1] - at * 1_000_000)
+            error = abs(self.truths[name][number - 1] - origin - at * 1_000_000)
             assert uncertainty == "unbounded" or error <= int(uncertainty) * 1_000_000, row
 
 
@@ -85,6 +87,7 @@ def fleet():
         rng.shuffle(ends)
         trial.send(*ends)
     trial.check()
+    trial.check(zero=("robot7", 2000))
 
 
 def relay(is_two_way):
@@ -96,6 +99,7 @@ def relay(is_two_way):
         is_upward = trial.rng.random() < 0.5 if is_two_way else at % 2 == 0
         trial.send(*names[at:at + 2][::1 if is_upward else -1])
     trial.check()
+    trial.check(zero=("robot500", 100))
     return trial
 
 
@@ -116,6 +120,7 @@ def leapfrog():
         trial.send("b", "a")
         trial.reboot("ab"[turn % 2])
     trial.check()
+    trial.check(zero=("b", 60_000))
 
 
 fleet()
