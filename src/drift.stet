@@ -147,6 +147,7 @@ pub fn Allowance.estimate(
   messages: [Message],
   zero: Size? = none,
 ) -> (List<Estimate>, List<Offset>) {
+  require if @reference is some(stretch) { stretch < trial.stretches.size }
   claim if zero is some(at) { result.1.get(at) == 0 }
   claim order.keeps_causes(trial.lines, messages, result.1)
   claim result.0.size == trial.lines.size
@@ -173,8 +174,17 @@ pub fn Allowance.estimate(
   spec chosen = Clocks { offsets: exact.map(each => each.offset + 0) }
   proof @rounding_keeps_causes(lines, messages, all, chosen, times)
   if @reference is not none and anchor is some(given) {
+    prove @counts_from(lines, zero, given) and @is_among(lines, all, exact.size)
+    prove every truth: Clocks {
+      if @is_possible(lines, messages, truth) {
+        every at, each in exact { each.allows(truth.of(at) - true_zero(lines, truth, zero)) }
+      }
+    } by {
+      @limits_are_sure(lines, messages, all, zero, given, exact, truth)
+    }
+
     prove every at, estimate in estimates { @has_limits(lines, messages, zero, at, estimate) } by {
-      @limits_round_outward(lines, messages, all, zero, given, at, exact[at], estimate)
+      @limits_round_outward(lines, messages, all, exact.size, zero, given, at, exact[at], estimate)
     }
   }
 

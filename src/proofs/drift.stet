@@ -8,25 +8,105 @@ spec fn Allowance.is_stated_by(self, lines: [Line], messages: [Message], all: [B
   }
 }
 
-// The exact limits are sure and can be reached, so those that are rounded outward are the closest.
-proof fn Allowance.limits_round_outward(
+// Whether the anchor puts time 0 at the line `zero`, or else at the reference's startup.
+spec fn Allowance.counts_from(self, lines: [Line], zero: Size?, anchor: Anchor) -> Bool {
+  stretch = @reference else return false
+  at = zero else return anchor.clock == lines.size + stretch and anchor.offset == 0
+  anchor.clock == at and lines.get(at) is some(line) and anchor.offset == -line.time * ticks_per_ms
+}
+
+// Whether the bounds and the reference's startup are all among the first `count` points.
+spec fn Allowance.is_among(self, lines: [Line], all: [Bound], count: Int) -> Bool {
+  @reference is some(stretch)
+    and lines.size + stretch < count
+    and every bound in all { bound.earlier < count and bound.later < count }
+}
+
+// Moves the first `count` points alike, which breaks no bound between them.
+spec fn shifted(truth: Clocks, count: Size, shift: Int) -> Clocks {
+  opaque
+
+  claim every point in 0..count { result.of(point) == truth.of(point) + shift }
+
+  Clocks { offsets: range_list(0, count).map(point => truth.of(point) + shift) }
+}
+
+// Any clocks that fit the logs can be moved to hold the anchor, so the solver's limits are sure.
+proof fn Allowance.limits_are_sure(
   self,
   lines: [Line],
   messages: [Message],
   all: [Bound],
   zero: Size?,
   anchor: Anchor,
+  exact: [Estimate],
+  truth: Clocks,
+) {
+  require @counts_from(lines, zero, anchor), @is_among(lines, all, exact.size)
+  require @is_stated_by(lines, messages, all), @is_possible(lines, messages, truth)
+  require every other: Clocks {
+    if other.meets_all(all) and other.holds(anchor) { other.is_within(exact) }
+  }
+
+  claim every at, estimate in exact {
+    estimate.allows(truth.of(at) - true_zero(lines, truth, zero))
+  }
+
+  moved = shifted(truth, exact.size, -true_zero(lines, truth, zero))
+  prove moved.meets_all(all) and moved.holds(anchor)
+  prove moved.is_within(exact)
+}
+
+// And any of the solver's answers can be moved back, to put the reference at zero.
+proof fn Allowance.offset_is_reached(
+  self,
+  lines: [Line],
+  messages: [Message],
+  all: [Bound],
+  count: Size,
+  zero: Size?,
+  anchor: Anchor,
+  at: Int,
+  offset: Int,
+) {
+  require @counts_from(lines, zero, anchor), @is_among(lines, all, count), 0 <= at < count
+  require @is_stated_by(lines, messages, all), bounds.can_be_at(all, anchor, at, offset)
+  claim any truth: Clocks {
+    @is_possible(lines, messages, truth) and truth.of(at) - true_zero(lines, truth, zero) == offset
+  }
+
+  start = lines.size + (@reference else 0)
+  prove every solution: Clocks {
+    if solution.meets_all(all) and solution.holds(anchor) {
+      moved = shifted(solution, count, -solution.of(start))
+      @is_possible(lines, messages, moved)
+        and moved.of(at) - true_zero(lines, moved, zero) == solution.of(at)
+    }
+  } by {
+    prove shifted(solution, count, -solution.of(start)).meets_all(all)
+  }
+}
+
+// The exact limits are sure and can be reached, so those that are rounded outward are the closest.
+proof fn Allowance.limits_round_outward(
+  self,
+  lines: [Line],
+  messages: [Message],
+  all: [Bound],
+  count: Size,
+  zero: Size?,
+  anchor: Anchor,
   at: Int,
   exact: Estimate,
   estimate: Estimate,
 ) {
-  require @reference is some(stretch)
-    and anchor.clock == lines.size + stretch
-    and anchor.offset == 0
+  require @counts_from(lines, zero, anchor), @is_among(lines, all, count), 0 <= at < count
   require @is_stated_by(lines, messages, all), is_rounded(exact, estimate)
   require if exact.low is some(low) and exact.high is some(high) { low <= high }
   require every truth: Clocks {
-    if @is_possible(lines, messages, truth) { exact.allows(truth.of(at)) }
+    if @is_possible(lines, messages, truth) {
+      exact.allows(truth.of(at) - true_zero(lines, truth, zero))
+    }
   }
 
   require every offset: Offset {
@@ -37,8 +117,10 @@ proof fn Allowance.limits_round_outward(
 
   below = Int.min_value() * ticks_per_ms - 1
   above = Int.max_value() * ticks_per_ms + 1
-  prove bounds.can_be_at(all, anchor, at, exact.low else min(exact.high else below, below))
-  prove bounds.can_be_at(all, anchor, at, exact.high else max(exact.low else above, above))
+  least = exact.low else min(exact.high else below, below)
+  most = exact.high else max(exact.low else above, above)
+  @offset_is_reached(lines, messages, all, count, zero, anchor, at, least)
+  @offset_is_reached(lines, messages, all, count, zero, anchor, at, most)
 }
 
 pub proof fn Allowance.uncertainty_is_least(
