@@ -174,7 +174,6 @@ pub fn Allowance.estimate(
   spec chosen = Clocks { offsets: exact.map(each => each.offset + 0) }
   proof @rounding_keeps_causes(lines, messages, all, chosen, times)
   if @reference is not none and anchor is some(given) {
-    prove @counts_from(lines, zero, given) and @is_among(lines, all, exact.size)
     prove every truth: Clocks {
       if @is_possible(lines, messages, truth) {
         every at, each in exact { each.allows(truth.of(at) - true_zero(lines, truth, zero)) }

@@ -82,8 +82,6 @@ proof fn Allowance.offset_is_reached(
       @is_possible(lines, messages, moved)
         and moved.of(at) - true_zero(lines, moved, zero) == solution.of(at)
     }
-  } by {
-    prove shifted(solution, count, -solution.of(start)).meets_all(all)
   }
 }
 
