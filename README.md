@@ -110,6 +110,35 @@ Too large a PPM only makes the uncertainties larger.
 - Logged times are taken as exact, though they're whole milliseconds. So a message that takes under a
   millisecond can seem a contradiction, with `--drift` or without.
 
+## Counting time from an incident
+
+    ../tmp/main --zero amy.log:4 base.log amy.log bob.log
+
+makes each `at` the time from line 4 of amy.log, which is negative for what came earlier. Write the
+log's name just as it is on the command line, and the line's number as `line=` shows it. In part, it
+prints
+
+    # Stretches. A line's merged time is t + offset, in ms on the clock of base.log#1.
+    # Time 0 is line 4 of amy.log#1.
+    stretch=base.log#1 lines=1-5 offset=-60900 min=-60920 max=-60880 uncertainty=20
+    stretch=amy.log#1 lines=1-4 offset=-20900 min=-20900 max=-20900 uncertainty=0
+
+    # Merged log
+    at=-870 uncertainty=0 stretch=amy.log#1 line=3 | t=20030 event=send id=ack1
+    at=-850 uncertainty=20 stretch=base.log#1 line=2 | t=60050 event=recv id=ack1
+    at=0 uncertainty=0 stretch=amy.log#1 line=4 | t=20900 event=fault note="battery low"
+    at=100 uncertainty=20 stretch=base.log#1 line=3 | t=61000 event=send id=halt to=all
+
+The table counts from there too, and so does `uncertainty`, which is now how wrong the time from that
+line can be. Here Amy's own lines are exact, and the base station's aren't. From one of Bob's lines,
+everyone else's would be unbounded, since he only listened. Lines whose order the logs don't settle
+may change places.
+
+It works with `--drift` and `--reference`, and doesn't change which stretch is the reference. If it's
+given twice, the last one counts. A line that's blank, a comment, cut short, past the log's end or
+unplaced is refused, even if the logs contradict each other. Otherwise a contradiction is reported as
+usual.
+
 ## Contradictions
 
     ../tmp/main base.log drifting.log
@@ -175,7 +204,10 @@ code. [NOTES.md](NOTES.md) has the finer rules.
   a startup to its first line or from one line to the next, each merged line's true time is within its
   `uncertainty` of `at`. No smaller whole number is sure. Each line's limits are likewise sure, and the
   closest whole numbers that are. The proof counts true times in halves of a nanosecond.
-- The rules above on order, on which lines are merged and on the reference hold at any drift.
+- With `--zero`, those two rules hold of true times that count from when the chosen line was really
+  written. That line is refused if it's unplaced, before any contradiction, and not if it's placed.
+- The rules above on order, on which lines are merged and on the reference hold at any drift, and with
+  any `--zero`.
 
 Each step is proved for whatever the step before it gives. The proofs say nothing of a run that
 crashes or never ends, except that finding the keys in one line does neither.
@@ -184,13 +216,15 @@ crashes or never ends, except that finding the keys in one line does neither.
 offsets, or with `--drift` no clocks within PPM, fit the messages and reboots to be shown, or that they
 form a circle which no order fits. If it didn't, the program would crash and not blame the logs. The
 same check rules out every drift below the one on the last line, or all of them if it says none fits.
+The line that `--zero` chooses is proved to have `at=0`, by way of a check that the solver left it there.
 
 **Only tested:**
 - Finding `t`, `event` and `id` in a line, and which lines can't be read.
-- That the offset is halfway between its limits, and so is 0 for the reference, and where a line that
-  lacks a limit sits.
+- That the offset is halfway between its limits, and where a line that lacks a limit sits.
 - With `--drift`: the table's figures for each stretch, that the drift on a contradiction's last
   line does merge, and that `--drift 0` gives the same rows as no option.
+- With `--zero`: that the same logs contradict each other, with the same report, and the reason that's
+  given for a line that's in no stretch.
 - The stretches' names, the command line, that no file is read twice, and that main passes each
   step's result to the next.
 - The printing, with the numbers in a contradiction, and the warnings.
@@ -199,10 +233,10 @@ same check rules out every drift below the one on the last line, or all of them 
 
 The tests compare the output with a slow model on generated trials, which have reboots, retries,
 reused identifiers, faulty or wandering clocks and lines that are out of order or cut short, with and
-without `--reference` and `--drift`. A script compares a million merged lines with their true times.
+without `--reference`, `--drift` and `--zero`. A script compares a million merged lines with their true times.
 
 The logs are held in memory. A million lines from 200 robots with 2,500 reboots take under two seconds
 and 240 MB. With `--drift` they take under three seconds and 460 MB, or about eight seconds if there's a
 contradiction, since the least drift takes a search for each guess. The worst that were tried, with
 chains of 2,000 robots or 200,000 reboots among them, took 5 s to merge with `--drift`, and 12 s to
-report a contradiction.
+report a contradiction. `--zero` adds no time or memory to speak of.
