@@ -178,45 +178,54 @@ The exit code is 0 if the logs fit together, even with unplaced stretches, 1 for
 code. [NOTES.md](NOTES.md) has the finer rules.
 
 ## How sure it is
-**Proved,** from the bytes of the logs to the result that's handed to the printing:
-- Reading keeps every line but blanks and comments, once, unchanged and in order. Just those that are
-  cut short are set aside, and they're not among the lines that are split, matched and merged.
+The proofs cover reading, matching and merging, each by itself. Finding `t`, `event` and `id` in a
+line, passing each step's result to the next, and the printing are only tested.
+
+**Proved of reading and matching:**
+- Every line but blanks and comments is kept, once, unchanged and in order. Only those that are cut
+  short are set aside, and they take no part in the merge.
 - A new stretch starts with each log, at each `event=boot` and at each step back in `t` of more than
-  a hundredth, and nowhere else. So a line that's out of order never makes a reboot.
-- Reading stops just if a line is out of order, or can't be read and isn't cut short. It names the
+  a hundredth, and nowhere else. So a smaller step back never passes for a reboot.
+- Reading stops exactly when a line is out of order, or can't be read and isn't cut short. It names the
   first such line.
-- Each receipt is matched to the first send of its identifier, if there is one. An identifier is
-  refused just if two stretches send it. Each one that's sent again is listed once for the warning,
-  by its second send and in the logs' order.
-- In the merged log, no receipt comes before that first send, each robot's lines keep their order,
-  and merged times never go back.
-- Each line that isn't cut short is either merged or unplaced, exactly once. It's merged just if
-  it's in the reference or a chain of messages joins its stretch to that, so a send and its receipts
+- Each receipt is matched to the first send of its identifier, if there is one.
+- An identifier is refused exactly when two stretches send it. One that a stretch sends again is
+  counted once for the warning.
+
+**Proved of the merged log,** with or without `--drift` and `--zero`:
+- No receipt comes before that first send, each robot's lines keep their order, and merged times never
+  go back.
+- Each line that isn't cut short is either merged or unplaced, once. It's merged exactly when it's in
+  the reference, or a chain of messages joins its stretch to the reference. So a send and its receipts
   always go together.
 - The reference is the stretch that was asked for, or else the first of the largest group. There's
-  none only if no message joins two stretches, and one is refused just if it's alone.
-- Without `--drift`, if each split is a real reboot, and each stretch's clock differs from the reference's by a fixed
-  whole number of milliseconds, that number is from `min` to `max`, and within `uncertainty` of the
-  offset.
-  No narrower range is sure: each number from `min` to `max` fits all the messages and reboots, with
-  some offsets for the other stretches. `uncertainty` is the distance to the farther limit.
-- With `--drift`, if each split is a real reboot, and no offset changes by more than PPM allows from
-  a startup to its first line or from one line to the next, each merged line's true time is within its
-  `uncertainty` of `at`. No smaller whole number is sure. Each line's limits are likewise sure, and the
-  closest whole numbers that are. The proof counts true times in halves of a nanosecond.
-- With `--zero`, those two rules hold of true times that count from when the chosen line was really
-  written. That line is refused if it's unplaced, before any contradiction, and not if it's placed.
-- The rules above on order, on which lines are merged and on the reference hold at any drift, and with
-  any `--zero`.
+  none only if no message joins two stretches. One that was asked for is refused exactly when it
+  exchanged no message with another.
+- The line that `--zero` chooses is refused if it's unplaced, even if the logs contradict each other,
+  and never if it's placed.
 
-Each step is proved for whatever the step before it gives. The proofs say nothing of a run that
-crashes or never ends, except that finding the keys in one line does neither.
+**Proved of the uncertainty:**
+- Without `--drift`, if the clocks differ by fixed whole numbers of milliseconds, a stretch's true
+  offset is from `min` to `max`. No narrower range is sure, since any offset in it fits the logs.
+  `uncertainty` is the distance from `offset` to the farther limit.
+- With `--drift`, if no clock drifts by more than PPM against the reference, each merged line's true
+  time is within its `uncertainty` of `at`. No smaller whole number is sure. The proof counts true
+  times in halves of a nanosecond.
+- With `--zero`, both rules hold with true times counted from when the chosen line was really written.
 
-**Checked on every run:** before the logs are called contradictory, a proved check confirms that no
-offsets, or with `--drift` no clocks within PPM, fit the messages and reboots to be shown, or that they
-form a circle which no order fits. If it didn't, the program would crash and not blame the logs. The
-same check rules out every drift below the one on the last line, or all of them if it says none fits.
-The line that `--zero` chooses is proved to have `at=0`, by way of a check that the solver left it there.
+These three take the logs at their word: each `t` is exact, the logs are split at just their real
+reboots, and each receipt was written no earlier than the send that it's matched to. A cut `id`, or a
+line that's far out of order, can break that with no warning. Where `uncertainty` is `unbounded`, `at`
+keeps the order above, but may be far from the true time.
+
+The proofs say nothing of a run that crashes or never ends, except that finding the keys in one line
+does neither.
+
+**Checked on every run,** by proved checks that crash the program if they fail:
+- Before the logs are called contradictory, the messages and reboots to be shown really can't all be
+  true: no offsets fit them, or with `--drift` no clocks within PPM, or no order does.
+- No drift below the one on a contradiction's last line fits the logs, or none at all if it says so.
+- The line that `--zero` chooses has `at=0`.
 
 **Only tested:**
 - Finding `t`, `event` and `id` in a line, and which lines can't be read.
