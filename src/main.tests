@@ -225,6 +225,23 @@ test "a line that's slightly out of order isn't taken for a reboot" with scenari
   })
 }
 
+test "a cut line that ran into the next startup's isn't taken for its boot line" with scenarios {
+  with_tool(() => {
+    exchange = "t=20020 event=recv id=a\nt=20030 event=send id=b\n"
+    startup = "t=0 event=boot\nt=5020 event=recv id=c\n"
+    write_file(
+      "base.log",
+      "t=60000 event=send id=a\nt=60050 event=recv id=b\nt=70000 event=send id=c\n",
+    )
+    write_file("amy.log", "{exchange}t=20900 battery=lo{startup}")
+    expect run_command("base.log amy.log")
+      == refusal("amy.log:3: t= steps back after this event=boot, so it may be two lines joined")
+
+    write_file("amy.log", "{exchange}t=20900 battery=lo\n{startup}")
+    expect run_command("base.log amy.log").stdout.contains("#2 lines=4-5 offset=64980 min=64980 ")
+  })
+}
+
 test "of several bad lines of any kind, the first is named" with scenarios {
   with_tool(() => {
     write_file("base.log", two_requests)
