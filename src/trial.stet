@@ -30,6 +30,7 @@ pub type Trial {
   claim is_in_order(@lines)
   claim every line in @lines { line.stretch < @stretches.size }
   claim are_reboots_clear(@lines)
+  claim are_startups_whole(@lines)
 
 // Each log's lines are together, and time never goes back within a stretch.
 pub spec fn is_in_order(lines: [Line]) -> Bool {
@@ -47,6 +48,17 @@ spec fn are_reboots_clear(lines: [Line]) -> Bool {
   every at in 1..lines.size {
     if lines[at - 1].log == lines[at].log and lines[at - 1].stretch != lines[at].stretch {
       lines[at].event is :boot or 100 * lines[at].time < 99 * lines[at - 1].time
+    }
+  }
+}
+
+// A boot line shares its clock with the next line of its log, unless that's a boot line too.
+spec fn are_startups_whole(lines: [Line]) -> Bool {
+  opaque
+
+  every at in 1..lines.size {
+    if lines[at - 1].log == lines[at].log and lines[at - 1].event is :boot {
+      lines[at].event is :boot or lines[at - 1].stretch == lines[at].stretch
     }
   }
 }

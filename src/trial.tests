@@ -93,6 +93,20 @@ test "however its lines end, a log is read whole or refused" (rows: List<(Row, E
   }
 }
 
+test "wherever a power cut joins two lines, they're refused, or there are still two startups" {
+  line = each("t=20900 battery=low volts=10.2", `t=20900 note="a b" event=send id=x`, "a=1 t=20900")
+  gap = each("", "\n# note\n")
+  for size in 0..=line.size {
+    logs = logs_of(["t=20030\n{line[..size]}t=0 event=boot\n{gap}t=5020\n"])
+    trial = Trial.read(logs) catch bad {
+      expect bad.number == 2
+      continue
+    }
+
+    expect trial.lines.map(each => (each.stretch, each.time)) == [(0, 20030), (1, 0), (1, 5020)]
+  }
+}
+
 fn find_in(texts: [Str], log: Size, number: Size) -> Size {
   logs = logs_of(texts)
   Trial.read(logs).find_line(logs, log, number)
