@@ -54,9 +54,11 @@ These hold with any `--drift` or `--zero`, and with none.
 - The first line that sends an identifier again is found in the order of the logs, not of time.
 - A receipt that no log sends bounds nothing, and gets a warning on standard error. A send that
   nobody received gets none.
-- The first line that's out of order, or can't be read and isn't cut short, stops the run. It's named,
-  and there are then no warnings. A line can't be read if it has no valid `t`, has `t`, `event` or
-  `id` twice, leaves a quote open, or is a send or a receipt with no `id`.
+- The first line that's out of order, may be two lines joined, or can't be read and isn't cut short,
+  stops the run. It's named, and there are then no warnings. Only a next line that can be read shows
+  that an `event=boot` line may be two.
+- A line can't be read if it has no valid `t`, has `t`, `event` or `id` twice, leaves a quote open, or
+  is a send or a receipt with no `id`.
 - A log whose only line is cut short gets that warning, and not the one that it has no lines.
 - Every `event=boot` starts a stretch, even one that isn't a startup's first line. A new clock can't
   have started before the old one's last line. A reboot with neither sign is missed.

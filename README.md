@@ -33,6 +33,17 @@ is a reboot. *The limit:* a line that's further out of order still passes for a 
 warning, as does any step back in a startup's first 100 ms. And a real reboot that steps back so
 little is refused, until it's marked with `event=boot`.
 
+**An `event=boot` line that may be two lines joined** stops the run, and is named. A power cut can
+leave one, as in `t=20900 battery=lot=0 event=boot`. It's refused if its log's next line, apart from
+blanks and comments, isn't `event=boot` and steps back by more than a hundredth. Put the line break
+back, or if the robot really rebooted again, mark that with `event=boot`. *The limit:* a joined line
+that can be read is believed, with no warning, if it has no `event=boot`, if it's the log's last, or
+if the next line is `event=boot` or doesn't step back.
+
+**Every `event=boot` line starts a stretch,** so write it first in each startup. *The limit:* lines
+written before it in the same startup pass for an earlier one. Their uptime is then counted twice,
+which can make the startup's range wrong, with no warning, or give a false contradiction.
+
 **A last line that's cut short** gets a warning, and the logs are merged as if it weren't there.
 That's one that can't be read, has no LF after it, and has no CR in it. Unless there's a
 contradiction, the output ends with all such lines:
@@ -186,8 +197,8 @@ line, passing each step's result to the next, and the printing are only tested.
   short are set aside, and they take no part in the merge.
 - A new stretch starts with each log, at each `event=boot` and at each step back in `t` of more than
   a hundredth, and nowhere else. So a smaller step back never passes for a reboot.
-- Reading stops exactly when a line is out of order, or can't be read and isn't cut short. It names the
-  first such line.
+- Reading stops exactly when a line is out of order, may be two lines joined, or can't be read and
+  isn't cut short. It names the first such line.
 - Each receipt is matched to the first send of its identifier, if there is one.
 - An identifier is refused exactly when two stretches send it. One that a stretch sends again is
   counted once for the warning.

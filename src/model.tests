@@ -51,6 +51,7 @@ data World {
   resends: List<(Size, Size)> = [],  // a message and a row
   receipts: List<(Size, Size)> = [],  // a message and a row
   out_of_order: List<Size> = [],  // rows
+  lone_boots: List<Size> = [],  // the rows of boot lines that come just before an unmarked reboot
   last_stumps: List<Stump?> = List.filled(robot_count, none),  // for each robot
   clock_starts: List<Int> = [-7, -3, 0],
   is_honest: Bool = true,
@@ -59,6 +60,13 @@ data World {
 
 fn World.write(edit self, robot: Robot, rest: Str, is_startup: Bool = false) {
   own = @rows.filter(row => row.robot == robot)
+  if is_startup
+      and rest != " event=boot"
+      and @rows.find_last_where(row => row.robot == robot) is some(above)
+      and @rows[above].text.ends_with(" event=boot") {
+    @lone_boots.push(above)
+  }
+
   if is_startup or own.is_empty() {
     name = "r{robot}#{@stretches.count(each => each.robot == robot) + 1}"
     @stretches.push(TrueStretch { robot, name, start: @clock_starts[robot] })
@@ -597,6 +605,7 @@ type Verdict =
   | unplaced_zero
   | reused_id
   | out_of_order
+  | joined_lines
 
 // The lines of the robot's file.
 fn World.log(self, robot: Robot) -> List<Text> {
@@ -651,7 +660,13 @@ fn World.judge(
   ppm: Int? = none,
   zero: Size? = none,
 ) -> Verdict {
-  if @out_of_order.min_by(row => @rows[row].robot) is some(row) {
+  if (@out_of_order + @lone_boots).min_by(row => (@rows[row].robot, row)) is some(row) {
+    if @lone_boots.has(row) {
+      reason = "t= steps back after this event=boot, so it may be two lines joined"
+      expect_refusal(outcome, "{@place(row)}: {reason}")
+      return :joined_lines
+    }
+
     reason = "t= steps back a little, so the line is out of order. A real reboot needs event=boot"
     expect_refusal(outcome, "{@place(row)}: {reason}")
     return :out_of_order

@@ -106,9 +106,8 @@ pub fn Trial.read(logs: [Log]) -> Trial {
   // The logs are refused just if a line is bad, and the first such line is the one that's named.
   claim if succeeds { are_logs_good_before(logs, logs.size) }
   claim if fails bad {
-    problem_at(logs, bad.log, bad.number) == bad.problem
-      and are_logs_good_before(logs, bad.log)
-      and every number in 1..bad.number { problem_at(logs, bad.log, number) is none }
+    are_logs_good_before(logs, bad.log)
+      and any reached: Size { is_first_refusal(logs, bad, reached) }
   }
 
   // A flat battery doesn't stop the merge.
@@ -136,27 +135,39 @@ pub fn Trial.read(logs: [Log]) -> Trial {
       invariant are_split_at_reboots(lines)
       invariant are_ends_right(lines, stretches)
       invariant are_reboots_clear(lines)
+      invariant are_startups_whole(lines)
       invariant are_set_aside(
         logs,
         if number == rows_of(source).size { log + 1 } else { log },
         cut_lines,
       )
-      invariant every done in 1..=number { problem_at(logs, log, done) is none }
-      invariant latest_time(logs, log, number)
-        == if lines.last() is some(line) and line.log == log { line.time } else { none }
+      invariant every done in 1..=number { refusal_at(logs, log, done) is none }
+      invariant latest_number(logs, log, number)
+        == if lines.last() is some(line) and line.log == log { line.number } else { 0 }
 
       number += 1
       text = raw.strip_suffix("\r") else raw
       parsed = fields.parse(text) catch problem {
         is_last = number == contents.split('\n').count()
-        if not is_last or raw.has('\r') { fail BadLine { log, number, problem } }
+        if not is_last or raw.has('\r') {
+          prove is_first_refusal(logs, BadLine { log, number, problem }, number)
+          fail BadLine { log, number, problem }
+        }
+
         cut_lines.push(CutLine { log, number, text })
         continue
       }
 
       found = parsed else continue
       if is_out_of_order(lines.last(), log, found) {
+        prove is_first_refusal(logs, BadLine { log, number, problem: :out_of_order }, number)
         fail BadLine { log, number, problem: :out_of_order }
+      }
+
+      if lines.last() is some(above) and above.log == log and may_be_joined(above, found) {
+        bad = BadLine { log, number: above.number, problem: :joined_lines }
+        prove is_first_refusal(logs, bad, number)
+        fail bad
       }
 
       if starts_stretch(lines.last(), log, found) {
@@ -202,6 +213,11 @@ fn is_out_of_order(previous: read Line?, log: Size, next: Fields) -> Bool {
   line.log == log and next.event is not :boot and 0 < line.time - next.time <= line.time / 100
 }
 
+// A cut line that runs into the next startup's has the old clock's time and the new one's event.
+fn may_be_joined(line: Line, next: Fields) -> Bool {
+  line.event is :boot and next.event is not :boot and line.time - next.time > line.time / 100
+}
+
 fn starts_stretch(previous: read Line?, log: Size, next: Fields) -> Bool {
   line = previous else return true
   line.log != log or next.time < line.time or next.event is :boot
@@ -241,35 +257,41 @@ spec fn are_set_aside(logs: [Log], end: Int, cuts: [CutLine]) -> Bool {
     }
 }
 
-// The time of the last line that has one, among the log's first `count`.
-spec fn latest_time(logs: [Log], log: Int, count: Int) -> Int? {
-  if count <= 0 { return none }
-  if text_at(logs, log, count) is some(text) and fields.parse(text) returns some(found) {
-    return found.time
-  }
-
-  latest_time(logs, log, count - 1)
+spec fn fields_at(logs: [Log], log: Int, number: Int) -> Fields? {
+  text = try text_at(logs, log, number)
+  if fields.parse(text) returns some(found) { found } else { none }
 }
 
-// Why the line with this number has to be refused, if it does.
-spec fn problem_at(logs: [Log], log: Int, number: Int) -> fields.Problem? {
+// The number of the last line that has a time, among the log's first `count`, or else 0.
+spec fn latest_number(logs: [Log], log: Int, count: Int) -> Int {
+  if count <= 0 { return 0 }
+  if fields_at(logs, log, count) is none { latest_number(logs, log, count - 1) } else { count }
+}
+
+// Which line has to be refused once the one with this number is read, and why.
+spec fn refusal_at(logs: [Log], log: Int, number: Int) -> (Int, fields.Problem)? {
   text = try text_at(logs, log, number)
   if is_cut_short(logs, log, number) { return none }
-  if fields.parse(text) fails problem { return problem }
-  if fields.parse(text) returns some(found)
-      and found.event is not :boot
-      and latest_time(logs, log, number - 1) is some(above)
-      and 99 * above <= 100 * found.time < 100 * above {
-    return :out_of_order
-  }
+  if fields.parse(text) fails problem { return (number, problem) }
 
-  none
+  found = try fields_at(logs, log, number)
+  number_above = latest_number(logs, log, number - 1)
+  above = try fields_at(logs, log, number_above)
+  if found.event is :boot or found.time >= above.time { return none }
+  if 100 * found.time >= 99 * above.time { return (number, :out_of_order) }
+  if above.event is :boot { (number_above, :joined_lines) } else { none }
+}
+
+// Whether the log is good until the line `reached` is read, and then has to be refused in this way.
+spec fn is_first_refusal(logs: [Log], bad: BadLine, reached: Int) -> Bool {
+  refusal_at(logs, bad.log, reached) == (bad.number, bad.problem)
+    and every number in 1..reached { refusal_at(logs, bad.log, number) is none }
 }
 
 spec fn are_logs_good_before(logs: [Log], end: Int) -> Bool {
   every log, source in logs {
     if log < end {
-      every number in 1..=rows_of(source).size { problem_at(logs, log, number) is none }
+      every number in 1..=rows_of(source).size { refusal_at(logs, log, number) is none }
     }
   }
 }

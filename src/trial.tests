@@ -30,6 +30,28 @@ test "a boot line, a log's first line and a step back from under 100 ms are neve
     == "a#1:1-1 a#2:2-2 b#1:1-1 c#1:1-1 c#2:2-2"
 }
 
+test "a boot line is refused if the next steps back by more than a hundredth" {
+  start = "t=5\nt=10000 event=boot\n\n# note\n"
+  expect stretches_of(["{start}t={each(0, 9899)}\noops\n"]) fails BadLine {
+    log: 0,
+    number: 2,
+    problem: :joined_lines,
+  }
+
+  expect stretches_of(["{start}t=9900"]) fails BadLine { log: 0, number: 5, problem: :out_of_order }
+}
+
+test "a boot line isn't refused for another, a cut line, a later reboot or the next log" {
+  boot = "t=500 event=boot"
+  expect stretches_of([
+    "{boot}\nt=3 event=boot",
+    "{boot}\nt=3 a=\"",
+    "{boot}\nt=500\nt=3",
+    boot,
+    "t=3",
+  ]) == "a#1:1-1 a#2:2-2 b#1:1-1 c#1:1-2 c#2:3-3 d#1:1-1 e#1:1-1"
+}
+
 test "a boot line starts one stretch, whatever its time" {
   expect stretches_of(["t=1 event=boot\nt=2\nt=7 event=boot\nt=1 event=boot"])
     == "a#1:1-2 a#2:3-3 a#3:4-4"
