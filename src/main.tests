@@ -315,6 +315,68 @@ test "lines that are cut short come last, and one that can be read is believed" 
   })
 }
 
+test "a backslash before a closing quote doesn't hide a receipt" with scenarios {
+  with_tool(() => {
+    line = `t=7990 dir="C:\maps\" event=recv id=halt note="ok"`
+    write_file("base.log", "t=1000 event=send id=a\nt=9000 event=send id=halt\n")
+    write_file("amy.log", "t=10 event=recv id=a\n{line}\n")
+    expect run_command("base.log amy.log") == refusal(
+      "amy.log:2: a backslash escapes a quote, and no space follows the quote that closes the value"
+    )
+
+    write_file("amy.log", "t=10 event=recv id=a\n{line}")
+    outcome = run_command("base.log amy.log")
+    expect outcome.exit_code == 0 and outcome.stderr == cut_warning("amy.log:2")
+    expect outcome.stdout.ends_with("\nlog=amy.log line=2 | {line}\n")
+  })
+}
+
+test "such a last line is cut short, but other backslashes and boot lines are read" with scenarios {
+  with_tool(() => {
+    amy = [
+      "t=500 event=boot",
+      "t=510 event=boot",
+      "t=300 event=boot",
+      `t=300 note="say \"hi\"" data={"k": "a\"b", "n": 1} msg="ok",`,
+      `t=20020 dir="C:\\maps\\" event=recv id=a note="ok"`,
+      `t=20030 event=send id=b note="a \"b\""`,
+      `t=20900 dir="C:\maps\" note="o`,
+    ]
+    write_file(
+      "base.log",
+      "t=60000 event=send id=a\nt=60050 event=recv id=b\nt=70000 event=send id=c\n",
+    )
+    write_file("amy.log", amy.join("\n"))
+    expect run_command("base.log amy.log") == CommandResult {
+      stdout: """
+        # Stretches. A line's merged time is t + offset, in ms on the clock of base.log#1.
+        stretch=base.log#1 lines=1-3 offset=0 min=0 max=0 uncertainty=0
+        stretch=amy.log#1 lines=1-1 unplaced
+        stretch=amy.log#2 lines=2-2 unplaced
+        stretch=amy.log#3 lines=3-6 offset=40000 min=39980 max=40020 uncertainty=20
+
+        # Merged log
+        at=40300 uncertainty=20 stretch=amy.log#3 line=3 | t=300 event=boot
+        at=40300 uncertainty=20 stretch=amy.log#3 line=4 | {amy[3]}
+        at=60000 uncertainty=0 stretch=base.log#1 line=1 | t=60000 event=send id=a
+        at=60020 uncertainty=20 stretch=amy.log#3 line=5 | {amy[4]}
+        at=60030 uncertainty=20 stretch=amy.log#3 line=6 | {amy[5]}
+        at=60050 uncertainty=0 stretch=base.log#1 line=2 | t=60050 event=recv id=b
+        at=70000 uncertainty=0 stretch=base.log#1 line=3 | t=70000 event=send id=c
+
+        # Unplaced. No chain of messages joins these to the merged log.
+        stretch=amy.log#1 line=1 | t=500 event=boot
+        stretch=amy.log#2 line=2 | t=510 event=boot
+
+        # Cut short. These last lines can't be read.
+        log=amy.log line=7 | {amy[6]}
+
+        """,
+      stderr: cut_warning("amy.log:7"),
+    }
+  })
+}
+
 test "any other bad last line still stops the run" with scenarios {
   with_tool(() => {
     write_file("base.log", two_requests)
