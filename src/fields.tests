@@ -45,6 +45,43 @@ test "any bytes are read or refused" (line: List<u8>) {
   _ = parse(line) catch _ { none }
 }
 
+// Every text of up to three of these pieces.
+fn short_texts(pieces: [Str]) -> List<Text> {
+  var texts: List<Text> = [""]
+  for _ in 0..3 {
+    texts = [""] + texts.flat_map(text => pieces.map(piece => "{text}{piece}"))
+  }
+
+  texts
+}
+
+// A quote that's followed by a space passes for a closing one, which is the limit in README.md.
+test "a receipt between values that weren't escaped is read, or else the line is refused" {
+  values = short_texts(["a", `\`, " ", "="])
+  for before in values {
+    for after in values.filter(value => not value.starts_with(" ")) {
+      line = "t=5 dir=\"{before}\" event=recv id=x note=\"{after}\""
+      found = parse(line) catch _ {
+        expect before.ends_with(`\`) or after.ends_with(`\`)
+        continue
+      }
+
+      expect found == Fields { time: 5, event: :receive("x") }
+    }
+  }
+}
+
+test "a receipt between values that were escaped is always read" {
+  values = short_texts(["a", `\\`, `\"`, " "])
+  gap = each(" ", "\t", "\r")
+  for before in values {
+    for after in values {
+      line = "t=5 dir=\"{before}\"{gap}event=recv id=x note=\"{after}\""
+      expect parse(line) == Fields { time: 5, event: :receive("x") }
+    }
+  }
+}
+
 // Some of these only look like the keys and the events that count.
 const sample_keys: List<Text> = ["t", "event", "id", "T", "at", "ids"]
 const sample_values: List<Text> = ["7", "send", "recv", "boot", "Boot", "", "-1", "a=b", "x t=9 #"]
