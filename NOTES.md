@@ -57,8 +57,9 @@ These hold with any `--drift` or `--zero`, and with none.
 - The first line that's out of order, may be two lines joined, or can't be read and isn't cut short,
   stops the run. It's named, and there are then no warnings. Only a next line that can be read shows
   that an `event=boot` line may be two.
-- A line can't be read if it has no valid `t`, has `t`, `event` or `id` twice, leaves a quote open, or
-  is a send or a receipt with no `id`.
+- A line can't be read if it has no valid `t`, has `t`, `event` or `id` twice, leaves a quote open,
+  breaks README.md's rule for an escaped quote, or is a send or a receipt with no `id`. That rule
+  doesn't cover a quoted key or bare word.
 - A log whose only line is cut short gets that warning, and not the one that it has no lines.
 - Every `event=boot` starts a stretch, even one that isn't a startup's first line. A new clock can't
   have started before the old one's last line. A reboot with neither sign is missed.
@@ -66,8 +67,8 @@ These hold with any `--drift` or `--zero`, and with none.
   having `t` twice. A comment with text after a CR is refused too.
 - The keys are `t`, `event` and `id`, and only a `"` at the start of a key or a value opens a quote.
   So words in single quotes, in a JSON value or after a `#` in mid-line are read as keys.
-- Keys, events and identifiers are compared byte for byte, apart from quotes around them. Other
-  keys, other events and bare words are passed on unread.
+- Keys, events and identifiers are compared byte for byte, apart from quotes around them, so
+  backslashes count too. Other keys, other events and bare words are passed on unread.
 - Blank lines and comments are left out of the output, as are a byte-order mark and the CR of CR LF.
 - One file can't be given twice, even by another path or a link. A copy counts as another robot.
 - A log is named by its path as it was typed. In the output, a name with a space, a quote, a `|` or

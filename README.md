@@ -19,6 +19,8 @@ Give one file for each robot or base station, with the base station's first.
 - `t` is whole milliseconds since startup. Every line needs one, but for blanks and `#` comments.
 - `event=send` and `event=recv` are matched by `id`. Several robots may receive one message. Each
   message needs an `id` of its own for the whole trial.
+- A value may be in double quotes. Within them, a backslash escapes the next byte, so write `\"` for a
+  quote and `\\` for a backslash, as in `dir="C:\\maps\\"`.
 - A line with `event=boot`, or whose `t` steps back by more than a hundredth of the `t` above, is
   the first after a reboot. The lines between reboots are a *stretch*, and `amy.log#3` is the third
   in amy.log.
@@ -43,6 +45,12 @@ if the next line is `event=boot` or doesn't step back.
 **Every `event=boot` line starts a stretch,** so write it first in each startup. *The limit:* lines
 written before it in the same startup pass for an earlier one. Their uptime is then counted twice,
 which can make the startup's range wrong, with no warning, or give a false contradiction.
+
+**A backslash before a quote** always escapes it, even in `dir="C:\maps\" note="ok"`, where it wasn't
+meant to. So if a quoted value holds an escaped quote, white space or the line's end must follow its
+closing quote, or else the line can't be read. *The limit:* if one of those does follow the next
+quote, as in `dir="C:\maps\" event=recv id=halt note=" ok"`, the keys in between are taken for part of
+the value, with no warning. That can hide a message.
 
 **A last line that's cut short** gets a warning, and the logs are merged as if it weren't there.
 That's one that can't be read, has no LF after it, and has no CR in it. Unless there's a

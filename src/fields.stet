@@ -15,6 +15,7 @@ pub table Problem | message: Str {
   no_id           | "a send or a recv needs an id= that isn't empty"
   repeated_key    | "the line has t=, event= or id= twice"
   unclosed_quote  | "a quote isn't closed"
+  escaped_quote   | "a backslash escapes a quote, and no space follows the quote that closes the value"
   cr_in_comment   | "the comment goes on after a CR. Lines must end with LF or CR LF"
   out_of_order    | "t= steps back a little, so the line is out of order. A real reboot needs event=boot"
   joined_lines    | "t= steps back after this event=boot, so it may be two lines joined"
@@ -49,6 +50,8 @@ pub fn parse(line: [u8]) -> Fields? {
     rest = after_key
     if rest.strip_prefix("=") is some(after_sign) {
       (value, after_value) = cut_word(after_sign, spaces)
+      if may_have_run_on(value, after_value) { fail Problem.escaped_quote }
+
       rest = after_value
       if key == "t" { time = only_value(time, value) }
       if key == "event" { event = only_value(event, value) }
@@ -79,6 +82,12 @@ fn cut_word(text: [u8], ends: AsciiSet) -> ([u8], [u8]) {
   }
 
   fail Problem.unclosed_quote
+}
+
+// In `dir="C:\" note="ok"`, the quote that seems to close one value really opens the next. Only a
+// quoted value can end short of white space, and any quote inside one was escaped.
+fn may_have_run_on(value: [u8], after: [u8]) -> Bool {
+  after.first() is some(next) and not next.is_space() and value.has('"')
 }
 
 // A power cut can leave two lines joined, and then neither one's values can be trusted.

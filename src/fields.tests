@@ -41,6 +41,12 @@ test "refuses a line that it can't be sure of" {
   expect parse(each(`t=1 a="b`, `t=1 a="b\"`, `t=1 a="\`)) fails :unclosed_quote
 }
 
+test "white space has to follow a closing quote only if it's a value's that has an escaped one" {
+  expect parse(each(`t=5 a="\"",`, `t=5 a="\\\""b=1`, `t=5 a="\" b=""`)) fails :escaped_quote
+  expect parse(each(`a="b"t=5`, `a="b\\"t=5`, `"a\"b"=1 t=5`, `"\""t=5`, `a=b\"c"d t=5`))
+    == Fields { time: 5, event: :other }
+}
+
 test "any bytes are read or refused" (line: List<u8>) {
   _ = parse(line) catch _ { none }
 }
