@@ -154,6 +154,51 @@ test "a message to itself can contradict one log, by its times or by its order" 
   })
 }
 
+// Ten robots receive `halt` too early. Returns the names of the logs.
+fn write_bad_broadcast(zed_log: Str) -> Text {
+  var base = "", names = "base.log"
+  for robot in 0..10 {
+    base.add("t=1000 event=recv id=hi{robot}\n")
+    names.add(" r{robot}.log")
+    write_file("r{robot}.log", "t=100 event=send id=hi{robot}\nt=200 event=recv id=halt\n")
+  }
+
+  base.add("t=5000 event=send id=halt\nt=6000 event=send id=job\nt=6010 event=recv id=ack\n")
+  write_file("base.log", base)
+  write_file("zed.log", zed_log)
+  "{names} zed.log"
+}
+
+test "one bad broadcast doesn't hide another robot's contradiction" with scenarios {
+  with_tool(() => {
+    names = write_bad_broadcast("t=100 event=recv id=job\nt=900 event=send id=ack\n")
+    expect run_command(names) == contradicted("""
+      # Contradiction. No offsets fit all of these, and they miss by 3900 ms.
+      # This message says that r9.log#1 started at least 4800 ms after base.log#1:
+      stretch=base.log#1 line=11 | t=5000 event=send id=halt
+      stretch=r9.log#1 line=2 | t=200 event=recv id=halt
+      # This message says that r9.log#1 started at most 900 ms after base.log#1:
+      stretch=r9.log#1 line=1 | t=100 event=send id=hi9
+      stretch=base.log#1 line=10 | t=1000 event=recv id=hi9
+
+      # Contradiction. No offsets fit all of these, and they miss by 790 ms.
+      # This message says that zed.log#1 started at least 5900 ms after base.log#1:
+      stretch=base.log#1 line=12 | t=6000 event=send id=job
+      stretch=zed.log#1 line=1 | t=100 event=recv id=job
+      # This message says that zed.log#1 started at most 5110 ms after base.log#1:
+      stretch=zed.log#1 line=2 | t=900 event=send id=ack
+      stretch=base.log#1 line=13 | t=6010 event=recv id=ack
+
+      # There may be other contradictions behind these.
+
+      """)
+
+    drifting = run_command("--drift 50 {names}").stdout
+    expect drifting.count("# Contradiction.") == 2 and drifting.count("event=send id=halt") == 1
+    expect drifting.contains("they miss by 790 ms")
+  })
+}
+
 test "bad input is refused, with its place" with scenarios {
   with_tool(() => {
     write_file("bad", "t=1\nt=x\n")
