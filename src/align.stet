@@ -173,6 +173,10 @@ pub fn align(
     }
   }
 
+  // No two that are shown share a message, however many received it.
+  claim if fails Contradiction.timing(loops) { are_separate(loops) }
+  claim if fails Contradiction.drifting(_, found) { are_separate(found.map(each => each.steps)) }
+
   // Logs are blamed for their order only if no order fits them, and the links shown are a circle.
   claim if fails Contradiction.order(steps) {
     order.is_circle(trial.lines, messages, steps)
@@ -348,6 +352,7 @@ fn estimate_offsets(
   claim if fails {
     fails Contradiction.timing(loops)
       and loops.size > 0
+      and are_separate(loops)
       and (every steps in loops { is_evidence(trial.lines, messages, steps) })
       and every truth: Clocks { not links.is_possible(trial.lines, messages, truth) }
   }
@@ -397,9 +402,22 @@ spec fn are_contradictory(lines: [Line], links: [Link], steps: [Link]) -> Bool {
   }
 }
 
+spec fn share_a_send(steps: [Link], others: [Link]) -> Bool {
+  any link in steps {
+    link.kind is :message and any other in others { other.kind is :message and other.before == link.before }
+  }
+}
+
+spec fn are_separate(loops: [List<Link>]) -> Bool {
+  every j in 0..loops.size {
+    every i in 0..j { not share_a_send(loops[i], loops[j]) }
+  }
+}
+
 // Finds loops that share no message, so that one bad clock doesn't hide another.
 fn conflicts(lines: [Line], links: [Link], stretch_count: Size) -> List<List<Link>> {
   claim every steps in result { are_contradictory(lines, links, steps) }
+  claim are_separate(result)
 
   var loops = List<List<Link>>(), left = copy links
   while loops.size < max_contradictions_shown {
@@ -465,6 +483,7 @@ fn estimate_drifting(
   claim if fails {
     fails Contradiction.drifting(ppm, found)
       and ppm == allowance.ppm
+      and are_separate(found.map(each => each.steps))
       and are_grounds(trial.lines, messages, allowance, found)
   }
 
@@ -477,6 +496,7 @@ fn estimate_drifting(
 // the tightest can't stand for the rest.
 fn drifting_conflicts(trial: Trial, links: [Link], allowance: Allowance) -> List<drift.Conflict> {
   claim every conflict in result { allowance.rules_out(trial.lines, links, conflict.steps) }
+  claim are_separate(result.map(each => each.steps))
 
   var found = List<drift.Conflict>(), left = copy links
   while found.size < max_contradictions_shown {

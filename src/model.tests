@@ -320,7 +320,7 @@ fn World.judge_contradictions(
   blocks = body.split_text("# Contradiction. ").list()
   expect blocks[0] == "" and 1 <= blocks.size - 1 <= if is_of_order { 1 } else { 10 }
 
-  var seen = Set<(Size, Size)>()
+  var sends = Set<Size>()
   for block in blocks[1..] {
     steps = @evidence_in(block)
     first_line = block.lines()[0]
@@ -335,7 +335,7 @@ fn World.judge_contradictions(
     // Each contradiction has to stand without the messages that aren't shown, and share none.
     shown = steps.filter(step => step.is_message).map(step => (step.before, step.after))
     expect @is_contradictory(shown)
-    for message in shown { expect seen.add(message) }
+    for (send, _) in shown { expect sends.add(send) }
   }
 
   if is_of_order { :circle } else { :loops(blocks.size - 1) }
