@@ -15,7 +15,8 @@ These hold with any `--drift` or `--zero`, and with none.
    range or smaller whole number is sure. With `--zero`, true times count from when the chosen line
    was really written.
 6. Logs are called contradictory only if no such clocks and order fit them, and the messages shown
-   are enough to see why.
+   are enough to see why. No two contradictions that are shown share a message, and a send with all
+   its receipts is one message.
 7. A line that's out of order never makes a reboot.
 8. A line that's cut short never changes any other line's time, range or place.
 9. The line that `--zero` chooses has `at=0`. A valid `--zero` never changes which lines are merged,
@@ -44,8 +45,8 @@ These hold with any `--drift` or `--zero`, and with none.
 - Only one group is merged. The rest are unplaced, even if the base station is among them.
 - Unplaced lines are listed in the order of their logs, with no merged time.
 - A contradiction anywhere, even among unplaced stretches, means that nothing is merged. Up to ten
-  are shown, which share no message. One of order alone is shown only once the times fit.
-  Each is the first that's found, and needn't be the shortest.
+  are shown. They may share a reboot, whose two lines are quoted even if one is a send. One of order
+  alone is shown only once the times fit. Each is the first that's found, and needn't be the shortest.
 - With `--drift`, contradictions of times are listed by their first lines, and several may be between
   the same two stretches. The last line gives the least drift at which both the times and the order
   fit. Without it, every contradiction suggests `--drift`, even one that no drift would mend.

@@ -192,6 +192,9 @@ fits these logs.` If it's far more than your crystals could drift, suspect a mes
 `--drift` then clears away the small misses, and leaves the bad one. Don't take that least PPM for the
 real drift, which may be more.
 
+Up to ten contradictions are shown, and no two share a message. A send with all its receipts is one
+message, so a bad broadcast is shown once.
+
 The exit code is 0 if the logs fit together, even with unplaced stretches, 1 for a contradiction,
 2 for bad input, and 3 if output was lost. Warnings go to standard error, and never change the exit
 code. [NOTES.md](NOTES.md) has the finer rules.
@@ -237,6 +240,8 @@ reboots, and each receipt was written no earlier than the send that it's matched
 line that's far out of order, can break that with no warning. Where `uncertainty` is `unbounded`, `at`
 keeps the order above, but may be far from the true time.
 
+**Proved of contradictions:** no two that are shown share a message, with or without `--drift`.
+
 The proofs say nothing of a run that crashes or never ends, except that finding the keys in one line
 does neither.
 
@@ -257,7 +262,7 @@ does neither.
   step's result to the next.
 - The printing, with the numbers in a contradiction, and the warnings.
 - That the rest of the output is the same with a line that's cut short as without it.
-- That contradictions share no message, and that the program finishes without a crash.
+- That a bad broadcast doesn't hide other contradictions, and that the program finishes without a crash.
 
 The tests compare the output with a slow model on generated trials, which have reboots, retries,
 reused identifiers, faulty or wandering clocks and lines that are out of order or cut short, with and

@@ -359,8 +359,9 @@ fn estimate_offsets(
 
   lines = trial.lines
   count = trial.stretches.size
-  tightest = links.tightest(lines, links.all(lines, messages))
-  loops = conflicts(lines, tightest, count)
+  all = links.all(lines, messages)
+  tightest = links.tightest(lines, all)
+  loops = conflicts(lines, all, tightest, count)
   if not loops.is_empty() { fail Contradiction.timing(loops) }
 
   strongest = tightest.map(link => link.bound(lines))
@@ -404,7 +405,8 @@ spec fn are_contradictory(lines: [Line], links: [Link], steps: [Link]) -> Bool {
 
 spec fn share_a_send(steps: [Link], others: [Link]) -> Bool {
   any link in steps {
-    link.kind is :message and any other in others { other.kind is :message and other.before == link.before }
+    link.kind is :message
+      and any other in others { other.kind is :message and other.before == link.before }
   }
 }
 
@@ -415,22 +417,49 @@ spec fn are_separate(loops: [List<Link>]) -> Bool {
 }
 
 // Finds loops that share no message, so that one bad clock doesn't hide another.
-fn conflicts(lines: [Line], links: [Link], stretch_count: Size) -> List<List<Link>> {
-  claim every steps in result { are_contradictory(lines, links, steps) }
+fn conflicts(
+  lines: [Line],
+  all: [Link],
+  tightest: [Link],
+  stretch_count: Size,
+) -> List<List<Link>> {
+  proved require every link in tightest { all.has(link) }
+  claim every steps in result { are_contradictory(lines, all, steps) }
   claim are_separate(result)
 
-  var loops = List<List<Link>>(), left = copy links
+  var loops = List<List<Link>>(), left = copy tightest
+  var sends = Set<Size>(), routes = Set<(Size, Size)>()
   while loops.size < max_contradictions_shown {
-    invariant every link in left { links.has(link) }
+    invariant every link in left { all.has(link) }
+    invariant are_separate(loops) and every steps in loops { are_sends_among(steps, sends) }
 
     found = bounds.conflict(left.map(link => link.bound(lines)), stretch_count) else break
     steps = found.steps.map(at => left[at])
-    explained = Set.of(steps.filter(link => link.kind is :message))
-    left.retain(link => not explained.has(link))
+    if steps.any(link => is_sent_by(link, sends)) {
+      // A broadcast's other receipts stood for slower messages, which now have to be tried.
+      rest = all.filter(link => not is_sent_by(link, sends) and not routes.has(link.route(lines)))
+      left = links.tightest(lines, rest)
+      continue
+    }
+
+    explained = steps.filter(link => link.kind is :message)
+    sends.extend(explained.map(link => link.before))
+    routes.extend(explained.map(link => link.route(lines)))
+    left.retain(link => not routes.has(link.route(lines)))
     loops.push(steps)
   }
 
   loops
+}
+
+fn is_sent_by(link: Link, sends: Set<Size>) -> Bool {
+  link.kind is :message and sends.has(link.before)
+}
+
+spec fn are_sends_among(steps: [Link], sends: Set<Size>) -> Bool {
+  every link in steps {
+    if link.kind is :message { sends.has(link.before) }
+  }
 }
 
 // Whether each line has the closest limits that are sure, and the least uncertainty that's sure.
@@ -498,10 +527,20 @@ fn drifting_conflicts(trial: Trial, links: [Link], allowance: Allowance) -> List
   claim every conflict in result { allowance.rules_out(trial.lines, links, conflict.steps) }
   claim are_separate(result.map(each => each.steps))
 
-  var found = List<drift.Conflict>(), left = copy links
+  var found = List<drift.Conflict>(), left = copy links, sends = Set<Size>()
   while found.size < max_contradictions_shown {
+    invariant are_separate(found.map(each => each.steps))
+    invariant every each in found { are_sends_among(each.steps, sends) }
+
     conflict = allowance.conflict(trial, left) else break
-    explained = Set.of(conflict.steps.filter(link => link.kind is :message))
+    if conflict.steps.any(link => is_sent_by(link, sends)) {
+      left.retain(link => not is_sent_by(link, sends))
+      continue
+    }
+
+    shown = conflict.steps.filter(link => link.kind is :message)
+    sends.extend(shown.map(link => link.before))
+    explained = Set.of(shown)
     left.retain(link => not explained.has(link))
     found.push(conflict)
   }

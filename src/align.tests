@@ -82,7 +82,11 @@ fn loops_shown(robot_count: Size, ppm: Ppm?) -> Size {
     texts.push("t=1 event=recv id=to{robot}\nt=2 event=send id=from{robot}")
   }
 
-  _ = align_logs(texts.map(text => text[..]), none, ppm) catch Contradiction(found) {
+  count_loops(texts.map(text => text[..]), ppm)
+}
+
+fn count_loops(texts: [Str], ppm: Ppm?) -> Size {
+  _ = align_logs(texts, none, ppm) catch Contradiction(found) {
     return match found {
       :timing(loops) => loops.size
       :drifting(_, conflicts) => conflicts.size
@@ -96,4 +100,15 @@ fn loops_shown(robot_count: Size, ppm: Ppm?) -> Size {
 test "separate contradictions are all found, up to ten" {
   ppm = each<Ppm?>(none, 100)
   expect loops_shown(0, ppm) == 0 and loops_shown(3, ppm) == 3 and loops_shown(11, ppm) == 10
+}
+
+test "a robot's own contradiction is found, though it heard the bad broadcast too" {
+  base = "t=1000 event=recv id=hi\nt=7000 event=send id=job\nt=7010 event=recv id=ack\n"
+    + "t=9000 event=send id=halt"
+  zed = "t=100 event=recv id=job\nt=900 event=send id=ack\nt=1000 event=recv id=halt"
+  amy = "t=100 event=send id=hi\nt=200 event=recv id=halt"
+  expect count_loops([base, zed, amy], none) == 2 and count_loops([base, amy, zed], none) == 2
+
+  // With drift, the first that's found is `halt` against `ack`, and the others each share one.
+  expect count_loops([base, zed, amy], 100) == 1
 }

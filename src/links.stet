@@ -89,6 +89,11 @@ pub fn Link.bound(self, lines: [Line]) -> Bound {
   Bound { earlier: before.stretch, later: after.stretch, gap: Offset(before.time) - arrival }
 }
 
+// The stretches that it leads from and to.
+pub fn Link.route(self, lines: [Line]) -> (Size, Size) {
+  (lines[@before].stretch, lines[@after].stretch)
+}
+
 pub spec fn Link.is_within(self, lines: [Line]) -> Bool {
   @before < lines.size and @after < lines.size
 }
