@@ -33,4 +33,19 @@ def receipts(count):
     return [f"t={20 * count + 5000 + n} event=recv id=m{n}" for n in range(1, count + 1)]
 
 
+def queues(count):
+    """Either end may be the reference, or neither. They may have talked before, or talk afterward."""
+    amy, base, end = sends(count), receipts(count), 30 * count
+    greeting = ["t=1 event=recv id=hi", "t=2 event=send id=hello"]
+    greeter = ["t=100 event=send id=hi", "t=110 event=recv id=hello"]
+    yield {"base": base, "amy": amy}
+    yield {"amy": amy, "base": base}
+    yield {"base": greeter + base, "amy": greeting + amy}
+    yield {"amy": greeting + amy, "base": greeter + base}
+    yield {"base": base + [f"t={end} event=send id=bye"], "amy": amy + [f"t={end} event=recv id=bye"]}
+    yield {"dock": greeter, "base": ["t=105 event=recv id=hi"] + base, "amy": greeting + amy}
+
+
+for logs in queues(150_000):
+    check(logs, [(name, number) for name in ("amy", "base") for number in (1, 75_000, 150_000)])
 check({"base": receipts(500_000), "amy": sends(500_000)}, [("amy", 100)])
