@@ -1,6 +1,7 @@
 #!/usr/bin/env python3
 """Checks that --zero adds little to the time of the built program, $PROGRAM, on queued messages."""
 import os
+import random
 import subprocess
 
 
@@ -46,6 +47,21 @@ def queues(count):
     yield {"dock": greeter, "base": ["t=105 event=recv id=hi"] + base, "amy": greeting + amy}
 
 
+def scattered(count):
+    """The queue is delivered in any order, to any of nine robots, which talk to each other."""
+    rng = random.Random(1)
+    names = ["base", *(f"robot{number}" for number in range(8))]
+    events = {name: [] for name in names}
+    for n in range(1, count + 1):
+        events[rng.choice(names)].append((rng.randrange(21 * count, 22 * count), f"recv id=m{n}"))
+        (sender, receiver), time = rng.sample(names, 2), rng.randrange(22 * count)
+        events[sender].append((time, f"send id=c{n}"))
+        events[receiver].append((time + 1 + rng.randrange(20), f"recv id=c{n}"))
+    logs = {name: [f"t={time} event={text}" for time, text in sorted(events[name])] for name in names}
+    return {**logs, "amy": sends(count)}
+
+
+check(scattered(100_000), [("amy", 1), ("amy", 50_000), ("base", 1)])
 for logs in queues(150_000):
     check(logs, [(name, number) for name in ("amy", "base") for number in (1, 75_000, 150_000)])
 check({"base": receipts(500_000), "amy": sends(500_000)}, [("amy", 100)])
