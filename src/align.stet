@@ -376,7 +376,8 @@ fn estimate_offsets(
     none => reference.map(clock => Anchor { clock })
   }
 
-  estimates = bounds.estimate(strongest, count, anchor)
+  guide = bounds.solve(strongest, count, reference) catch _ { panic("there were no conflicts") }
+  estimates = bounds.estimate(strongest, count, anchor, guide)
   times = lines.map(line => line.time + estimates[line.stretch].offset)
 
   // The chosen offsets meet the bounds too, so they're among those that the logs allow.
@@ -516,9 +517,14 @@ fn estimate_drifting(
       and are_grounds(trial.lines, messages, allowance, found)
   }
 
-  found = drifting_conflicts(trial, links.all(trial.lines, messages), allowance)
-  if not found.is_empty() { fail Contradiction.drifting(allowance.ppm, found) }
-  allowance.estimate(trial, messages, zero)
+  all = links.all(trial.lines, messages)
+  guide = allowance.solve(trial, all) catch _ {
+    found = drifting_conflicts(trial, all, allowance)
+    if found.is_empty() { panic("the same search finds the same conflict") }
+    fail Contradiction.drifting(allowance.ppm, found)
+  }
+
+  allowance.estimate(trial, messages, guide, zero)
 }
 
 // Finds conflicts that share no message. With drift, a slow message may be the one that matters, so

@@ -1,5 +1,8 @@
 // Solves bounds on the differences between clocks' offsets. It knows nothing of logs.
-part search, proofs/bounds
+part search, guided, proofs/bounds
+
+// Most searches follow each bound once or twice. One that needs this many is better off guided.
+const max_steps_per_bound = 8
 
 // A chain of reboots adds up many uptimes, so an Int may be too small.
 pub type Offset = i128
@@ -125,34 +128,37 @@ pub fn conflict(bounds: [Bound], clocks: Size) -> Loop? {
   found
 }
 
-// The same for very many clocks, though it may find a different loop. It's quickest if it starts
-// at the clock that has the most bounds.
-pub fn conflict_by_search(bounds: [Bound], clocks: Size, start: Size?) -> Loop? {
-  claim if result is some(found) {
+// Returns some offsets that meet every bound, or fails with a Loop. It suits very many clocks, and
+// is quickest if it starts at the one that has the most bounds.
+pub fn solve(bounds: [Bound], clocks: Size, start: Size?) -> List<Offset> {
+  claim if fails found {
     every at in found.steps { at < bounds.size }
   }
 
-  claim if result is some(found) {
+  claim if fails found {
     every truth: Clocks { not truth.meets_all(found.steps.map(at => bounds[at])) }
   }
 
-  // No bound leads out of the clocks that a search reached, so later ones can leave them alone.
   var search = Search(bounds, clocks), offsets = List<Offset?>.filled(clocks, none)
   for turn in 0..clocks {
     clock = (turn + (start else 0)) % clocks
     if offsets[clock] is not none { continue }
 
     offsets[clock] = 0
-    _ = search.spread([clock], edit offsets) catch found {
+    spread = search.spread([clock], edit offsets) catch found {
       if not is_impossible(found.steps.map(at => bounds[at])) {
         panic("a loop that raises itself gains time")
       }
 
-      return found
+      fail found
     }
+
+    // No bound leads here from the clocks of an earlier search, so these can all move back.
+    offsets[clock] = -spread.excess
+    for at in spread.reached { offsets[at] = offsets[at].map(ms => ms - spread.excess) }
   }
 
-  none
+  offsets.map(offset => offset else panic("every clock was searched"))
 }
 
 // Whether the steps lead from a clock back to itself, and put it after itself.
@@ -176,8 +182,8 @@ fn is_impossible(steps: [Bound]) -> Bool {
   clock == first.earlier and total > 0
 }
 
-// Estimates each clock's offset, given the anchor's. The bounds can't conflict.
-pub fn estimate(bounds: [Bound], clocks: Size, anchor: Anchor?) -> List<Estimate> {
+// Estimates each clock's offset, given the anchor's. The guide is what `solve` returned.
+pub fn estimate(bounds: [Bound], clocks: Size, anchor: Anchor?, guide: [Offset]) -> List<Estimate> {
   claim result.size == clocks
   claim if anchor is some(given) {
     given.clock < clocks and result[given.clock].offset == given.offset
@@ -205,12 +211,12 @@ pub fn estimate(bounds: [Bound], clocks: Size, anchor: Anchor?) -> List<Estimate
 
   var known = List<Offset?>.filled(clocks, none)
   if anchor is some(given) { known[given.clock] = given.offset }
-  lows = lowest(bounds, known)
-  highs = highest(bounds, known)
+  lows = lowest(bounds, guide, known)
+  highs = highest(bounds, guide, known)
 
   // The lows meet the bounds together, and so do the highs, so the points halfway between do too.
   middles = List<Offset?>.filled_by(clocks, clock => halfway(lows[clock], highs[clock]))
-  offsets = fill_in(bounds, middles)
+  offsets = fill_in(bounds, guide, middles)
   if anchor is some(given) {
     if offsets[given.clock] != given.offset { panic("filling in leaves the known offsets alone") }
 
@@ -235,13 +241,15 @@ pub fn estimate(bounds: [Bound], clocks: Size, anchor: Anchor?) -> List<Estimate
 fn halfway(low: Offset?, high: Offset?) -> Offset? { (try low + try high).floor_div(2) }
 
 // Puts each unknown offset as near as the bounds allow to those that are known by then.
-fn fill_in(bounds: [Bound], known: [Offset?]) -> List<Offset> {
+fn fill_in(bounds: [Bound], guide: [Offset], known: [Offset?]) -> List<Offset> {
   claim result.size == known.size
   claim every bound in bounds { bound.is_met_by(result) }
 
   // The backward search raises the negated offsets, as `highest` does.
   mirror = mirrored(bounds)
-  var forward = Search(bounds, known.size), backward = Search(mirror, known.size)
+  mirrored_guide = guide.map(ms => -ms)
+  forward = Guided(bounds, guide)
+  backward = Guided(mirror, mirrored_guide)
   var offsets = copy known, opposites = negated(known), fresh = known_clocks(known)
   for clock in 0..known.size {
     while offsets[clock] is none {
@@ -252,9 +260,9 @@ fn fill_in(bounds: [Bound], known: [Offset?]) -> List<Offset> {
         fresh.push(clock)
       }
 
-      raised = forward.extend(fresh, edit offsets)
+      raised = forward.spread(fresh, edit offsets)
       for at in raised { opposites[at] = offsets[at].map(ms => -ms) }
-      fresh = backward.extend(fresh + raised, edit opposites)
+      fresh = backward.spread(fresh + raised, edit opposites)
       for at in fresh { offsets[at] = opposites[at].map(ms => -ms) }
     }
   }
@@ -267,18 +275,13 @@ fn known_clocks(offsets: [Offset?]) -> List<Size> {
   List<Size>.filled_by(offsets.size, clock => clock).filter(clock => offsets[clock] is not none)
 }
 
-// Spreads along bounds that can't conflict.
-fn Search.extend(edit self, starts: [Size], edit offsets: List<Offset?>) -> List<Size> {
-  @spread(starts, edit offsets) catch _ { panic("the bounds were checked for conflicts") }
-}
-
 // A search isn't proved to leave every bound met, but sweeps are. After a search, one is enough.
 fn finish(bounds: [Bound], edit offsets: List<Offset?>) {
   if raise(bounds, edit offsets) is not none { panic("the bounds were checked for conflicts") }
 }
 
 // Adds the lower limits that the known offsets put on the others.
-fn lowest(bounds: [Bound], known: [Offset?]) -> List<Offset?> {
+fn lowest(bounds: [Bound], guide: [Offset], known: [Offset?]) -> List<Offset?> {
   claim result.size == known.size
   claim every bound in bounds { bound.is_met_if_known(result) }
   claim every clock in 0..known.size {
@@ -289,14 +292,22 @@ fn lowest(bounds: [Bound], known: [Offset?]) -> List<Offset?> {
     if truth.meets_all(bounds) and truth.is_above(known) { truth.is_above(result) }
   }
 
-  var offsets = copy known, search = Search(bounds, known.size)
-  _ = search.extend(known_clocks(known), edit offsets)
+  starts = known_clocks(known)
+  var offsets = copy known, search = Search(bounds, known.size, max_steps_per_bound * bounds.size)
+  _ = search.spread(starts, edit offsets) catch _ { panic("the bounds were checked for conflicts") }
+
+  // A plain search is usually the quicker, but it may raise the same clocks over and over.
+  if search.steps_left <= 0 {
+    offsets = known
+    _ = Guided { bounds, index: take search.index, guide }.spread(starts, edit offsets)
+  }
+
   finish(bounds, edit offsets)
   offsets
 }
 
 // Adds the upper limits, which are the lower ones if time runs backward.
-fn highest(bounds: [Bound], known: [Offset?]) -> List<Offset?> {
+fn highest(bounds: [Bound], guide: [Offset], known: [Offset?]) -> List<Offset?> {
   claim result.size == known.size
   claim every bound in bounds { bound.is_met_if_end_known(result) }
   claim every clock in 0..known.size {
@@ -308,7 +319,7 @@ fn highest(bounds: [Bound], known: [Offset?]) -> List<Offset?> {
   }
 
   mirrored_known = negated(known)
-  mirrored_lows = lowest(mirrored(bounds), mirrored_known)
+  mirrored_lows = lowest(mirrored(bounds), guide.map(ms => -ms), mirrored_known)
 
   // Negating offsets that meet the bounds gives offsets that meet the mirrored ones.
   prove every truth: Clocks {

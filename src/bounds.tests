@@ -32,6 +32,15 @@ fn longest_gaps(bounds: [Bound]) -> List<List<Offset?>> {
   gaps
 }
 
+fn estimates_of(bounds: [Bound], clocks: Size, anchor: Anchor?) -> List<Estimate> {
+  estimate(bounds, clocks, anchor, solve(bounds, clocks, none))
+}
+
+fn conflict_by_search(bounds: [Bound], clocks: Size, start: Size?) -> Loop? {
+  _ = solve(bounds, clocks, start) catch found { return found }
+  none
+}
+
 fn expect_loop(bounds: [Bound], found: Loop) {
   steps = found.steps.map(at => bounds[at])
   for at, step in steps { expect step.later == steps[(at + 1) % steps.size].earlier }
@@ -53,7 +62,7 @@ test "finds offsets that meet the bounds, or a loop that shows why there are non
 
   expect searched is none
   anchor = reference.map(clock => Anchor { clock })
-  offsets = estimate(bounds, clock_count, anchor).map(each => each.offset)
+  offsets = estimates_of(bounds, clock_count, anchor).map(each => each.offset)
   for bound in bounds {
     expect offsets[bound.later] >= offsets[bound.earlier] + bound.gap
   }
@@ -70,7 +79,7 @@ test "the limits are exact, and the offset is halfway between them" (
   }
 
   gaps = longest_gaps(bounds)
-  for clock, found in estimate(bounds, clock_count, Anchor { clock: reference, offset }) {
+  for clock, found in estimates_of(bounds, clock_count, Anchor { clock: reference, offset }) {
     expect found.low == gaps[reference][clock].map(gap => offset + gap)
     expect found.high == gaps[clock][reference].map(gap => offset - gap)
     if found.low is some(low) and found.high is some(high) {
@@ -88,7 +97,7 @@ test "a clock that's bounded on one side or by neither sits against its neighbor
     Bound { earlier: 2, later: 1, gap: 30 },
     Bound { earlier: 3, later: 0, gap: -7 },
   ]
-  expect estimate(bounds, 4, Anchor { clock: 0 }) == [
+  expect estimates_of(bounds, 4, Anchor { clock: 0 }) == [
     Estimate { offset: 0, low: 0, high: 0 },
     Estimate { offset: 100, low: 100, high: none },
     Estimate { offset: 70, low: none, high: none },
@@ -98,7 +107,7 @@ test "a clock that's bounded on one side or by neither sits against its neighbor
 
 test "a loop whose gaps add up to zero can be met, and one millisecond more can't" {
   there = Bound { earlier: 0, later: 1, gap: 5 }
-  expect estimate([there, Bound { earlier: 1, later: 0, gap: -5 }], 2, Anchor {
+  expect estimates_of([there, Bound { earlier: 1, later: 0, gap: -5 }], 2, Anchor {
     clock: 0,
   })[1].offset == 5
 
@@ -108,7 +117,7 @@ test "a loop whose gaps add up to zero can be met, and one millisecond more can'
 test "gaps may add up to more than an Int holds" {
   gap = Offset(Int.max_value())
   bounds = [Bound { earlier: 1, later: 2, gap }, Bound { earlier: 0, later: 1, gap }]
-  expect estimate(bounds, 3, Anchor { clock: 0 }).map(each => each.offset) == [0, gap, 2 * gap]
+  expect estimates_of(bounds, 3, Anchor { clock: 0 }).map(each => each.offset) == [0, gap, 2 * gap]
 }
 
 // Fills in by sweeps alone, with time running forward and backward in turn.
@@ -150,7 +159,16 @@ test "searches agree with sweeps on larger sets of bounds" {
     var searched = copy known, swept = copy known, search = Search(bounds, count)
     _ = search.spread([start], edit searched)
     expect raise(bounds, edit swept) is none and searched == swept
-    expect fill_in(bounds, known) == filled_by_sweeps(bounds, known).filter_map(each => each)
+
+    guide = solve(bounds, count, Size(rng.below(count)))
+    for bound in bounds {
+      expect guide[bound.later] >= guide[bound.earlier] + bound.gap
+    }
+
+    var guided = copy known
+    _ = Guided(bounds, guide).spread([start], edit guided)
+    expect guided == swept
+    expect fill_in(bounds, guide, known) == filled_by_sweeps(bounds, known).filter_map(each => each)
   }
 
   expect 50 < conflicts < 400

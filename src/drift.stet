@@ -93,19 +93,28 @@ fn Allowance.bounds(self, lines: [Line], links: [Link]) -> List<Bound> {
   all
 }
 
+// Returns offsets for the points that fit all the links, or fails with a Conflict.
+pub fn Allowance.solve(self, trial: Trial, links: [Link]) -> List<Offset> {
+  claim if fails found { @rules_out(trial.lines, links, found.steps) }
+
+  all = @bounds(trial.lines, links)
+  start = @reference.map(stretch => startup(trial.lines, stretch))
+  bounds.solve(all, point_count(trial), start) catch found {
+    var miss = Offset(0)
+    for at in found.steps { miss += all[at].gap }
+
+    steps = found.steps.filter(at => at < links.size).map(at => links[at])
+    first = steps.find_min_by(link => link.before) else panic("ties alone never conflict")
+    fail Conflict { steps: steps[first..] + steps[..first], miss_ms: ceiling_ms(miss) }
+  }
+}
+
 // Returns none if some clocks within the allowance fit all the links.
 pub fn Allowance.conflict(self, trial: Trial, links: [Link]) -> Conflict? {
   claim if result is some(found) { @rules_out(trial.lines, links, found.steps) }
 
-  all = @bounds(trial.lines, links)
-  start = @reference.map(stretch => startup(trial.lines, stretch))
-  found = try bounds.conflict_by_search(all, point_count(trial), start)
-  var miss = Offset(0)
-  for at in found.steps { miss += all[at].gap }
-
-  steps = found.steps.filter(at => at < links.size).map(at => links[at])
-  first = steps.find_min_by(link => link.before) else panic("ties alone never conflict")
-  Conflict { steps: steps[first..] + steps[..first], miss_ms: ceiling_ms(miss) }
+  _ = @solve(trial, links) catch found { return found }
+  none
 }
 
 // The least drift that lets some clocks fit the logs, or none if even the most doesn't.
@@ -139,12 +148,13 @@ pub fn least_ppm(trial: Trial, messages: [Message], reference: Size?) -> Ppm? {
 }
 
 // Returns each line's offset in ms, with its limits rounded outward, and each line's merged time.
-// Those count from the line `zero`, or else from the reference's startup. The logs can't have a
-// conflict.
+// Those count from the line `zero`, or else from the reference's startup. The guide is what `solve`
+// returned.
 pub fn Allowance.estimate(
   self,
   trial: Trial,
   messages: [Message],
+  guide: [Offset],
   zero: Size? = none,
 ) -> (List<Estimate>, List<Offset>) {
   require if @reference is some(stretch) { stretch < trial.stretches.size }
@@ -167,7 +177,7 @@ pub fn Allowance.estimate(
     none => @reference.map(stretch => Anchor { clock: startup(lines, stretch) })
   }
 
-  exact = bounds.estimate(all, point_count(trial), anchor)
+  exact = bounds.estimate(all, point_count(trial), anchor, guide)
   estimates = exact[..lines.size].map(rounded)
   times = List.filled_by(lines.size, at => lines[at].time + estimates[at].offset)
 

@@ -4,7 +4,9 @@ import ./samples { logs_of }
 fn estimates_of(texts: [Str], ppm: Ppm) -> List<Estimate> {
   logs = logs_of(texts)
   trial = Trial.read(logs)
-  Allowance { ppm, reference: 0 }.estimate(trial, messages.match_up(trial.lines).messages).0
+  matched = messages.match_up(trial.lines).messages
+  allowance = Allowance { ppm, reference: 0 }
+  allowance.estimate(trial, matched, allowance.solve(trial, links.all(trial.lines, matched))).0
 }
 
 fn conflict_of(texts: [Str], ppm: Ppm, reference: Size? = 0) -> Conflict? {

@@ -17,32 +17,44 @@ type Progress =
   | followed
   | outdated  // what raised it has since risen, so it's sure to be raised again
 
+// Lists the bounds that start at each clock.
+type Index {
+  first: List<Size?>,  // for each clock, of the bounds that start at it
+  next: List<Size?>,   // for each bound, of those that start at the same clock
+}
+
+fn Index.new(bounds: [Bound], clocks: Size) -> Index {
+  var first = List<Size?>.filled(clocks, none), next = List<Size?>.filled(bounds.size, none)
+  for at, bound in reverse bounds {
+    next[at] = first[bound.earlier]
+    first[bound.earlier] = at
+  }
+
+  Index { first, next }
+}
+
 type Search {
   bounds: [Bound],
-  first_bound: List<Size?>,  // for each clock, of the bounds that start at it
-  next_bound: List<Size?>,   // for each bound, of those that start at the same clock
+  index: Index,
   raised_by: List<Size?>,
   progress: List<Progress>,
   is_queued: List<Bool>,
+  steps_left: Int,  // it gives up once it has followed this many more bounds
 }
 
-fn Search.new(bounds: [Bound], clocks: Size) -> Search {
-  var first_bound = List<Size?>.filled(clocks, none)
-  var next_bound = List<Size?>.filled(bounds.size, none)
-  for at, bound in reverse bounds {
-    next_bound[at] = first_bound[bound.earlier]
-    first_bound[bound.earlier] = at
-  }
-
+fn Search.new(bounds: [Bound], clocks: Size, max_steps: Int = Int.max_value()) -> Search {
   Search {
     bounds,
-    first_bound,
-    next_bound,
+    index: Index(bounds, clocks),
     raised_by: List<Size?>.filled(clocks, none),
     progress: List<Progress>.filled(clocks, :outside),
     is_queued: List.filled(clocks, false),
+    steps_left: max_steps,
   }
 }
+
+// The clocks that a search gave offsets to, and the most by which they break a bound on another.
+data Spread { reached: List<Size>, excess: Offset }
 
 // Whether the offsets have only risen, and no further than the bounds force them.
 spec fn is_forced(bounds: [Bound], before: [Offset?], after: [Offset?]) -> Bool {
@@ -55,32 +67,39 @@ spec fn is_forced(bounds: [Bound], before: [Offset?], after: [Offset?]) -> Bool 
     }
 }
 
-// Gives each unknown clock the least offset that chains of bounds from `starts` allow, and returns
-// those clocks. Any other known clock is left alone. It fails if it finds a Loop.
-fn Search.spread(edit self, starts: [Size], edit offsets: List<Offset?>) -> List<Size> {
+// Gives each unknown clock the least offset that chains of bounds from `starts` allow. Any other
+// known clock is left alone. It fails if it finds a Loop.
+fn Search.spread(edit self, starts: [Size], edit offsets: List<Offset?>) -> Spread {
   claim @bounds == old @bounds
   claim is_forced(@bounds, old offsets, offsets)
 
   var queue = Deque<Visit>(), reached = List<Size>(), stack = List<Size>()
+  var excess = Offset(0)
   for clock in starts {
     @raised_by[clock] = none
     @schedule(Visit { clock }, edit queue)
   }
 
-  while queue.pop_front() is some(Visit { clock, run }) {
+  while @steps_left > 0 and queue.pop_front() is some(Visit { clock, run }) {
     invariant @bounds == old @bounds and is_forced(@bounds, old offsets, offsets)
 
     @is_queued[clock] = false
     if @progress[clock] is not :waiting { continue }
 
     @progress[clock] = :followed
-    var next = @first_bound[clock]
+    var next = @index.first[clock]
     while next is some(at) {
-      next = @next_bound[at]
+      next = @index.next[at]
+      @steps_left -= 1
       bound = @bounds[at]
       least = (offsets[bound.earlier] else panic("a search starts from known clocks")) + bound.gap
       if offsets[bound.later] is some(offset) {
-        if offset >= least or @progress[bound.later] is :outside { continue }
+        if offset >= least { continue }
+        if @progress[bound.later] is :outside {
+          excess = max(excess, least - offset)
+          continue
+        }
+
         @outdate(bound.later, edit stack)
       } else {
         reached.push(bound.later)
@@ -99,7 +118,7 @@ fn Search.spread(edit self, starts: [Size], edit offsets: List<Offset?>) -> List
 
   for clock in starts { @progress[clock] = :outside }
   for clock in reached { @progress[clock] = :outside }
-  reached
+  Spread { reached, excess }
 }
 
 fn Search.schedule(edit self, visit: Visit, edit queue: Deque<Visit>) {
@@ -115,9 +134,9 @@ fn Search.outdate(edit self, root: Size, edit stack: List<Size>) {
   while stack.pop() is some(clock) {
     if replace(edit @progress[clock], :outdated) is not :followed { continue }
 
-    var next = @first_bound[clock]
+    var next = @index.first[clock]
     while next is some(at) {
-      next = @next_bound[at]
+      next = @index.next[at]
       later = @bounds[at].later
       if @raised_by[later] == at and @progress[later] is not :outside { stack.push(later) }
     }
