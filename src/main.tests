@@ -1194,3 +1194,80 @@ test "the largest times don't overflow when they count back from the last" with 
       .contains("\nat={at} uncertainty=unbounded stretch=a#1 line=1 | ")
   })
 }
+
+test "a base station that rebooted is placed by its message" with scenarios {
+  with_tool(() => {
+    write_file("base.log", "t=1000 event=send id=job\nt=0 event=boot\nt=500 event=send id=halt\n")
+    write_file(
+      "bob.log",
+      "t=500 event=recv id=job\nt=3600500 event=recv id=halt\nt=3600600 event=collision\n",
+    )
+    expect run_command("base.log bob.log") == CommandResult {
+      stdout: """
+        # Stretches. A line's merged time is t + offset, in ms on the clock of base.log#1.
+        stretch=base.log#1 lines=1-1 offset=0 min=0 max=0 uncertainty=0
+        stretch=base.log#2 lines=2-3 offset=3600500 min=1000 max=unbounded uncertainty=unbounded
+        stretch=bob.log#1 lines=1-3 offset=500 min=500 max=unbounded uncertainty=unbounded
+
+        # Merged log
+        at=1000 uncertainty=0 stretch=base.log#1 line=1 | t=1000 event=send id=job
+        at=1000 uncertainty=unbounded stretch=bob.log#1 line=1 | t=500 event=recv id=job
+        at=3600500 uncertainty=unbounded stretch=base.log#2 line=2 | t=0 event=boot
+        at=3601000 uncertainty=unbounded stretch=base.log#2 line=3 | t=500 event=send id=halt
+        at=3601000 uncertainty=unbounded stretch=bob.log#1 line=2 | t=3600500 event=recv id=halt
+        at=3601100 uncertainty=unbounded stretch=bob.log#1 line=3 | t=3600600 event=collision
+
+        """,
+    }
+  })
+}
+
+test "a listener that rebooted is placed by its messages, from either stretch" with scenarios {
+  with_tool(() => {
+    write_file("base.log", "t=1000 event=send id=halt\nt=3601000 event=send id=go\n")
+    write_file(
+      "bob.log",
+      "t=500 event=recv id=halt\nt=600 event=collision\nt=0 event=boot\nt=500 event=recv id=go\n",
+    )
+    expect run_command("--zero bob.log:2 base.log bob.log") == CommandResult {
+      stdout: """
+        # Stretches. A line's merged time is t + offset, in ms on the clock of base.log#1.
+        # Time 0 is line 2 of bob.log#1.
+        stretch=base.log#1 lines=1-2 offset=-1100 min=unbounded max=-1100 uncertainty=unbounded
+        stretch=bob.log#1 lines=1-2 offset=-600 min=-600 max=-600 uncertainty=0
+        stretch=bob.log#2 lines=3-4 offset=3599400 min=0 max=unbounded uncertainty=unbounded
+
+        # Merged log
+        at=-100 uncertainty=unbounded stretch=base.log#1 line=1 | t=1000 event=send id=halt
+        at=-100 uncertainty=0 stretch=bob.log#1 line=1 | t=500 event=recv id=halt
+        at=0 uncertainty=0 stretch=bob.log#1 line=2 | t=600 event=collision
+        at=3599400 uncertainty=unbounded stretch=bob.log#2 line=3 | t=0 event=boot
+        at=3599900 uncertainty=unbounded stretch=base.log#1 line=2 | t=3601000 event=send id=go
+        at=3599900 uncertainty=unbounded stretch=bob.log#2 line=4 | t=500 event=recv id=go
+
+        """,
+    }
+
+    expect run_command("--drift 50 --zero bob.log:4 base.log bob.log") == CommandResult {
+      stdout: """
+        # Stretches. Merged times are in ms on the clock of base.log#1. The others may drift by 50 ppm.
+        # Time 0 is line 4 of bob.log#2.
+        stretch=base.log#1 lines=1-2 first_offset=-3601000 last_offset=-3601000 min=unbounded max=-3601000 uncertainty=unbounded
+        stretch=bob.log#1 lines=1-2 first_offset=-3600500 last_offset=-3600500 min=unbounded max=-1099 uncertainty=unbounded
+        stretch=bob.log#2 lines=3-4 first_offset=-500 last_offset=-500 min=-501 max=-499 uncertainty=1
+
+        # Merged log
+        at=-3600000 uncertainty=unbounded stretch=base.log#1 line=1 | t=1000 event=send id=halt
+        at=-3600000 uncertainty=unbounded stretch=bob.log#1 line=1 | t=500 event=recv id=halt
+        at=-3599900 uncertainty=unbounded stretch=bob.log#1 line=2 | t=600 event=collision
+        at=-500 uncertainty=1 stretch=bob.log#2 line=3 | t=0 event=boot
+        at=0 uncertainty=unbounded stretch=base.log#1 line=2 | t=3601000 event=send id=go
+        at=0 uncertainty=0 stretch=bob.log#2 line=4 | t=500 event=recv id=go
+
+        """,
+    }
+
+    expect run_command("--reference bob.log#2 base.log bob.log").stdout
+      .contains("stretch=bob.log#1 lines=1-2 offset=-3600000 ")
+  })
+}
