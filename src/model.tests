@@ -387,6 +387,7 @@ fn World.judge_merged_log(self, output: Str, reference: Size?, ppm: Int?, zero: 
       @judge_drifting_stretches(lines, origin, most, zero)
     } else {
       for stretch in placed { @judge_stretch(lines, origin, stretch, zero) }
+      @judge_placing(merged, origin, zero)
     }
   }
 }
@@ -465,29 +466,49 @@ fn World.delays(self, reference: Size?, ppm: Int) -> List<List<Int?>>? {
   delays
 }
 
-// Each point's merged time: halfway between its limits, or else against those placed before it.
-fn exact_times(delays: [List<Int?>], origin: Size) -> List<Int?> {
-  count = delays.size
-  var times =
-    List<Int?>.filled_by(count, at => { (try delays[origin][at] - try delays[at][origin]) / 2 })
+// Each merged point's time: halfway between its limits, or else as near as it can be to where its
+// messages would take no time. Those who heard from the placed stretches go as early as they can,
+// then those who sent to them go as late as they can, and so on. Halfway is rounded down to a
+// multiple of `grain`.
+fn World.exact_times(self, delays: [List<Int?>], origin: Size, grain: Int = 1) -> List<Int?> {
+  stretches = @points().map(point => point.0)
+  all = List<Size>.filled_by(stretches.size, at => at)
+  group = @group(stretches[origin])
+  var times = List<Int?>.filled_by(all.size, at => {
+    if not group.has(stretches[at]) { return none }
+    (try delays[origin][at] - try delays[at][origin]).floor_div(2 * grain) * grain
+  })
 
-  loop {
-    earliest = List<Int?>.filled_by(count, at => times[at] else {
-      List<Int?>
-        .filled_by(count, from => try times[from] + try delays[from][at])
-        .filter_map(time => time)
-        .max()
+  routes = @messages().map(((send, receive)) => (stretches[send], stretches[receive]))
+  var placed = Set.of(all.filter(at => times[at] is not none).map(at => stretches[at]))
+  var is_forward = true
+  while placed.size < group.size {
+    for _ in @stretches {
+      for (from, to) in routes {
+        if placed.has(if is_forward { from } else { to }) { placed.extend([from, to]) }
+      }
+    }
+
+    times = all.map(at => {
+      if times[at] is not none or not placed.has(stretches[at]) { return times[at] }
+      if is_forward {
+        all.filter_map(from => try times[from] + try delays[from][at]).max()
+      } else {
+        all.filter_map(to => try times[to] - try delays[at][to]).min()
+      }
     })
 
-    latest = List<Int?>.filled_by(count, at => earliest[at] else {
-      List<Int?>
-        .filled_by(count, to => try earliest[to] - try delays[at][to])
-        .filter_map(time => time)
-        .min()
-    })
+    is_forward = not is_forward
+  }
 
-    if latest == times { return times }
-    times = latest
+  times
+}
+
+fn World.judge_placing(self, merged: [Str], reference: Size, zero: Size?) {
+  delays = @delays(reference, 0) else panic("logs that no clocks fit were merged")
+  times = @exact_times(delays, zero else Size(@rows.size + reference), units_per_ms)
+  for line in merged {
+    expect value_of(line, "at").map(ms => ms * units_per_ms) == times[@row_of(line)]
   }
 }
 
@@ -512,7 +533,7 @@ fn limit_text(ms: Int?) -> Text { ms.map(known => "{known}") else "unbounded" }
 fn World.judge_drifting_stretches(self, lines: [Str], reference: Size, ppm: Int, zero: Size?) {
   delays = @delays(reference, ppm) else panic("logs that no clocks fit were merged")
   origin = zero else Size(@rows.size + reference)
-  times = exact_times(delays, origin)
+  times = @exact_times(delays, origin)
   is_truth_allowed = @keeps_to(reference, ppm)
   for stretch in @group(reference) {
     name = @stretches[stretch].name
@@ -894,6 +915,47 @@ test "--drift 0 changes only the table of a merged log" with scenarios {
       }
     }
   })
+}
+
+// Nobody replies, so only one stretch has both limits, and nothing keeps any from its true place.
+test "one-way messages that took no time are shown so, however long the reboots took"
+    with scenarios {
+  set_time_limit(120s)
+  ppm = each<Int?>(none, 1)
+  scenarios.run(main.main, autostart: false, () => {
+    var rng = random.new(7), judged = 0
+    for _ in 0..100 {
+      world = act_out(one_way_steps(edit rng))
+      row = Size(rng.below(world.rows.size))
+      drift = ppm.map(most => " --drift {most}") else ""
+      name = world.stretches[world.rows[row].stretch].name
+      for option in ["", " --zero {world.place(row)}", " --reference {name}"] {
+        output = run_command("r0 r1 r2{drift}{option}").stdout
+        merged = output.lines().filter(line => line.starts_with("at="))
+        times = Map.of(merged, line => (world.row_of(line), value_of(line, "at")))
+        for (send, receive) in world.messages() {
+          expect times.get(send) == times.get(receive)
+          if times.has(send) { judged += 1 }
+        }
+      }
+    }
+
+    expect judged > 1000
+  })
+}
+
+// The first robot only sends, or else only listens.
+fn one_way_steps(edit rng: random.Rng) -> List<Step> {
+  is_outward = rng.below(2) == 0
+  var steps = List<Step>()
+  for _ in 0..12 {
+    other = Robot(1 + rng.below(2))
+    (from, to) = if is_outward { (Robot(0), other) } else { (other, Robot(0)) }
+    steps += [:send(from), :receive(to, 0), :idle]
+    if rng.below(2) == 0 { steps.push(:reboot(Robot(rng.below(robot_count)), 0, true)) }
+  }
+
+  steps
 }
 
 fn without_delay(step: Step) -> Step? {
