@@ -24,8 +24,10 @@ These hold with any `--drift` or `--zero`, and with none.
 
 ## Other rules
 - Where both limits are known, the offset is halfway between them, to the nearest ms, with a half
-  going down. Otherwise the stretch sits as close as it can to those placed before it, as if its
-  quickest message took no time. With `--drift`, this goes for each line by itself.
+  going down. The other stretches are placed in turns. All that chains of messages reach from the
+  placed ones go as early as they can, then all whose messages reach the placed ones go as late as
+  they can, and so on. So if two can't both suit their messages, the earlier turn wins. Room is left
+  for unplaced stretches, which are never held still. With `--drift`, this goes for each line by itself.
 - With `--drift`, the reference's offset never changes, and is 0 without `--zero`. Any other
   stretch's, placed or not, may change by PPM millionths of the time between two of its lines, or
   between its startup and a line. The table's `min` and `max` cover its lines, and not its startup.

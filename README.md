@@ -63,6 +63,12 @@ contradiction, the output ends with all such lines:
 `id=m1` is taken for another message, and `t=60900` cut to `t=609` for a reboot. Any other
 line that can't be read still stops the run.
 
+**What lacks a limit,** such as a robot that only listened, is placed by its messages with what's
+already placed, as if the quickest took no time, or as near to that as the other messages and reboots
+allow. A reboot limits where a stretch may sit, but is never what places it. *The limit:* if even that
+message was slow, as in a queue, `at` is out by as much. Messages with what's placed along with it, or
+later, may then seem far slower than they were. Such lines say `uncertainty=unbounded`.
+
 **An identifier that's sent again** by the same stretch is taken as a retry, and its receipts are
 matched to the first send. One warning says how many identifiers were sent again, and names the
 first line that does so. *The limit:* a counter that wraps looks just like a retry, so a receipt can
@@ -111,7 +117,7 @@ that may change. PPM is a whole number from 0 to 100000. In part, it prints
 
 Each line now has its own earliest and latest possible time. `at` is halfway between them, and
 `uncertainty` is the distance to the farther one, rounded up. It grows with the time from the nearest
-messages. A line that lacks a limit sits as close as it can to those placed before it, with
+messages. A line that lacks a limit is placed by its stretch's messages, as above, with
 `uncertainty=unbounded`.
 
 In the table, `first_offset` and `last_offset` are `at` less `t` for the stretch's first and last

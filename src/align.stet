@@ -377,7 +377,11 @@ fn estimate_offsets(
   }
 
   guide = bounds.solve(strongest, count, reference) catch _ { panic("there were no conflicts") }
-  estimates = bounds.estimate(strongest, count, anchor, guide)
+
+  // A reboot places nothing, unless it stands for a message between the same two stretches.
+  routes = Set.of(all.filter(link => link.kind is :message).map(link => link.route(lines)))
+  can_place = tightest.map(link => routes.has(link.route(lines)))
+  estimates = bounds.estimate(strongest, can_place, count, anchor, guide)
   times = lines.map(line => line.time + estimates[line.stretch].offset)
 
   // The chosen offsets meet the bounds too, so they're among those that the logs allow.

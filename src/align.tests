@@ -112,3 +112,32 @@ test "a robot's own contradiction is found, though it heard the bad broadcast to
   // With drift, the first that's found is `halt` against `ack`, and the others each share one.
   expect count_loops([base, zed, amy], 100) == 1
 }
+
+fn offsets_of(texts: [Str]) -> List<Offset> {
+  align_logs(texts, 0).estimates.map(each => each.offset)
+}
+
+test "a reboot still limits a stretch that its message places, even through a silent one" {
+  offsets = offsets_of([
+    "t=1000 event=send id=x\nt=1100 event=send id=y",
+    "t=10 event=recv id=x\nt=0 event=boot\nt=5000\nt=10 event=recv id=y",
+  ])
+  expect offsets[1] == 990 and offsets[3] == 6000
+}
+
+test "a message to a robot's own next startup places it, though the reboot is tighter" {
+  expect offsets_of([
+    "t=10 event=send id=x\nt=900\nt=5 event=recv id=x\nt=50 event=recv id=y",
+    "t=7 event=send id=y",
+  ]) == [0, 900, 943]
+}
+
+test "an unplaced stretch that has both limits doesn't hold a placed one from its message" {
+  offsets = offsets_of([
+    "t=0 event=send id=x\nt=0 event=recv id=v\nt=100 event=send id=z\nt=9000 event=recv id=y",
+    "t=0 event=recv id=x\nt=0 event=send id=v\nt=0 event=boot\nt=0 event=send id=w\n"
+      + "t=0 event=boot\nt=0 event=send id=y",
+    "t=0 event=recv id=w\nt=0 event=boot\nt=0 event=recv id=z",
+  ])
+  expect offsets[5] == 100
+}

@@ -1,5 +1,7 @@
 // Solves bounds on the differences between clocks' offsets. It knows nothing of logs.
-part search, guided, proofs/bounds
+import graph
+
+part search, guided, placing, proofs/bounds
 
 // Most searches follow each bound once or twice. One that needs this many is better off guided.
 const max_steps_per_bound = 8
@@ -183,7 +185,14 @@ fn is_impossible(steps: [Bound]) -> Bool {
 }
 
 // Estimates each clock's offset, given the anchor's. The guide is what `solve` returned.
-pub fn estimate(bounds: [Bound], clocks: Size, anchor: Anchor?, guide: [Offset]) -> List<Estimate> {
+// `can_place` says of each bound whether a clock that lacks a limit should sit against it.
+pub fn estimate(
+  bounds: [Bound],
+  can_place: [Bool],
+  clocks: Size,
+  anchor: Anchor?,
+  guide: [Offset],
+) -> List<Estimate> {
   claim result.size == clocks
   claim if anchor is some(given) {
     given.clock < clocks and result[given.clock].offset == given.offset
@@ -215,8 +224,15 @@ pub fn estimate(bounds: [Bound], clocks: Size, anchor: Anchor?, guide: [Offset])
   highs = highest(bounds, guide, known)
 
   // The lows meet the bounds together, and so do the highs, so the points halfway between do too.
-  middles = List<Offset?>.filled_by(clocks, clock => halfway(lows[clock], highs[clock]))
-  offsets = fill_in(bounds, guide, middles)
+  var middles = List<Offset?>.filled(clocks, none)
+  if anchor is some(given) {
+    // Any other clock is left until last, so that it's in nobody's way.
+    for clock, is_joined in joined_to(given.clock, bounds, can_place, clocks) {
+      if is_joined { middles[clock] = halfway(lows[clock], highs[clock]) }
+    }
+  }
+
+  offsets = fill_in(bounds, can_place, guide, middles)
   if anchor is some(given) {
     if offsets[given.clock] != given.offset { panic("filling in leaves the known offsets alone") }
 
@@ -239,37 +255,6 @@ pub fn estimate(bounds: [Bound], clocks: Size, anchor: Anchor?, guide: [Offset])
 
 // This has to round the same way on both sides of zero, or it could break a bound by one.
 fn halfway(low: Offset?, high: Offset?) -> Offset? { (try low + try high).floor_div(2) }
-
-// Puts each unknown offset as near as the bounds allow to those that are known by then.
-fn fill_in(bounds: [Bound], guide: [Offset], known: [Offset?]) -> List<Offset> {
-  claim result.size == known.size
-  claim every bound in bounds { bound.is_met_by(result) }
-
-  // The backward search raises the negated offsets, as `highest` does.
-  mirror = mirrored(bounds)
-  mirrored_guide = guide.map(ms => -ms)
-  forward = Guided(bounds, guide)
-  backward = Guided(mirror, mirrored_guide)
-  var offsets = copy known, opposites = negated(known), fresh = known_clocks(known)
-  for clock in 0..known.size {
-    while offsets[clock] is none {
-      // Nothing ties the rest to the known ones, so one of them can start anywhere.
-      if fresh.is_empty() {
-        offsets[clock] = 0
-        opposites[clock] = 0
-        fresh.push(clock)
-      }
-
-      raised = forward.spread(fresh, edit offsets)
-      for at in raised { opposites[at] = offsets[at].map(ms => -ms) }
-      fresh = backward.spread(fresh + raised, edit opposites)
-      for at in fresh { offsets[at] = opposites[at].map(ms => -ms) }
-    }
-  }
-
-  finish(bounds, edit offsets)
-  offsets.map(offset => offset else panic("the loop ends when every offset is known"))
-}
 
 fn known_clocks(offsets: [Offset?]) -> List<Size> {
   List<Size>.filled_by(offsets.size, clock => clock).filter(clock => offsets[clock] is not none)
@@ -299,7 +284,7 @@ fn lowest(bounds: [Bound], guide: [Offset], known: [Offset?]) -> List<Offset?> {
   // A plain search is usually the quicker, but it may raise the same clocks over and over.
   if search.steps_left <= 0 {
     offsets = known
-    _ = Guided { bounds, index: take search.index, guide }.spread(starts, edit offsets)
+    Guided { bounds, index: take search.index, guide }.spread(starts, edit offsets, _ => true)
   }
 
   finish(bounds, edit offsets)

@@ -33,7 +33,7 @@ fn longest_gaps(bounds: [Bound]) -> List<List<Offset?>> {
 }
 
 fn estimates_of(bounds: [Bound], clocks: Size, anchor: Anchor?) -> List<Estimate> {
-  estimate(bounds, clocks, anchor, solve(bounds, clocks, none))
+  estimate(bounds, bounds.map(_ => true), clocks, anchor, solve(bounds, clocks, none))
 }
 
 fn conflict_by_search(bounds: [Bound], clocks: Size, start: Size?) -> Loop? {
@@ -105,6 +105,25 @@ test "a clock that's bounded on one side or by neither sits against its neighbor
   ]
 }
 
+test "a clock is limited by a chain through others that are placed long after it" {
+  // Clocks 1 to 39 are placed one at a time, by a zigzag, and clock 40 in the first turn or the
+  // third.
+  zigzag = List.filled_by(39, at => if at % 2 == 0 {
+    Bound { earlier: at, later: at + 1, gap: 0 }
+  } else {
+    Bound { earlier: at + 1, later: at, gap: 0 }
+  })
+
+  bounds = zigzag + [
+    Bound { earlier: each(0, 2), later: 40, gap: 0 },
+    Bound { earlier: 0, later: 39, gap: 5 },
+    Bound { earlier: 39, later: 40, gap: 7 },
+  ]
+  can_place = bounds.map(bound => bound.gap == 0)
+  found = estimate(bounds, can_place, 41, Anchor { clock: 0 }, solve(bounds, 41, none))
+  expect found.map(each => each.offset) == List.filled(39, Offset(0)) + [5, 12]
+}
+
 test "a loop whose gaps add up to zero can be met, and one millisecond more can't" {
   there = Bound { earlier: 0, later: 1, gap: 5 }
   expect estimates_of([there, Bound { earlier: 1, later: 0, gap: -5 }], 2, Anchor {
@@ -120,19 +139,26 @@ test "gaps may add up to more than an Int holds" {
   expect estimates_of(bounds, 3, Anchor { clock: 0 }).map(each => each.offset) == [0, gap, 2 * gap]
 }
 
-// Fills in by sweeps alone, with time running forward and backward in turn.
-fn filled_by_sweeps(bounds: [Bound], known: [Offset?]) -> List<Offset?> {
-  var offsets = copy known
-  expect raise(bounds, edit offsets) is none
-  while offsets.find(none) is some(unknown) {
-    var opposites = negated(offsets)
-    expect raise(mirrored(bounds), edit opposites) is none
-    if negated(opposites) == offsets { opposites[unknown] = 0 }
-    offsets = negated(opposites)
-    expect raise(bounds, edit offsets) is none
+// Places the clocks that the known ones lead to at their lower limits, which sweeps find afresh.
+fn placed_early(bounds: [Bound], can_place: [Bool], known: [Offset?]) -> List<Offset?> {
+  var placing = List<Bound>(), reached = copy known, lows = copy known
+  for at, bound in bounds {
+    if can_place[at] { placing.push(bound) }
   }
 
-  offsets
+  expect raise(placing, edit reached) is none and raise(bounds, edit lows) is none
+  List<Offset?>.filled_by(known.size, clock => if reached[clock] is none {
+    none
+  } else {
+    lows[clock]
+  })
+}
+
+// Does that with time running forward and backward in turn.
+fn placed_by_sweeps(bounds: [Bound], can_place: [Bool], known: [Offset?]) -> List<Offset?> {
+  early = placed_early(bounds, can_place, known)
+  late = negated(placed_early(mirrored(bounds), can_place, negated(early)))
+  if late == known { late } else { placed_by_sweeps(bounds, can_place, late) }
 }
 
 // The last sweep of `lowest` would hide a search that stopped too soon, so this runs one by itself.
@@ -166,10 +192,40 @@ test "searches agree with sweeps on larger sets of bounds" {
     }
 
     var guided = copy known
-    _ = Guided(bounds, guide).spread([start], edit guided)
+    Guided(bounds, guide).spread([start], edit guided, _ => true)
     expect guided == swept
-    expect fill_in(bounds, guide, known) == filled_by_sweeps(bounds, known).filter_map(each => each)
+
+    can_place = bounds.map(_ => rng.below(2) == 0)
+    filled = fill_in(bounds, can_place, guide, known)
+    for clock, offset in placed_by_sweeps(bounds, can_place, known) {
+      if offset is not none { expect filled[clock] == offset }
+    }
   }
 
   expect 50 < conflicts < 400
+}
+
+// A zigzag takes a turn for each clock, and the other bounds join clocks whose turns are far apart.
+test "many turns at once agree with one at a time" {
+  var rng = random.new(2)
+  for _ in 0..200 {
+    count = Size(2 + rng.below(60))
+    var bounds = List.filled_by(count - 1, at => {
+      Bound { earlier: at + at % 2, later: at + 1 - at % 2, gap: -rng.below(20) }
+    })
+
+    for _ in 0..rng.below(2 * count) {
+      bounds.push(Bound {
+        earlier: Size(rng.below(count)),
+        later: Size(rng.below(count)),
+        gap: -rng.below(20),
+      })
+    }
+
+    can_place = List.filled_by(bounds.size, at => at < count - 1)
+    var known = List<Offset?>.filled(count, none)
+    known[rng.below(count)] = 0
+    expect fill_in(bounds, can_place, solve(bounds, count, none), known)
+      == placed_by_sweeps(bounds, can_place, known).filter_map(each => each)
+  }
 }

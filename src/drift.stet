@@ -168,7 +168,8 @@ pub fn Allowance.estimate(
   }
 
   lines = trial.lines
-  all = @bounds(lines, links.all(lines, messages))
+  all_links = links.all(lines, messages)
+  all = @bounds(lines, all_links)
   prove @is_stated_by(lines, messages, all)
 
   // Bounds are only on differences, so any point can be the anchor, and the reference stays steady.
@@ -177,7 +178,8 @@ pub fn Allowance.estimate(
     none => @reference.map(stretch => Anchor { clock: startup(lines, stretch) })
   }
 
-  exact = bounds.estimate(all, point_count(trial), anchor, guide)
+  can_place = List.filled_by(all.size, at => all_links.get(at)?.kind != :reboot)
+  exact = bounds.estimate(all, can_place, point_count(trial), anchor, guide)
   estimates = exact[..lines.size].map(rounded)
   times = List.filled_by(lines.size, at => lines[at].time + estimates[at].offset)
 

@@ -15,13 +15,12 @@ fn Guided.new(bounds: [Bound], guide: [Offset]) -> Guided {
   Guided { bounds, index: Index(bounds, guide.size), guide }
 }
 
-// Raises the offsets as far as chains of bounds from `starts` force them up, and returns the clocks
-// that were unknown.
-fn Guided.spread(self, starts: [Size], edit offsets: List<Offset?>) -> List<Size> {
+// Raises the open clocks' offsets as far as chains of bounds from `starts`, through them, force.
+fn Guided.spread(self, starts: [Size], edit offsets: List<Offset?>, is_open: fn(Size) -> Bool) {
   claim is_forced(@bounds, old offsets, offsets)
 
   leads = starts.filter_map(clock => Lead { clock, amount: try offsets[clock] - @guide[clock] })
-  var heap = Heap.of(leads, is_greater), reached = List<Size>()
+  var heap = Heap.of(leads, is_greater)
 
   // Those with as much lead as the one that raised them needn't go through the heap.
   var level = List<Lead>()
@@ -36,13 +35,29 @@ fn Guided.spread(self, starts: [Size], edit offsets: List<Offset?>) -> List<Size
       bound = @bounds[at]
       least = (offsets[bound.earlier] else panic("a clock with a lead is known")) + bound.gap
       if offsets[bound.later] is some(offset) and offset >= least { continue }
-      if offsets[bound.later] is none { reached.push(bound.later) }
+      if not is_open(bound.later) { continue }
 
       offsets[bound.later] = least
       raised = Lead { clock: bound.later, amount: least - @guide[bound.later] }
       if raised.amount == lead.amount { level.push(raised) } else { heap.push(raised, is_greater) }
     }
   }
+}
 
-  reached
+// Asks whether to enter the clock at the end of each bound that leads from `starts`, or from a
+// clock that was entered. `enters` is given the bound's index and that clock. Returns those
+// entered.
+fn Guided.walk(self, starts: [Size], enters: fn(Size, Size) -> Bool) -> List<Size> {
+  var clocks = copy starts, done = 0
+  while done < clocks.size {
+    var next = @index.first[clocks[done]]
+    while next is some(at) {
+      next = @index.next[at]
+      if enters(at, @bounds[at].later) { clocks.push(@bounds[at].later) }
+    }
+
+    done += 1
+  }
+
+  clocks.split_off(starts.size)
 }

@@ -107,6 +107,20 @@ def leapfrog(turns):
     trial.check(zero)
 
 
+def one_way_leapfrog(turns):
+    """Nobody replies, so each stretch is placed by the last, from both ends or from the middle."""
+    trial = Trial(["base", "a", "b"])
+    trial.send("base", "a", 2)
+    for turn in range(turns):
+        trial.send("a", "b", turn * 7 % 20)
+        if turn == turns // 2:
+            zero = trial.mark("b")
+        trial.reboot("ab"[turn % 2])
+    trial.send("base", "a", 30)
+    trial.check()
+    trial.check(zero)
+
+
 def backward():
     """A log that's upside down is refused. With a reboot at every line, it contradicts the other."""
     trial = Trial(["a", "b"])
@@ -140,5 +154,6 @@ def circle():
 
 fleet()
 leapfrog(5_000)
+one_way_leapfrog(100_000)
 backward()
 circle()
