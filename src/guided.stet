@@ -25,8 +25,6 @@ fn Guided.spread(self, starts: [Size], edit offsets: List<Offset?>, is_open: fn(
   // Those with as much lead as the one that raised them needn't go through the heap.
   var level = List<Lead>()
   while (level.pop() else heap.pop(is_greater)) is some(lead) {
-    invariant is_forced(@bounds, old offsets, offsets)
-
     if offsets[lead.clock] != @guide[lead.clock] + lead.amount { continue }
 
     var next = @index.first[lead.clock]

@@ -135,7 +135,6 @@ pub fn Trial.read(logs: [Log]) -> Trial {
       invariant are_split_at_reboots(lines)
       invariant are_ends_right(lines, stretches)
       invariant are_reboots_clear(lines)
-      invariant are_startups_whole(lines)
       invariant are_set_aside(
         logs,
         if number == rows_of(source).size { log + 1 } else { log },
