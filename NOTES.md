@@ -17,7 +17,8 @@ These hold with any `--drift` or `--zero`, and with none.
 6. Logs are called contradictory only if no such clocks and order fit them, and the messages shown
    are enough to see why. No two contradictions that are shown share a message, and a send with all
    its receipts is one message.
-7. A line that's out of order never makes a reboot.
+7. A line that's out of order never makes a reboot, and nor does a step back that isn't `event=boot`
+   and comes straight after one.
 8. A line that's cut short never changes any other line's time, range or place.
 9. The line that `--zero` chooses has `at=0`. A valid `--zero` never changes which lines are merged,
    or whether the logs contradict each other.

@@ -272,10 +272,13 @@ does neither.
 
 The tests compare the output with a slow model on generated trials, which have reboots, retries,
 reused identifiers, faulty or wandering clocks and lines that are out of order or cut short, with and
-without `--reference`, `--drift` and `--zero`. A script compares a million merged lines with their true times.
+without `--reference`, `--drift` and `--zero`. A script compares a million merged lines with their true times,
+and another times `--zero` on queued messages.
 
 The logs are held in memory. A million lines from 200 robots with 2,500 reboots take under two seconds
-and 240 MB. With `--drift` they take under three seconds and 460 MB, or about eight seconds if there's a
+and 240 MB. With `--drift` they take under three seconds and 500 MB, or about eight seconds if there's a
 contradiction, since the least drift takes a search for each guess. The worst that were tried, with
 chains of 2,000 robots or 200,000 reboots among them, took 5 s to merge with `--drift`, and 12 s to
-report a contradiction. `--zero` adds no time or memory to speak of.
+report a contradiction. Two robots whose messages all go one way, with 200,000 reboots that take no
+time, took 2 s, or 10 s with `--drift`. `--zero` usually adds no time or memory to speak of. The worst
+queues that were tried took about twice as long with it.
