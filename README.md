@@ -23,7 +23,7 @@ Give one file for each robot or base station, with the base station's first.
   quote and `\\` for a backslash, as in `dir="C:\\maps\\"`.
 - A line with `event=boot`, or whose `t` steps back by more than a hundredth of the `t` above, is
   the first after a reboot. The lines between reboots are a *stretch*, and `amy.log#3` is the third
-  in amy.log.
+  in amy.log. A reboot with neither sign is missed.
 - A log with nothing but blanks and comments gets a warning that it has no lines.
 
 ## What the logs can't settle
