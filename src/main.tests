@@ -1271,3 +1271,190 @@ test "a listener that rebooted is placed by its messages, from either stretch" w
       .contains("stretch=bob.log#1 lines=1-2 offset=-3600000 ")
   })
 }
+
+test "the largest group is merged, even if the base station isn't in it" with scenarios {
+  with_tool(() => {
+    write_file("base.log", "t=1000 event=send id=charge\n")
+    write_file("dock.log", "t=50 event=recv id=charge\n")
+    write_file("amy.log", "t=9000 event=send id=a\nt=9030 event=recv id=b\n")
+    write_file(
+      "bob.log",
+      "# bob\r\nt=4010 event=recv id=a\r\nt=4020 event=send id=b\r\n"
+        + "t=5000 event=send id=c\r\nt=5051 event=recv id=d\r\n",
+    )
+    write_file("cal.log", "t=120 event=recv id=c\nt=130 event=send id=d\n")
+    expect run_command("base.log dock.log amy.log bob.log cal.log") == CommandResult {
+      stdout: """
+        # Stretches. A line's merged time is t + offset, in ms on the clock of amy.log#1.
+        stretch=base.log#1 lines=1-1 unplaced
+        stretch=dock.log#1 lines=1-1 unplaced
+        stretch=amy.log#1 lines=1-2 offset=0 min=0 max=0 uncertainty=0
+        stretch=bob.log#1 lines=2-5 offset=5000 min=4990 max=5010 uncertainty=10
+        stretch=cal.log#1 lines=1-2 offset=9900 min=9870 max=9931 uncertainty=31
+
+        # Merged log
+        at=9000 uncertainty=0 stretch=amy.log#1 line=1 | t=9000 event=send id=a
+        at=9010 uncertainty=10 stretch=bob.log#1 line=2 | t=4010 event=recv id=a
+        at=9020 uncertainty=10 stretch=bob.log#1 line=3 | t=4020 event=send id=b
+        at=9030 uncertainty=0 stretch=amy.log#1 line=2 | t=9030 event=recv id=b
+        at=10000 uncertainty=10 stretch=bob.log#1 line=4 | t=5000 event=send id=c
+        at=10020 uncertainty=31 stretch=cal.log#1 line=1 | t=120 event=recv id=c
+        at=10030 uncertainty=31 stretch=cal.log#1 line=2 | t=130 event=send id=d
+        at=10051 uncertainty=10 stretch=bob.log#1 line=5 | t=5051 event=recv id=d
+
+        # Unplaced. No chain of messages joins these to the merged log.
+        stretch=base.log#1 line=1 | t=1000 event=send id=charge
+        stretch=dock.log#1 line=1 | t=50 event=recv id=charge
+
+        """,
+    }
+  })
+}
+
+test "a reboot limits a listener's offset, even through an unplaced stretch" with scenarios {
+  with_tool(() => {
+    write_file("base.log", "t=1000 event=send id=x\nt=1100 event=send id=y\n")
+    write_file(
+      "bob.log",
+      "t=10 event=recv id=x\nt=40 event=recv id=z\n"
+        + "t=0 event=boot\nt=5000 battery=9\nt=10 event=recv id=y\n",
+    )
+    write_file("cal.log", "t=700 event=send id=z\nt=900 event=bump\n")
+    expect run_command("base.log bob.log cal.log") == CommandResult {
+      stdout: """
+        # Stretches. A line's merged time is t + offset, in ms on the clock of base.log#1.
+        stretch=base.log#1 lines=1-2 offset=0 min=0 max=0 uncertainty=0
+        stretch=bob.log#1 lines=1-2 offset=990 min=990 max=unbounded uncertainty=unbounded
+        stretch=bob.log#2 lines=3-4 unplaced
+        stretch=bob.log#3 lines=5-5 offset=6030 min=6030 max=unbounded uncertainty=unbounded
+        stretch=cal.log#1 lines=1-2 offset=330 min=unbounded max=unbounded uncertainty=unbounded
+
+        # Merged log
+        at=1000 uncertainty=0 stretch=base.log#1 line=1 | t=1000 event=send id=x
+        at=1000 uncertainty=unbounded stretch=bob.log#1 line=1 | t=10 event=recv id=x
+        at=1030 uncertainty=unbounded stretch=cal.log#1 line=1 | t=700 event=send id=z
+        at=1030 uncertainty=unbounded stretch=bob.log#1 line=2 | t=40 event=recv id=z
+        at=1100 uncertainty=0 stretch=base.log#1 line=2 | t=1100 event=send id=y
+        at=1230 uncertainty=unbounded stretch=cal.log#1 line=2 | t=900 event=bump
+        at=6040 uncertainty=unbounded stretch=bob.log#3 line=5 | t=10 event=recv id=y
+
+        # Unplaced. No chain of messages joins these to the merged log.
+        stretch=bob.log#2 line=3 | t=0 event=boot
+        stretch=bob.log#2 line=4 | t=5000 battery=9
+
+        """,
+    }
+  })
+}
+
+test "identifiers that differ only in case aren't matched" with scenarios {
+  with_tool(() => {
+    write_file("base.log", "t=1000 event=send id=Job\n")
+    write_file("amy.log", "t=10 event=recv id=job\n")
+    expect run_command("base.log amy.log") == CommandResult {
+      stdout: """
+        # Nothing is merged, since no message joins two stretches.
+
+        # Unplaced. No chain of messages joins these to the merged log.
+        stretch=base.log#1 line=1 | t=1000 event=send id=Job
+        stretch=amy.log#1 line=1 | t=10 event=recv id=job
+
+        """,
+      stderr: "clock-align: warning: 1 receipt has no send in these logs, starting at amy.log:1\n",
+    }
+  })
+}
+
+test "a contradiction counts the whole uptime before an event=boot line" with scenarios {
+  with_tool(() => {
+    write_file("base.log", "t=10000 event=send id=m\nt=15000 event=recv id=a\n")
+    write_file(
+      "amy.log",
+      "t=2000 event=recv id=m\nt=6000 battery=5\nt=1000 event=boot\nt=3000 event=send id=a\n",
+    )
+    expect run_command("base.log amy.log") == contradicted("""
+      # Contradiction. No offsets fit all of these, and they miss by 2000 ms.
+      # This message says that amy.log#1 started at least 8000 ms after base.log#1:
+      stretch=base.log#1 line=1 | t=10000 event=send id=m
+      stretch=amy.log#1 line=1 | t=2000 event=recv id=m
+      # This reboot says that amy.log#2 started at least 6000 ms after amy.log#1:
+      stretch=amy.log#1 line=2 | t=6000 battery=5
+      stretch=amy.log#2 line=3 | t=1000 event=boot
+      # This message says that amy.log#2 started at most 12000 ms after base.log#1:
+      stretch=amy.log#2 line=4 | t=3000 event=send id=a
+      stretch=base.log#1 line=2 | t=15000 event=recv id=a
+
+      # There may be other contradictions behind these.
+
+      """)
+  })
+}
+
+test "with --drift, contradictions are listed by their first lines" with scenarios {
+  with_tool(() => {
+    write_file(
+      "base.log",
+      "t=1000 event=send id=m1\nt=2000 event=send id=m2\n"
+        + "t=101000 event=recv id=a1\nt=102000 event=recv id=b1\n",
+    )
+    write_file("bob.log", "t=700 event=recv id=m2\nt=101000 event=send id=b1\n")
+    write_file("amy.log", "t=500 event=recv id=m1\nt=100600 event=send id=a1\n")
+    expect run_command("--drift 50 base.log bob.log amy.log") == contradicted_with_drift("""
+      # Contradiction. No clocks that drift by 50 ppm fit all of these, and they miss by 95 ms.
+      # A message:
+      stretch=base.log#1 line=1 | t=1000 event=send id=m1
+      stretch=amy.log#1 line=1 | t=500 event=recv id=m1
+      # A message:
+      stretch=amy.log#1 line=2 | t=100600 event=send id=a1
+      stretch=base.log#1 line=3 | t=101000 event=recv id=a1
+
+      # Contradiction. No clocks that drift by 50 ppm fit all of these, and they miss by 295 ms.
+      # A message:
+      stretch=base.log#1 line=2 | t=2000 event=send id=m2
+      stretch=bob.log#1 line=1 | t=700 event=recv id=m2
+      # A message:
+      stretch=bob.log#1 line=2 | t=101000 event=send id=b1
+      stretch=base.log#1 line=4 | t=102000 event=recv id=b1
+
+      # There may be other contradictions behind these.
+      # These logs fit with --drift 2992.
+
+      """)
+  })
+}
+
+test "two replies that each come before the other contradict, though their times fit"
+    with scenarios {
+  with_tool(() => {
+    write_file("base.log", "t=500 event=recv id=x\nt=500 event=send id=y\n")
+    write_file("amy.log", "t=70 event=recv id=y\nt=70 event=send id=x\n")
+    expect run_command("base.log amy.log") == contradicted("""
+      # Contradiction. Each of these comes before the next, and the last before the first.
+      # A message:
+      stretch=base.log#1 line=2 | t=500 event=send id=y
+      stretch=amy.log#1 line=1 | t=70 event=recv id=y
+      # A message:
+      stretch=amy.log#1 line=2 | t=70 event=send id=x
+      stretch=base.log#1 line=1 | t=500 event=recv id=x
+
+      """)
+  })
+}
+
+test "an identifier that's sent again after a reboot is refused" with scenarios {
+  with_tool(() => {
+    write_file("base.log", "t=9000 event=recv id=1\n")
+    write_file("amy.log", "t=800 event=send id=1\nt=0 event=boot\nt=600 event=send id=1\n")
+    expect run_command("base.log amy.log")
+      == refusal("amy.log:3: this id was also sent by another stretch, at amy.log:1")
+  })
+}
+
+test "a stretch that only a reboot joins to the others can't be the reference" with scenarios {
+  with_tool(() => {
+    write_file("base.log", "t=9000 event=recv id=a\n")
+    write_file("amy.log", "t=800 event=send id=a\nt=0 event=boot\n")
+    expect run_command("--reference amy.log#2 base.log amy.log")
+      == refusal("--reference: amy.log#2 exchanged no message with another stretch")
+  })
+}
