@@ -2,7 +2,7 @@
 import ./bounds { Anchor, Clocks, Estimate, Offset }
 import ./drift { Allowance, Ppm }
 import ./groups { Groups, group_size, has_chain, has_partner }
-import ./links { Link }
+import ./links { Conflict, Link, are_among }
 import ./messages { Message }
 import ./order
 import ./trial { Line, Trial }
@@ -22,9 +22,8 @@ pub data Alignment {
 }
 
 pub type Contradiction =
-  | timing(List<List<Link>>)  // loops of links, each of which no offsets fit
-  | drifting(Ppm, List<drift.Conflict>)  // the same, of clocks that may drift this far
-  | order(List<Link>)  // a circle of links whose times fit, but which no order does
+  | timing(Ppm?, List<Conflict>)  // no clocks fit, with this drift or else with fixed offsets
+  | order(List<Link>)             // a circle of links whose times fit, but which no order does
 
 // The stretch that was asked for as the reference exchanged no message with another.
 pub data LoneReference { stretch: Size }
@@ -155,27 +154,32 @@ pub fn align(
     }
   }
 
-  // Logs that real clocks could have written are never blamed for their times.
-  claim if fails Contradiction.timing(_) {
-    ppm is none and every truth: Clocks { not links.is_possible(trial.lines, messages, truth) }
-  }
-
-  // Some loop is shown, and each one is enough by itself.
-  claim if fails Contradiction.timing(loops) {
-    loops.size > 0 and every steps in loops { is_evidence(trial.lines, messages, steps) }
-  }
-
-  // The same holds of clocks that drift, against the reference that would have been used.
-  claim if fails Contradiction.drifting(most, found) {
-    ppm == most and any reference: Size? {
-      is_right_reference(trial, messages, wanted_reference, reference)
-        and are_grounds(trial.lines, messages, Allowance { ppm: most, reference }, found)
-    }
+  // Some conflict is shown, and each is made of the logs' own messages and reboots.
+  claim if fails Contradiction.timing(most, found) {
+    most == ppm
+      and found.size > 0
+      and every conflict in found { links.are_real(trial.lines, messages, conflict.steps) }
   }
 
   // No two that are shown share a message, however many received it.
-  claim if fails Contradiction.timing(loops) { are_separate(loops) }
-  claim if fails Contradiction.drifting(_, found) { are_separate(found.map(each => each.steps)) }
+  claim if fails Contradiction.timing(_, found) { are_separate(found) }
+
+  // Logs that real clocks could have written are never blamed for their times, and each conflict is
+  // enough by itself.
+  claim if fails Contradiction.timing(_, found) and ppm is none {
+    (every truth: Clocks { not links.is_possible(trial.lines, messages, truth) })
+      and every conflict in found { no_offsets_fit(trial.lines, conflict.steps) }
+  }
+
+  // The same holds of clocks that drift, against the reference that would have been used.
+  claim if fails Contradiction.timing(_, found) and ppm is some(most) {
+    any reference: Size? {
+      allowance = Allowance { ppm: most, reference }
+      is_right_reference(trial, messages, wanted_reference, reference)
+        and allowance.is_too_small(trial.lines, messages)
+        and every conflict in found { allowance.no_clocks_fit(trial.lines, conflict.steps) }
+    }
+  }
 
   // Logs are blamed for their order only if no order fits them, and the links shown are a circle.
   claim if fails Contradiction.order(steps) {
@@ -350,10 +354,13 @@ fn estimate_offsets(
   }
 
   claim if fails {
-    fails Contradiction.timing(loops)
-      and loops.size > 0
-      and are_separate(loops)
-      and (every steps in loops { is_evidence(trial.lines, messages, steps) })
+    fails Contradiction.timing(none, found)
+      and found.size > 0
+      and are_separate(found)
+      and (every conflict in found {
+        links.are_real(trial.lines, messages, conflict.steps)
+          and no_offsets_fit(trial.lines, conflict.steps)
+      })
       and every truth: Clocks { not links.is_possible(trial.lines, messages, truth) }
   }
 
@@ -361,8 +368,8 @@ fn estimate_offsets(
   count = trial.stretches.size
   all = links.all(lines, messages)
   tightest = links.tightest(lines, all)
-  loops = conflicts(lines, all, tightest, count)
-  if not loops.is_empty() { fail Contradiction.timing(loops) }
+  found = conflicts(lines, all, tightest, count)
+  if not found.is_empty() { fail Contradiction.timing(none, found) }
 
   strongest = tightest.map(link => link.bound(lines))
   prove every truth: Clocks {
@@ -393,18 +400,10 @@ fn estimate_offsets(
   (estimates, times)
 }
 
-// Whether the steps are real messages and reboots, and no offsets fit all of them.
-spec fn is_evidence(lines: [Line], messages: [Message], steps: [Link]) -> Bool {
-  (every link in steps { link.is_within(lines) and link.is_real(lines, messages) })
-    and every truth: Clocks {
-      any link in steps { not link.is_met(lines, truth) }
-    }
-}
-
-// Whether the steps are among the links, and no offsets at all fit them.
-spec fn are_contradictory(lines: [Line], links: [Link], steps: [Link]) -> Bool {
-  (every link in steps { links.has(link) and link.is_within(lines) }) and every truth: Clocks {
-    any link in steps { not truth.meets(link.bound(lines)) }
+// Whether all fixed offsets break one of the steps.
+spec fn no_offsets_fit(lines: [Line], steps: [Link]) -> Bool {
+  every truth: Clocks {
+    any link in steps { not link.is_met(lines, truth) }
   }
 }
 
@@ -415,30 +414,29 @@ spec fn share_a_send(steps: [Link], others: [Link]) -> Bool {
   }
 }
 
-spec fn are_separate(loops: [List<Link>]) -> Bool {
-  every j in 0..loops.size {
-    every i in 0..j { not share_a_send(loops[i], loops[j]) }
+spec fn are_separate(found: [Conflict]) -> Bool {
+  every j in 0..found.size {
+    every i in 0..j { not share_a_send(found[i].steps, found[j].steps) }
   }
 }
 
 // Finds loops that share no message, so that one bad clock doesn't hide another.
-fn conflicts(
-  lines: [Line],
-  all: [Link],
-  tightest: [Link],
-  stretch_count: Size,
-) -> List<List<Link>> {
+fn conflicts(lines: [Line], all: [Link], tightest: [Link], stretch_count: Size) -> List<Conflict> {
   proved require every link in tightest { all.has(link) }
-  claim every steps in result { are_contradictory(lines, all, steps) }
+  claim every each in result {
+    are_among(lines, all, each.steps) and no_offsets_fit(lines, each.steps)
+  }
+
   claim are_separate(result)
 
-  var loops = List<List<Link>>(), left = copy tightest
+  var loops = List<Conflict>(), left = copy tightest
   var sends = Set<Size>(), routes = Set<(Size, Size)>()
   while loops.size < max_contradictions_shown {
     invariant every link in left { all.has(link) }
-    invariant are_separate(loops) and every steps in loops { are_sends_among(steps, sends) }
+    invariant are_separate(loops) and every each in loops { are_sends_among(each.steps, sends) }
 
-    found = bounds.conflict(left.map(link => link.bound(lines)), stretch_count) else break
+    tried = left.map(link => link.bound(lines))
+    found = bounds.conflict(tried, stretch_count) else break
     steps = found.steps.map(at => left[at])
     if steps.any(link => is_sent_by(link, sends)) {
       // A broadcast's other receipts stood for slower messages, which now have to be tried.
@@ -451,7 +449,7 @@ fn conflicts(
     sends.extend(explained.map(link => link.before))
     routes.extend(explained.map(link => link.route(lines)))
     left.retain(link => not routes.has(link.route(lines)))
-    loops.push(steps)
+    loops.push(Conflict { steps, miss_ms: found.miss(tried) })
   }
 
   loops
@@ -489,18 +487,6 @@ spec fn are_lines_honest(
   }
 }
 
-// Whether no clocks within the allowance fit the logs, and each conflict is enough to show it.
-spec fn are_grounds(
-  lines: [Line],
-  messages: [Message],
-  allowance: Allowance,
-  found: [drift.Conflict],
-) -> Bool {
-  allowance.is_too_small(lines, messages)
-    and found.size > 0
-    and every conflict in found { allowance.is_broken_by(lines, messages, conflict.steps) }
-}
-
 // Returns each line's estimate and its merged time.
 fn estimate_drifting(
   trial: Trial,
@@ -515,17 +501,22 @@ fn estimate_drifting(
   }
 
   claim if fails {
-    fails Contradiction.drifting(ppm, found)
+    fails Contradiction.timing(ppm, found)
       and ppm == allowance.ppm
-      and are_separate(found.map(each => each.steps))
-      and are_grounds(trial.lines, messages, allowance, found)
+      and found.size > 0
+      and are_separate(found)
+      and allowance.is_too_small(trial.lines, messages)
+      and every conflict in found {
+        links.are_real(trial.lines, messages, conflict.steps)
+          and allowance.no_clocks_fit(trial.lines, conflict.steps)
+      }
   }
 
   all = links.all(trial.lines, messages)
   guide = allowance.solve(trial, all) catch _ {
     found = drifting_conflicts(trial, all, allowance)
     if found.is_empty() { panic("the same search finds the same conflict") }
-    fail Contradiction.drifting(allowance.ppm, found)
+    fail Contradiction.timing(allowance.ppm, found)
   }
 
   allowance.estimate(trial, messages, guide, zero)
@@ -533,13 +524,17 @@ fn estimate_drifting(
 
 // Finds conflicts that share no message. With drift, a slow message may be the one that matters, so
 // the tightest can't stand for the rest.
-fn drifting_conflicts(trial: Trial, links: [Link], allowance: Allowance) -> List<drift.Conflict> {
-  claim every conflict in result { allowance.rules_out(trial.lines, links, conflict.steps) }
-  claim are_separate(result.map(each => each.steps))
+fn drifting_conflicts(trial: Trial, links: [Link], allowance: Allowance) -> List<Conflict> {
+  claim every conflict in result {
+    are_among(trial.lines, links, conflict.steps)
+      and allowance.no_clocks_fit(trial.lines, conflict.steps)
+  }
 
-  var found = List<drift.Conflict>(), left = copy links, sends = Set<Size>()
+  claim are_separate(result)
+
+  var found = List<Conflict>(), left = copy links, sends = Set<Size>()
   while found.size < max_contradictions_shown {
-    invariant are_separate(found.map(each => each.steps))
+    invariant are_separate(found)
     invariant every each in found { are_sends_among(each.steps, sends) }
 
     conflict = allowance.conflict(trial, left) else break

@@ -65,7 +65,7 @@ test "a silent stretch is unplaced, but its length still parts its neighbors" {
   expect align_logs([
     "t=100 event=send id=x\nt=4000 event=recv id=y",
     "t=100 event=recv id=x\nt=50\nt=5000\nt=10 event=send id=y",
-  ]) fails Contradiction.timing(_)
+  ]) fails Contradiction.timing(none, _)
 }
 
 test "without messages, nothing is placed" {
@@ -88,8 +88,7 @@ fn loops_shown(robot_count: Size, ppm: Ppm?) -> Size {
 fn count_loops(texts: [Str], ppm: Ppm?) -> Size {
   _ = align_logs(texts, none, ppm) catch Contradiction(found) {
     return match found {
-      :timing(loops) => loops.size
-      :drifting(_, conflicts) => conflicts.size
+      :timing(_, conflicts) => conflicts.size
       :order(_) => panic("the times don't fit")
     }
   }

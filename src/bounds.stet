@@ -111,6 +111,13 @@ pub fn Estimate.uncertainty(self) -> Offset? {
   max(@offset - try @low, try @high - @offset)
 }
 
+// How far the loop puts a clock after itself. `bounds` are those that it was found among.
+pub fn Loop.miss(self, bounds: [Bound]) -> Offset {
+  var total = Offset(0)
+  for at in @steps { total += bounds[at].gap }
+  total
+}
+
 // Returns none if some offsets meet every bound.
 pub fn conflict(bounds: [Bound], clocks: Size) -> Loop? {
   claim if result is some(found) {

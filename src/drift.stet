@@ -1,7 +1,7 @@
 // Bounds the offsets of clocks that drift. Each line then has an offset of its own, and so does
 // each startup. These are the *points*, and `bounds` takes each for a clock.
 import ./bounds { Anchor, Bound, Clocks, Estimate, Offset }
-import ./links { Link }
+import ./links { Conflict, Link, are_among }
 import ./messages { Message }
 import ./order
 import ./trial { Line, Trial }
@@ -19,9 +19,6 @@ const ticks_per_ppm = 2
 
 // How far the offset of each stretch but the reference may wander.
 pub data Allowance { ppm: Ppm, reference: Size? }
-
-// Messages and reboots that no clocks within the allowance fit. Each leads to the next.
-pub data Conflict { steps: List<Link>, miss_ms: Offset }
 
 // A line's point is its index, and the startups' points follow those.
 fn startup(lines: [Line], stretch: Size) -> Size { lines.size + stretch }
@@ -95,23 +92,24 @@ fn Allowance.bounds(self, lines: [Line], links: [Link]) -> List<Bound> {
 
 // Returns offsets for the points that fit all the links, or fails with a Conflict.
 pub fn Allowance.solve(self, trial: Trial, links: [Link]) -> List<Offset> {
-  claim if fails found { @rules_out(trial.lines, links, found.steps) }
+  claim if fails found {
+    are_among(trial.lines, links, found.steps) and @no_clocks_fit(trial.lines, found.steps)
+  }
 
   all = @bounds(trial.lines, links)
   start = @reference.map(stretch => startup(trial.lines, stretch))
   bounds.solve(all, point_count(trial), start) catch found {
-    var miss = Offset(0)
-    for at in found.steps { miss += all[at].gap }
-
     steps = found.steps.filter(at => at < links.size).map(at => links[at])
     first = steps.find_min_by(link => link.before) else panic("ties alone never conflict")
-    fail Conflict { steps: steps[first..] + steps[..first], miss_ms: ceiling_ms(miss) }
+    fail Conflict { steps: steps[first..] + steps[..first], miss_ms: ceiling_ms(found.miss(all)) }
   }
 }
 
 // Returns none if some clocks within the allowance fit all the links.
 pub fn Allowance.conflict(self, trial: Trial, links: [Link]) -> Conflict? {
-  claim if result is some(found) { @rules_out(trial.lines, links, found.steps) }
+  claim if result is some(found) {
+    are_among(trial.lines, links, found.steps) and @no_clocks_fit(trial.lines, found.steps)
+  }
 
   _ = @solve(trial, links) catch found { return found }
   none

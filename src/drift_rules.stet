@@ -68,30 +68,13 @@ pub spec fn Allowance.is_too_small(self, lines: [Line], messages: [Message]) -> 
   every truth: Clocks { not @is_possible(lines, messages, truth) }
 }
 
-// Whether the steps are among the links, and no clocks within the allowance fit them all.
-pub spec fn Allowance.rules_out(self, lines: [Line], links: [Link], steps: [Link]) -> Bool {
-  (every link in steps { links.has(link) and link.is_within(lines) }) and every truth: Clocks {
+// Whether all clocks within the allowance break one of the steps.
+pub spec fn Allowance.no_clocks_fit(self, lines: [Line], steps: [Link]) -> Bool {
+  every truth: Clocks {
     if @is_kept(lines, truth) {
       any link in steps { not is_met(lines, truth, link) }
     }
   }
-}
-
-// Whether the steps are real messages and reboots, and no clocks within the allowance fit them all.
-pub spec fn Allowance.is_broken_by(
-  self,
-  lines: [Line],
-  messages: [Message],
-  steps: [Link],
-) -> Bool {
-  opaque
-
-  (every link in steps { link.is_within(lines) and link.is_real(lines, messages) })
-    and every truth: Clocks {
-      if @is_kept(lines, truth) {
-        any link in steps { not is_met(lines, truth, link) }
-      }
-    }
 }
 
 // Whether the line's offset is at least so many ms, however the clocks really ran.

@@ -8,6 +8,9 @@ pub type Kind = message | reboot
 // The indexes of a send and its receipt, or of the lines on each side of a reboot.
 pub data Link { kind: Kind, before: Size, after: Size }
 
+// Links whose times no clocks fit, and how far they are from fitting. Each leads to the next.
+pub data Conflict { steps: List<Link>, miss_ms: Offset }
+
 pub spec fn is_reboot_before(lines: [Line], at: Int) -> Bool {
   1 <= at < lines.size
     and lines[at - 1].log == lines[at].log
@@ -34,6 +37,15 @@ pub spec fn Link.is_real(self, lines: [Line], messages: [Message]) -> Bool {
     :message => messages.has(Message { send: @before, receive: @after })
     :reboot => @after == @before + 1 and is_reboot_before(lines, @after)
   }
+}
+
+// Whether each step is one of the trial's messages or reboots.
+pub spec fn are_real(lines: [Line], messages: [Message], steps: [Link]) -> Bool {
+  every link in steps { link.is_within(lines) and link.is_real(lines, messages) }
+}
+
+pub spec fn are_among(lines: [Line], links: [Link], steps: [Link]) -> Bool {
+  every link in steps { link.is_within(lines) and links.has(link) }
 }
 
 // Whether offsets fit this one link, as `is_possible` asks of them all.

@@ -3,10 +3,8 @@ import json
 import ./align { Alignment, Contradiction }
 import ./bounds { Bound, Estimate, Offset }
 import ./drift { Ppm }
-import ./links { Link }
+import ./links { Conflict, Link }
 import ./trial { CutLine, Log, Trial }
-
-const there_may_be_others = "# There may be other contradictions behind these.\n"
 
 const plain_bytes =
   ascii_set_where(byte => byte > ' ' and byte != '"' and byte != '|' and byte != 127)
@@ -86,19 +84,9 @@ pub fn cut_lines<E>(logs: [Log], cuts: [CutLine], add: fn([u8]) fails E) {
 pub fn contradiction<E>(trial: Trial, found: Contradiction, add: fn([u8]) fails E) {
   names = stretch_names(trial)
   match found {
-    :timing(loops) => {
-      for steps in loops { add_loop(trial, steps, names, add) }
-      add(there_may_be_others)
-    }
-    :drifting(ppm, conflicts) => {
-      for conflict in conflicts {
-        add("# Contradiction. No clocks that drift by {ppm} ppm fit all of these, ")
-        add("and they miss by {conflict.miss_ms} ms.\n")
-        add_steps(trial, conflict.steps, names, add)
-        add("\n")
-      }
-
-      add(there_may_be_others)
+    :timing(ppm, conflicts) => {
+      for conflict in conflicts { add_conflict(trial, conflict, ppm, names, add) }
+      add("# There may be other contradictions behind these.\n")
     }
     :order(steps) => {
       add("# Contradiction. Each of these comes before the next, and the last before the first.\n")
@@ -119,14 +107,22 @@ fn add_steps<E>(trial: Trial, steps: [Link], names: [Text], add: fn([u8]) fails 
   }
 }
 
-fn add_loop<E>(trial: Trial, steps: [Link], names: [Text], add: fn([u8]) fails E) {
-  var excess = Offset(0)
-  for link in steps { excess += link.bound(trial.lines).gap }
-
-  add("# Contradiction. No offsets fit all of these, and they miss by {excess} ms.\n")
-  for link in steps {
-    add("# This {link.kind.name} says that {meaning(link.bound(trial.lines), names)}:\n")
-    add_link(trial, link, names, add)
+fn add_conflict<E>(
+  trial: Trial,
+  conflict: Conflict,
+  ppm: Ppm?,
+  names: [Text],
+  add: fn([u8]) fails E,
+) {
+  clocks = ppm.map(most => "clocks that drift by {most} ppm") else "offsets"
+  add("# Contradiction. No {clocks} fit all of these, and they miss by {conflict.miss_ms} ms.\n")
+  if ppm is none {
+    for link in conflict.steps {
+      add("# This {link.kind.name} says that {meaning(link.bound(trial.lines), names)}:\n")
+      add_link(trial, link, names, add)
+    }
+  } else {
+    add_steps(trial, conflict.steps, names, add)
   }
 
   add("\n")
