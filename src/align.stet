@@ -1,6 +1,7 @@
 // Aligns a trial's clocks and merges its lines, or finds the messages that contradict each other.
 import ./bounds { Anchor, Clocks, Estimate, Offset }
 import ./drift { Allowance, Ppm }
+import ./fixed
 import ./groups { Groups, group_size, has_chain, has_partner }
 import ./links { Conflict, Link, are_among }
 import ./messages { Message }
@@ -60,7 +61,7 @@ pub fn align(
   claim if succeeds and zero is some(at) { result.merged.has(at) and result.times[at] == 0 }
 
   claim if succeeds and ppm is none {
-    are_times_offset(trial.lines, result.estimates, result.times)
+    fixed.are_times_offset(trial.lines, result.estimates, result.times)
   }
 
   // The claims on the limits below leave out no stretch.
@@ -70,7 +71,7 @@ pub fn align(
   claim if succeeds and ppm is none and result.reference is some(reference) {
     every truth: Clocks {
       if links.is_possible(trial.lines, messages, truth)
-          and starts_at_zero(trial.lines, reference, zero, truth) {
+          and fixed.starts_at_zero(trial.lines, reference, zero, truth) {
         truth.is_within(result.estimates)
       }
     }
@@ -78,7 +79,7 @@ pub fn align(
 
   // No narrower limits are sure: the clocks could have stood anywhere between them.
   claim if succeeds and ppm is none and result.reference is some(reference) {
-    are_limits_tight(trial.lines, messages, reference, zero, result.estimates)
+    fixed.are_limits_tight(trial.lines, messages, reference, zero, result.estimates)
   }
 
   // With drift, each line's true time is within its uncertainty, and no smaller number is sure.
@@ -168,7 +169,7 @@ pub fn align(
   // enough by itself.
   claim if fails Contradiction.timing(_, found) and ppm is none {
     (every truth: Clocks { not links.is_possible(trial.lines, messages, truth) })
-      and every conflict in found { no_offsets_fit(trial.lines, conflict.steps) }
+      and every conflict in found { fixed.no_offsets_fit(trial.lines, conflict.steps) }
   }
 
   // The same holds of clocks that drift, against the reference that would have been used.
@@ -192,7 +193,7 @@ pub fn align(
   if zero is some(at) and not is_placed[lines[at].stretch] { fail UnplacedZero { line: at } }
 
   (estimates, times) = match ppm {
-    none => estimate_offsets(trial, messages, reference, zero)
+    none => estimate_fixed(trial, messages, reference, zero)
     some(most) => estimate_drifting(trial, messages, Allowance { ppm: most, reference }, zero)
   }
 
@@ -225,19 +226,6 @@ pub fn least_drift(trial: Trial, messages: [Message], wanted_reference: Size?) -
   // No drift mends a contradiction of order, and one may be hidden behind those of times.
   if not order.is_possible(trial.lines, messages) { return none }
   drift.least_ppm(trial, messages, reference)
-}
-
-// Whether each line's merged time is its own time plus its stretch's offset.
-spec fn are_times_offset(lines: [Line], estimates: [Estimate], times: [Offset]) -> Bool {
-  times.size == lines.size and every at, line in lines {
-    estimates.get(line.stretch) is some(estimate) and times[at] == line.time + estimate.offset
-  }
-}
-
-// Whether these offsets put time 0 at the line `zero`, or else at the reference's startup.
-spec fn starts_at_zero(lines: [Line], reference: Int, zero: Size?, truth: Clocks) -> Bool {
-  at = zero else return truth.of(reference) == 0
-  lines.get(at) is some(line) and line.time + truth.of(line.stretch) == 0
 }
 
 // Whether a chain of messages joins the line's stretch to the reference.
@@ -305,106 +293,19 @@ fn place(trial: Trial, messages: [Message], wanted: Size?) -> (Size?, List<Bool>
   (reference, is_placed)
 }
 
-spec fn are_limits_tight(
-  lines: [Line],
-  messages: [Message],
-  reference: Int,
-  zero: Size?,
-  estimates: [Estimate],
-) -> Bool {
-  opaque
-
-  every stretch in 0..estimates.size {
-    every offset: bounds.Offset {
-      if estimates[stretch].allows(offset) {
-        any truth: Clocks {
-          links.is_possible(lines, messages, truth)
-            and starts_at_zero(lines, reference, zero, truth)
-            and truth.of(stretch) == offset
-        }
-      }
-    }
-  }
-}
-
-// Returns each stretch's estimate, and each line's merged time. Unplaced stretches are solved too,
-// since one may stand between two placed ones in its log.
-fn estimate_offsets(
+// Returns each stretch's estimate, and each line's merged time.
+fn estimate_fixed(
   trial: Trial,
   messages: [Message],
   reference: Size?,
   zero: Size?,
 ) -> (List<Estimate>, List<Offset>) {
-  claim if succeeds and zero is some(at) { result.1.get(at) == 0 }
-  claim if succeeds { result.0.size == trial.stretches.size }
-  claim if succeeds { are_times_offset(trial.lines, result.0, result.1) }
-  claim if succeeds { order.keeps_causes(trial.lines, messages, result.1) }
-
-  claim if succeeds and reference is some(first) {
-    every truth: Clocks {
-      if links.is_possible(trial.lines, messages, truth)
-          and starts_at_zero(trial.lines, first, zero, truth) {
-        truth.is_within(result.0)
-      }
-    }
-  }
-
-  claim if succeeds and reference is some(first) {
-    are_limits_tight(trial.lines, messages, first, zero, result.0)
-  }
-
-  claim if fails {
-    fails Contradiction.timing(none, found)
-      and found.size > 0
-      and are_separate(found)
-      and (every conflict in found {
-        links.are_real(trial.lines, messages, conflict.steps)
-          and no_offsets_fit(trial.lines, conflict.steps)
-      })
-      and every truth: Clocks { not links.is_possible(trial.lines, messages, truth) }
-  }
-
-  lines = trial.lines
-  count = trial.stretches.size
-  all = links.all(lines, messages)
-  tightest = links.tightest(lines, all)
-  found = conflicts(lines, all, tightest, count)
+  all = links.all(trial.lines, messages)
+  tightest = links.tightest(trial.lines, all)
+  found = conflicts(trial, all, tightest)
   if not found.is_empty() { fail Contradiction.timing(none, found) }
 
-  strongest = tightest.map(link => link.bound(lines))
-  prove every truth: Clocks {
-    truth.meets_all(strongest) == links.is_possible(lines, messages, truth)
-  }
-
-  // Moving the reference's times wouldn't do, since it isn't known just when `zero` was on that
-  // clock.
-  anchor = match zero {
-    some(at) => some(Anchor { clock: lines[at].stretch, offset: -lines[at].time })
-    none => reference.map(clock => Anchor { clock })
-  }
-
-  guide = bounds.solve(strongest, count, reference) catch _ { panic("there were no conflicts") }
-
-  // A reboot places nothing, unless it stands for a message between the same two stretches.
-  routes = Set.of(all.filter(link => link.kind is :message).map(link => link.route(lines)))
-  can_place = tightest.map(link => routes.has(link.route(lines)))
-  estimates = bounds.estimate(strongest, can_place, count, anchor, guide)
-  times = lines.map(line => line.time + estimates[line.stretch].offset)
-
-  // The chosen offsets meet the bounds too, so they're among those that the logs allow.
-  spec offsets = estimates.map(each => each.offset)
-  spec chosen = Clocks { offsets: offsets.map(offset => offset + 0) }
-  prove chosen.meets_all(strongest)
-  proof order.possible_offsets_keep_causes(lines, messages, times, chosen)
-
-  (estimates, times)
-}
-
-// Whether all fixed offsets break one of the steps.
-spec fn no_offsets_fit(lines: [Line], steps: [Link]) -> Bool {
-  every truth: Clocks {
-    any link in steps { not link.is_met(lines, truth) }
-  }
+  fixed.estimate(trial, messages, tightest, reference, zero)
 }
 
 spec fn share_a_send(steps: [Link], others: [Link]) -> Bool {
@@ -421,23 +322,23 @@ spec fn are_separate(found: [Conflict]) -> Bool {
 }
 
 // Finds loops that share no message, so that one bad clock doesn't hide another.
-fn conflicts(lines: [Line], all: [Link], tightest: [Link], stretch_count: Size) -> List<Conflict> {
+fn conflicts(trial: Trial, all: [Link], tightest: [Link]) -> List<Conflict> {
   proved require every link in tightest { all.has(link) }
   claim every each in result {
-    are_among(lines, all, each.steps) and no_offsets_fit(lines, each.steps)
+    are_among(trial.lines, all, each.steps) and fixed.no_offsets_fit(trial.lines, each.steps)
   }
 
   claim are_separate(result)
 
+  lines = trial.lines
   var loops = List<Conflict>(), left = copy tightest
   var sends = Set<Size>(), routes = Set<(Size, Size)>()
   while loops.size < max_contradictions_shown {
     invariant every link in left { all.has(link) }
     invariant are_separate(loops) and every each in loops { are_sends_among(each.steps, sends) }
 
-    tried = left.map(link => link.bound(lines))
-    found = bounds.conflict(tried, stretch_count) else break
-    steps = found.steps.map(at => left[at])
+    conflict = fixed.conflict(trial, left) else break
+    steps = conflict.steps
     if steps.any(link => is_sent_by(link, sends)) {
       // A broadcast's other receipts stood for slower messages, which now have to be tried.
       rest = all.filter(link => not is_sent_by(link, sends) and not routes.has(link.route(lines)))
@@ -449,7 +350,7 @@ fn conflicts(lines: [Line], all: [Link], tightest: [Link], stretch_count: Size) 
     sends.extend(explained.map(link => link.before))
     routes.extend(explained.map(link => link.route(lines)))
     left.retain(link => not routes.has(link.route(lines)))
-    loops.push(Conflict { steps, miss_ms: found.miss(tried) })
+    loops.push(conflict)
   }
 
   loops
