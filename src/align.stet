@@ -1,5 +1,6 @@
 // Aligns a trial's clocks and merges its lines, or finds the messages that contradict each other.
 import ./bounds { Anchor, Clocks, Estimate, Offset }
+import ./conflicts
 import ./drift { Allowance, Ppm }
 import ./fixed
 import ./groups { Groups, group_size, has_chain, has_partner }
@@ -7,9 +8,6 @@ import ./links { Conflict, Link, are_among }
 import ./messages { Message }
 import ./order
 import ./trial { Line, Trial }
-
-// Each one takes a search of its own, and drifting clocks can cause thousands.
-const max_contradictions_shown = 10
 
 pub data Alignment {
   reference: Size?,           // the stretch whose clock the merged log uses
@@ -163,7 +161,7 @@ pub fn align(
   }
 
   // No two that are shown share a message, however many received it.
-  claim if fails Contradiction.timing(_, found) { are_separate(found) }
+  claim if fails Contradiction.timing(_, found) { conflicts.are_separate(found) }
 
   // Logs that real clocks could have written are never blamed for their times, and each conflict is
   // enough by itself.
@@ -302,68 +300,10 @@ fn estimate_fixed(
 ) -> (List<Estimate>, List<Offset>) {
   all = links.all(trial.lines, messages)
   tightest = links.tightest(trial.lines, all)
-  found = conflicts(trial, all, tightest)
+  found = conflicts.collect(trial, :fixed, all, tightest)
   if not found.is_empty() { fail Contradiction.timing(none, found) }
 
   fixed.estimate(trial, messages, tightest, reference, zero)
-}
-
-spec fn share_a_send(steps: [Link], others: [Link]) -> Bool {
-  any link in steps {
-    link.kind is :message
-      and any other in others { other.kind is :message and other.before == link.before }
-  }
-}
-
-spec fn are_separate(found: [Conflict]) -> Bool {
-  every j in 0..found.size {
-    every i in 0..j { not share_a_send(found[i].steps, found[j].steps) }
-  }
-}
-
-// Finds loops that share no message, so that one bad clock doesn't hide another.
-fn conflicts(trial: Trial, all: [Link], tightest: [Link]) -> List<Conflict> {
-  proved require every link in tightest { all.has(link) }
-  claim every each in result {
-    are_among(trial.lines, all, each.steps) and fixed.no_offsets_fit(trial.lines, each.steps)
-  }
-
-  claim are_separate(result)
-
-  lines = trial.lines
-  var loops = List<Conflict>(), left = copy tightest
-  var sends = Set<Size>(), routes = Set<(Size, Size)>()
-  while loops.size < max_contradictions_shown {
-    invariant every link in left { all.has(link) }
-    invariant are_separate(loops) and every each in loops { are_sends_among(each.steps, sends) }
-
-    conflict = fixed.conflict(trial, left) else break
-    steps = conflict.steps
-    if steps.any(link => is_sent_by(link, sends)) {
-      // A broadcast's other receipts stood for slower messages, which now have to be tried.
-      rest = all.filter(link => not is_sent_by(link, sends) and not routes.has(link.route(lines)))
-      left = links.tightest(lines, rest)
-      continue
-    }
-
-    explained = steps.filter(link => link.kind is :message)
-    sends.extend(explained.map(link => link.before))
-    routes.extend(explained.map(link => link.route(lines)))
-    left.retain(link => not routes.has(link.route(lines)))
-    loops.push(conflict)
-  }
-
-  loops
-}
-
-fn is_sent_by(link: Link, sends: Set<Size>) -> Bool {
-  link.kind is :message and sends.has(link.before)
-}
-
-spec fn are_sends_among(steps: [Link], sends: Set<Size>) -> Bool {
-  every link in steps {
-    if link.kind is :message { sends.has(link.before) }
-  }
 }
 
 // Whether each line has the closest limits that are sure, and the least uncertainty that's sure.
@@ -405,7 +345,7 @@ fn estimate_drifting(
     fails Contradiction.timing(ppm, found)
       and ppm == allowance.ppm
       and found.size > 0
-      and are_separate(found)
+      and conflicts.are_separate(found)
       and allowance.is_too_small(trial.lines, messages)
       and every conflict in found {
         links.are_real(trial.lines, messages, conflict.steps)
@@ -415,41 +355,10 @@ fn estimate_drifting(
 
   all = links.all(trial.lines, messages)
   guide = allowance.solve(trial, all) catch _ {
-    found = drifting_conflicts(trial, all, allowance)
+    found = conflicts.collect(trial, :drifting(allowance), all, all)
     if found.is_empty() { panic("the same search finds the same conflict") }
     fail Contradiction.timing(allowance.ppm, found)
   }
 
   allowance.estimate(trial, messages, guide, zero)
-}
-
-// Finds conflicts that share no message. With drift, a slow message may be the one that matters, so
-// the tightest can't stand for the rest.
-fn drifting_conflicts(trial: Trial, links: [Link], allowance: Allowance) -> List<Conflict> {
-  claim every conflict in result {
-    are_among(trial.lines, links, conflict.steps)
-      and allowance.no_clocks_fit(trial.lines, conflict.steps)
-  }
-
-  claim are_separate(result)
-
-  var found = List<Conflict>(), left = copy links, sends = Set<Size>()
-  while found.size < max_contradictions_shown {
-    invariant are_separate(found)
-    invariant every each in found { are_sends_among(each.steps, sends) }
-
-    conflict = allowance.conflict(trial, left) else break
-    if conflict.steps.any(link => is_sent_by(link, sends)) {
-      left.retain(link => not is_sent_by(link, sends))
-      continue
-    }
-
-    shown = conflict.steps.filter(link => link.kind is :message)
-    sends.extend(shown.map(link => link.before))
-    explained = Set.of(shown)
-    left.retain(link => not explained.has(link))
-    found.push(conflict)
-  }
-
-  found.sorted_by(conflict => conflict.steps[0].before)
 }

@@ -49,16 +49,20 @@ fn Allowance.ties(self, lines: [Line], at: Size) -> [Bound; 2] {
   [Bound { earlier: previous, later: at, gap }, Bound { earlier: at, later: previous, gap }]
 }
 
+// The points that the link leads from and to.
+pub fn route(lines: [Line], link: Link) -> (Size, Size) {
+  match link.kind {
+    :message => (link.before, link.after)
+    :reboot => (link.before, startup(lines, lines[link.after].stretch))
+  }
+}
+
 fn bound_of(lines: [Line], link: Link) -> Bound {
   claim link.is_within(lines)
   claim every truth: Clocks { truth.meets(result) == is_met(lines, truth, link) }
 
-  later = match link.kind {
-    :message => link.after
-    :reboot => startup(lines, lines[link.after].stretch)
-  }
-
-  Bound { earlier: link.before, later, gap: link.bound(lines).gap * ticks_per_ms }
+  (earlier, later) = route(lines, link)
+  Bound { earlier, later, gap: link.bound(lines).gap * ticks_per_ms }
 }
 
 // Each link's bound has the link's own index.
