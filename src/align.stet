@@ -1,13 +1,14 @@
 // Aligns a trial's clocks and merges its lines, or finds the messages that contradict each other.
-import ./bounds { Anchor, Clocks, Estimate, Offset }
+import ./bounds { Clocks, Estimate, Offset }
 import ./conflicts
 import ./drift { Allowance, Ppm }
 import ./fixed
-import ./groups { Groups, group_size, has_chain, has_partner }
-import ./links { Conflict, Link, are_among }
+import ./groups { has_partner }
+import ./links { Conflict, Link }
 import ./messages { Message }
 import ./order
-import ./trial { Line, Trial }
+import ./placement { LoneReference, follows_chains, is_joined, is_right_reference }
+import ./trial { Trial }
 
 pub data Alignment {
   reference: Size?,           // the stretch whose clock the merged log uses
@@ -23,9 +24,6 @@ pub data Alignment {
 pub type Contradiction =
   | timing(Ppm?, List<Conflict>)  // no clocks fit, with this drift or else with fixed offsets
   | order(List<Link>)             // a circle of links whose times fit, but which no order does
-
-// The stretch that was asked for as the reference exchanged no message with another.
-pub data LoneReference { stretch: Size }
 
 // The line that was asked for as time 0 wouldn't be merged.
 pub data UnplacedZero { line: Size }
@@ -82,13 +80,8 @@ pub fn align(
 
   // With drift, each line's true time is within its uncertainty, and no smaller number is sure.
   claim if succeeds and ppm is some(most) and result.reference is not none {
-    are_lines_honest(
-      trial.lines,
-      messages,
-      Allowance { ppm: most, reference: result.reference },
-      zero,
-      result.estimates,
-      result.times,
+    Allowance { ppm: most, reference: result.reference }.are_lines_honest(
+      trial.lines, messages, zero, result.estimates, result.times,
     )
   }
 
@@ -187,7 +180,7 @@ pub fn align(
   }
 
   lines = trial.lines
-  (reference, is_placed) = place(trial, messages, wanted_reference)
+  (reference, is_placed) = placement.choose_reference(trial, messages, wanted_reference)
   if zero is some(at) and not is_placed[lines[at].stretch] { fail UnplacedZero { line: at } }
 
   (estimates, times) = match ppm {
@@ -219,76 +212,11 @@ pub fn least_drift(trial: Trial, messages: [Message], wanted_reference: Size?) -
       }
   }
 
-  (reference, _) = place(trial, messages, wanted_reference)
+  (reference, _) = placement.choose_reference(trial, messages, wanted_reference)
 
   // No drift mends a contradiction of order, and one may be hidden behind those of times.
   if not order.is_possible(trial.lines, messages) { return none }
   drift.least_ppm(trial, messages, reference)
-}
-
-// Whether a chain of messages joins the line's stretch to the reference.
-spec fn is_joined(lines: [Line], messages: [Message], reference: Size?, at: Int) -> Bool {
-  reference is some(first)
-    and lines.get(at) is some(line)
-    and has_chain(lines, messages, first, line.stretch)
-}
-
-spec fn follows_chains(
-  trial: Trial,
-  messages: [Message],
-  reference: Size?,
-  is_placed: [Bool],
-) -> Bool {
-  opaque
-
-  is_placed.size == trial.stretches.size and every at in 0..is_placed.size {
-    is_placed[at] == (reference is some(first) and has_chain(trial.lines, messages, first, at))
-  }
-}
-
-// The best is the first stretch of the largest group. There's none only if no message joins two.
-spec fn is_right_reference(
-  trial: Trial,
-  messages: [Message],
-  wanted: Size?,
-  chosen: Size?,
-) -> Bool {
-  opaque
-
-  if wanted is not none { return chosen == wanted }
-
-  count = trial.stretches.size
-  best = chosen else return every at in 0..count { not has_partner(trial.lines, messages, at) }
-  largest = group_size(trial, messages, best)
-  best < count
-    and has_partner(trial.lines, messages, best)
-    and (every at in 0..best { group_size(trial, messages, at) < largest })
-    and every at in best..count { group_size(trial, messages, at) <= largest }
-}
-
-// Returns the reference, and whether each stretch is placed.
-fn place(trial: Trial, messages: [Message], wanted: Size?) -> (Size?, List<Bool>) {
-  claim if succeeds { is_right_reference(trial, messages, wanted, result.0) }
-  claim if succeeds { follows_chains(trial, messages, result.0, result.1) }
-  claim if succeeds {
-    result.1.size == trial.stretches.size and every message in messages {
-      trial.lines.get(message.send) is some(send)
-        and trial.lines.get(message.receive) is some(receive)
-        and result.1[send.stretch] == result.1[receive.stretch]
-    }
-  }
-
-  claim fails == (wanted is some(stretch) and not has_partner(trial.lines, messages, stretch))
-
-  groups = Groups.of(trial, messages)
-  if wanted is some(stretch) and groups.is_alone(stretch) { fail LoneReference { stretch } }
-
-  reference = wanted else groups.best_reference()
-  is_placed = List.filled_by(
-    trial.stretches.size,
-    at => reference is some(first) and groups.are_joined(first, at),
-  )
-  (reference, is_placed)
 }
 
 // Returns each stretch's estimate, and each line's merged time.
@@ -306,28 +234,6 @@ fn estimate_fixed(
   fixed.estimate(trial, messages, tightest, reference, zero)
 }
 
-// Whether each line has the closest limits that are sure, and the least uncertainty that's sure.
-spec fn are_lines_honest(
-  lines: [Line],
-  messages: [Message],
-  allowance: Allowance,
-  zero: Size?,
-  estimates: [Estimate],
-  times: [Offset],
-) -> Bool {
-  opaque
-
-  estimates.size == lines.size and times.size == lines.size and every at, estimate in estimates {
-    times[at] == lines[at].time + estimate.offset
-      and allowance.has_limits(lines, messages, zero, at, estimate)
-      and if estimate.low is some(low) and estimate.high is some(high) {
-        most = max(estimate.offset - low, high - estimate.offset)
-        allowance.is_sure(lines, messages, zero, at, times[at], most)
-          and not allowance.is_sure(lines, messages, zero, at, times[at], most - 1)
-      }
-  }
-}
-
 // Returns each line's estimate and its merged time.
 fn estimate_drifting(
   trial: Trial,
@@ -338,7 +244,7 @@ fn estimate_drifting(
   claim if succeeds and zero is some(at) { result.1.get(at) == 0 }
   claim if succeeds { order.keeps_causes(trial.lines, messages, result.1) }
   claim if succeeds and allowance.reference is not none {
-    are_lines_honest(trial.lines, messages, allowance, zero, result.0, result.1)
+    allowance.are_lines_honest(trial.lines, messages, zero, result.0, result.1)
   }
 
   claim if fails {

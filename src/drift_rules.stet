@@ -151,6 +151,28 @@ pub spec fn Allowance.is_sure(
   }
 }
 
+// Whether each line has the closest limits that are sure, and the least uncertainty that's sure.
+pub spec fn Allowance.are_lines_honest(
+  self,
+  lines: [Line],
+  messages: [Message],
+  zero: Size?,
+  estimates: [Estimate],
+  times: [Offset],
+) -> Bool {
+  opaque
+
+  estimates.size == lines.size and times.size == lines.size and every at, estimate in estimates {
+    times[at] == lines[at].time + estimate.offset
+      and @has_limits(lines, messages, zero, at, estimate)
+      and if estimate.low is some(low) and estimate.high is some(high) {
+        most = max(estimate.offset - low, high - estimate.offset)
+        @is_sure(lines, messages, zero, at, times[at], most)
+          and not @is_sure(lines, messages, zero, at, times[at], most - 1)
+      }
+  }
+}
+
 // Whether `ms` is the nearest whole number to the ticks, with a half going down.
 spec fn is_nearest(ticks: Int, ms: Int) -> Bool {
   -ticks_per_ms < 2 * (ticks - ms * ticks_per_ms) <= ticks_per_ms

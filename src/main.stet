@@ -5,6 +5,7 @@ import system
 import ./align
 import ./drift
 import ./messages
+import ./placement
 import ./report
 import ./trial { Line, Trial }
 
@@ -156,7 +157,7 @@ fn run(options: Options) {
   zero = chosen.map(line => find_zero(logs, parsed, line))
   alignment = merge(parsed, matched, reference, options.drift, zero) catch e {
     match e {
-      align.LoneReference(lone) => {
+      placement.LoneReference(lone) => {
         name = parsed.stretches[lone.stretch].name
         fail Failure.bad_input("--reference: {name} exchanged no message with another stretch")
       }
