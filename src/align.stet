@@ -11,14 +11,22 @@ import ./placement { LoneReference, follows_chains, is_joined, is_right_referenc
 import ./trial { Trial }
 
 pub data Alignment {
-  reference: Size?,           // the stretch whose clock the merged log uses
-  zero: Size?,                // the line that merged times count from, if that was given
-  ppm: Ppm?,                  // how far the other clocks may drift, if that was given
-  estimates: List<Estimate>,  // for each stretch, or with a ppm for each line
-  times: List<Offset>,        // the merged time of each line, though an unplaced one's says little
-  is_placed: List<Bool>,      // for each stretch
-  merged: List<Size>,         // the indexes of lines
-  unplaced: List<Size>,       // the same, in the order of their logs
+  reference: Size?,  // the stretch whose clock the merged log uses
+  zero: Size?,       // the line that merged times count from, if that was given
+  estimates: Estimates,
+  times: List<Offset>,    // the merged time of each line, though an unplaced one's says little
+  is_placed: List<Bool>,  // for each stretch
+  merged: List<Size>,     // the indexes of lines
+  unplaced: List<Size>,   // the same, in the order of their logs
+}
+
+pub type Estimates = fixed(by_stretch: List<Estimate>) | drifting(Ppm, by_line: List<Estimate>)
+
+pub fn Estimates.of_line(self, trial: Trial, at: Size) -> Estimate {
+  match self {
+    :fixed(by_stretch) => by_stretch[trial.lines[at].stretch]
+    :drifting(_, by_line) => by_line[at]
+  }
 }
 
 pub type Contradiction =
@@ -56,36 +64,40 @@ pub fn align(
   // The line that time counts from is merged, at 0.
   claim if succeeds and zero is some(at) { result.merged.has(at) and result.times[at] == 0 }
 
+  // With fixed offsets, every stretch has an estimate, so the two claims below leave none out.
   claim if succeeds and ppm is none {
-    fixed.are_times_offset(trial.lines, result.estimates, result.times)
+    result.estimates is :fixed(by_stretch)
+      and by_stretch.size == trial.stretches.size
+      and fixed.are_times_offset(trial.lines, by_stretch, result.times)
   }
 
-  // The claims on the limits below leave out no stretch.
-  claim if succeeds and ppm is none { result.estimates.size == trial.stretches.size }
-
   // However the clocks really stood, each offset is within its limits.
-  claim if succeeds and ppm is none and result.reference is some(reference) {
+  claim if succeeds and result.estimates is :fixed(by_stretch) and result.reference is some(first) {
     every truth: Clocks {
       if links.is_possible(trial.lines, messages, truth)
-          and fixed.starts_at_zero(trial.lines, reference, zero, truth) {
-        truth.is_within(result.estimates)
+          and fixed.starts_at_zero(trial.lines, first, zero, truth) {
+        truth.is_within(by_stretch)
       }
     }
   }
 
   // No narrower limits are sure: the clocks could have stood anywhere between them.
-  claim if succeeds and ppm is none and result.reference is some(reference) {
-    fixed.are_limits_tight(trial.lines, messages, reference, zero, result.estimates)
+  claim if succeeds and result.estimates is :fixed(by_stretch) and result.reference is some(first) {
+    fixed.are_limits_tight(trial.lines, messages, first, zero, by_stretch)
   }
 
   // With drift, each line's true time is within its uncertainty, and no smaller number is sure.
-  claim if succeeds and ppm is some(most) and result.reference is not none {
-    Allowance { ppm: most, reference: result.reference }.are_lines_honest(
-      trial.lines, messages, zero, result.estimates, result.times,
-    )
+  claim if succeeds and ppm is some(most) {
+    result.estimates is :drifting(shown, by_line)
+      and shown == most
+      and if result.reference is not none {
+        Allowance { ppm: most, reference: result.reference }.are_lines_honest(
+          trial.lines, messages, zero, by_line, result.times,
+        )
+      }
   }
 
-  claim if succeeds { result.ppm == ppm and result.zero == zero }
+  claim if succeeds { result.zero == zero }
 
   // Each line is either merged or unplaced, once.
   claim if succeeds {
@@ -195,7 +207,7 @@ pub fn align(
   merged = by_time.filter(at => is_placed[lines[at].stretch])
   unplaced =
     List<Size>.filled_by(lines.size, at => at).filter(at => not is_placed[lines[at].stretch])
-  Alignment { reference, zero, ppm, estimates, times, is_placed, merged, unplaced }
+  Alignment { reference, zero, estimates, times, is_placed, merged, unplaced }
 }
 
 // The least drift with which `align` merges the logs, or none if there's no such drift.
@@ -225,13 +237,14 @@ fn estimate_fixed(
   messages: [Message],
   reference: Size?,
   zero: Size?,
-) -> (List<Estimate>, List<Offset>) {
+) -> (Estimates, List<Offset>) {
   all = links.all(trial.lines, messages)
   tightest = links.tightest(trial.lines, all)
   found = conflicts.collect(trial, :fixed, all, tightest)
   if not found.is_empty() { fail Contradiction.timing(none, found) }
 
-  fixed.estimate(trial, messages, tightest, reference, zero)
+  (by_stretch, times) = fixed.estimate(trial, messages, tightest, reference, zero)
+  (:fixed(by_stretch), times)
 }
 
 // Returns each line's estimate and its merged time.
@@ -240,25 +253,7 @@ fn estimate_drifting(
   messages: [Message],
   allowance: Allowance,
   zero: Size?,
-) -> (List<Estimate>, List<Offset>) {
-  claim if succeeds and zero is some(at) { result.1.get(at) == 0 }
-  claim if succeeds { order.keeps_causes(trial.lines, messages, result.1) }
-  claim if succeeds and allowance.reference is not none {
-    allowance.are_lines_honest(trial.lines, messages, zero, result.0, result.1)
-  }
-
-  claim if fails {
-    fails Contradiction.timing(ppm, found)
-      and ppm == allowance.ppm
-      and found.size > 0
-      and conflicts.are_separate(found)
-      and allowance.is_too_small(trial.lines, messages)
-      and every conflict in found {
-        links.are_real(trial.lines, messages, conflict.steps)
-          and allowance.no_clocks_fit(trial.lines, conflict.steps)
-      }
-  }
-
+) -> (Estimates, List<Offset>) {
   all = links.all(trial.lines, messages)
   guide = allowance.solve(trial, all) catch _ {
     found = conflicts.collect(trial, :drifting(allowance), all, all)
@@ -266,5 +261,6 @@ fn estimate_drifting(
     fail Contradiction.timing(allowance.ppm, found)
   }
 
-  allowance.estimate(trial, messages, guide, zero)
+  (by_line, times) = allowance.estimate(trial, messages, guide, zero)
+  (:drifting(allowance.ppm, by_line), times)
 }

@@ -12,17 +12,22 @@ fn align_logs(
   align(trial, messages.match_up(trial.lines).messages, reference, ppm, zero)
 }
 
+fn Alignment.by_stretch(self) -> List<Estimate> {
+  :fixed(estimates) = @estimates else panic("the offsets aren't fixed")
+  estimates
+}
+
 const ping = "t=1000 event=send id=ping\nt=1030 event=recv id=pong"
 const pong = "t=110 event=recv id=ping\nt=120 event=send id=pong"
 
 test "a round trip bounds the offset on both sides" {
   alignment = align_logs([ping, pong])
-  expect alignment.estimates[1] == Estimate { offset: 900, low: 890, high: 910 }
+  expect alignment.by_stretch()[1] == Estimate { offset: 900, low: 890, high: 910 }
   expect alignment.merged == [0, 2, 3, 1] and alignment.unplaced == []
 }
 
 test "any stretch with messages can be the reference" {
-  expect align_logs([ping, pong], 1).estimates[0]
+  expect align_logs([ping, pong], 1).by_stretch()[0]
     == Estimate { offset: -900, low: -910, high: -890 }
   expect align_logs([ping, pong, "t=1"], 2) fails LoneReference { stretch: 2 }
 }
@@ -30,7 +35,7 @@ test "any stretch with messages can be the reference" {
 test "from a robot's line, it's the reference's times that are uncertain" {
   alignment = align_logs([ping, pong], zero: 3)
   expect alignment.reference == 0 and alignment.times == [-20, 10, -10, 0]
-  expect alignment.estimates == [
+  expect alignment.by_stretch() == [
     Estimate { offset: -1020, low: -1030, high: -1010 },
     Estimate { offset: -120, low: -120, high: -120 },
   ]
@@ -38,14 +43,14 @@ test "from a robot's line, it's the reference's times that are uncertain" {
 
 test "the reference still doesn't drift when time counts from another clock's line" {
   alignment = align_logs(["{ping}\nt=9000", "{pong}\nt=1120"], ppm: 10_000, zero: 5)
-  expect alignment.estimates == [
+  expect alignment.estimates == :drifting(10_000, [
     Estimate { offset: -2020, low: -2040, high: -1999 },
     Estimate { offset: -2020, low: -2040, high: -1999 },
     Estimate { offset: -2020, low: -2040, high: -1999 },
     Estimate { offset: -1120, low: -1131, high: -1109 },
     Estimate { offset: -1120, low: -1130, high: -1110 },
     Estimate { offset: -1120, low: -1120, high: -1120 },
-  ]
+  ])
 }
 
 test "time can't count from an unplaced line, even in logs that contradict each other" {
@@ -113,7 +118,7 @@ test "a robot's own contradiction is found, though it heard the bad broadcast to
 }
 
 fn offsets_of(texts: [Str]) -> List<Offset> {
-  align_logs(texts, 0).estimates.map(each => each.offset)
+  align_logs(texts, 0).by_stretch().map(each => each.offset)
 }
 
 test "a reboot still limits a stretch that its message places, even through a silent one" {

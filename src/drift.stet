@@ -166,7 +166,7 @@ pub fn Allowance.estimate(
     and every at, line in trial.lines { result.1[at] == line.time + result.0[at].offset }
 
   claim if @reference is not none {
-    every at, estimate in result.0 { @has_limits(trial.lines, messages, zero, at, estimate) }
+    @are_lines_honest(trial.lines, messages, zero, result.0, result.1)
   }
 
   lines = trial.lines

@@ -13,9 +13,10 @@ pub fn merged_log<E>(trial: Trial, alignment: Alignment, add: fn([u8]) fails E) 
   names = stretch_names(trial)
   if alignment.reference is some(reference) {
     clock = "in ms on the clock of {names[reference]}"
-    add(match alignment.ppm {
-      none => "# Stretches. A line's merged time is t + offset, {clock}.\n"
-      some(ppm) => "# Stretches. Merged times are {clock}. The others may drift by {ppm} ppm.\n"
+    add(match alignment.estimates {
+      :fixed(_) => "# Stretches. A line's merged time is t + offset, {clock}.\n"
+      :drifting(ppm, _) =>
+        "# Stretches. Merged times are {clock}. The others may drift by {ppm} ppm.\n"
     })
 
     if alignment.zero is some(at) {
@@ -43,13 +44,15 @@ fn add_stretches<E>(trial: Trial, alignment: Alignment, names: [Text], add: fn([
     add("stretch={names[at]} lines={first}-{last} ")
     if not alignment.is_placed[at] {
       add("unplaced\n")
-    } else if alignment.ppm is none {
-      estimate = alignment.estimates[at]
-      add("offset={estimate.offset} {range([estimate])}\n")
-    } else {
-      estimates = alignment.estimates[stretch.first..=stretch.last]
-      add("first_offset={estimates[0].offset} last_offset={estimates[estimates.size - 1].offset} ")
-      add("{range(estimates)}\n")
+      continue
+    }
+
+    match alignment.estimates {
+      :fixed(by_stretch) => add("offset={by_stretch[at].offset} {range([by_stretch[at]])}\n")
+      :drifting(_, by_line) => {
+        own = by_line[stretch.first..=stretch.last]
+        add("first_offset={own[0].offset} last_offset={own[own.size - 1].offset} {range(own)}\n")
+      }
     }
   }
 }
@@ -64,10 +67,15 @@ fn range(estimates: [Estimate]) -> Text {
 }
 
 fn add_merged_lines<E>(trial: Trial, alignment: Alignment, names: [Text], add: fn([u8]) fails E) {
-  uncertainties = alignment.estimates.map(estimate => limit(estimate.uncertainty()))
   for at in alignment.merged {
-    estimate = if alignment.ppm is none { trial.lines[at].stretch } else { at }
-    add("at={alignment.times[at]} uncertainty={uncertainties[estimate]} ")
+    time = alignment.times[at]
+
+    // Calling `limit` would allocate a text for each line.
+    match alignment.estimates.of_line(trial, at).uncertainty() {
+      some(ms) => add("at={time} uncertainty={ms} ")
+      none => add("at={time} uncertainty=unbounded ")
+    }
+
     add(quoted_line(trial, names, at))
   }
 }
