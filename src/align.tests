@@ -121,7 +121,7 @@ fn offsets_of(texts: [Str]) -> List<Offset> {
   align_logs(texts, 0).by_stretch().map(each => each.offset)
 }
 
-test "a reboot still limits a stretch that its message places, even through a silent one" {
+test "a reboot still limits a stretch that its message pins, even through a silent one" {
   offsets = offsets_of([
     "t=1000 event=send id=x\nt=1100 event=send id=y",
     "t=10 event=recv id=x\nt=0 event=boot\nt=5000\nt=10 event=recv id=y",
@@ -129,7 +129,7 @@ test "a reboot still limits a stretch that its message places, even through a si
   expect offsets[1] == 990 and offsets[3] == 6000
 }
 
-test "a message to a robot's own next startup places it, though the reboot is tighter" {
+test "a message to a robot's own next startup pins it, though the reboot is tighter" {
   expect offsets_of([
     "t=10 event=send id=x\nt=900\nt=5 event=recv id=x\nt=50 event=recv id=y",
     "t=7 event=send id=y",

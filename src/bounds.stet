@@ -1,7 +1,7 @@
 // Solves bounds on the differences between clocks' offsets. It knows nothing of logs.
 import graph
 
-part search, guided, placing, proofs/bounds
+part search, guided, pinning, proofs/bounds
 
 // Most searches follow each bound once or twice. One that needs this many is better off guided.
 const max_steps_per_bound = 8
@@ -192,10 +192,10 @@ fn is_impossible(steps: [Bound]) -> Bool {
 }
 
 // Estimates each clock's offset, given the anchor's. The guide is what `solve` returned.
-// `can_place` says of each bound whether a clock that lacks a limit should sit against it.
+// `can_pin` says of each bound whether a clock that lacks a limit should sit against it.
 pub fn estimate(
   bounds: [Bound],
-  can_place: [Bool],
+  can_pin: [Bool],
   clocks: Size,
   anchor: Anchor?,
   guide: [Offset],
@@ -234,12 +234,12 @@ pub fn estimate(
   var middles = List<Offset?>.filled(clocks, none)
   if anchor is some(given) {
     // Any other clock is left until last, so that it's in nobody's way.
-    for clock, is_joined in joined_to(given.clock, bounds, can_place, clocks) {
+    for clock, is_joined in joined_to(given.clock, bounds, can_pin, clocks) {
       if is_joined { middles[clock] = halfway(lows[clock], highs[clock]) }
     }
   }
 
-  offsets = fill_in(bounds, can_place, guide, middles)
+  offsets = fill_in(bounds, can_pin, guide, middles)
   if anchor is some(given) {
     if offsets[given.clock] != given.offset { panic("filling in leaves the known offsets alone") }
 

@@ -105,8 +105,8 @@ test "a clock that's bounded on one side or by neither sits against its neighbor
   ]
 }
 
-test "a clock is limited by a chain through others that are placed long after it" {
-  // Clocks 1 to 39 are placed one at a time, by a zigzag, and clock 40 in the first turn or the
+test "a clock is limited by a chain through others that are pinned long after it" {
+  // Clocks 1 to 39 are pinned one at a time, by a zigzag, and clock 40 in the first turn or the
   // third.
   zigzag = List.filled_by(39, at => if at % 2 == 0 {
     Bound { earlier: at, later: at + 1, gap: 0 }
@@ -119,8 +119,8 @@ test "a clock is limited by a chain through others that are placed long after it
     Bound { earlier: 0, later: 39, gap: 5 },
     Bound { earlier: 39, later: 40, gap: 7 },
   ]
-  can_place = bounds.map(bound => bound.gap == 0)
-  found = estimate(bounds, can_place, 41, Anchor { clock: 0 }, solve(bounds, 41, none))
+  can_pin = bounds.map(bound => bound.gap == 0)
+  found = estimate(bounds, can_pin, 41, Anchor { clock: 0 }, solve(bounds, 41, none))
   expect found.map(each => each.offset) == List.filled(39, Offset(0)) + [5, 12]
 }
 
@@ -139,14 +139,14 @@ test "gaps may add up to more than an Int holds" {
   expect estimates_of(bounds, 3, Anchor { clock: 0 }).map(each => each.offset) == [0, gap, 2 * gap]
 }
 
-// Places the clocks that the known ones lead to at their lower limits, which sweeps find afresh.
-fn placed_early(bounds: [Bound], can_place: [Bool], known: [Offset?]) -> List<Offset?> {
-  var placing = List<Bound>(), reached = copy known, lows = copy known
+// Pins the clocks that the known ones lead to at their lower limits, which sweeps find afresh.
+fn pinned_early(bounds: [Bound], can_pin: [Bool], known: [Offset?]) -> List<Offset?> {
+  var pinning = List<Bound>(), reached = copy known, lows = copy known
   for at, bound in bounds {
-    if can_place[at] { placing.push(bound) }
+    if can_pin[at] { pinning.push(bound) }
   }
 
-  expect raise(placing, edit reached) is none and raise(bounds, edit lows) is none
+  expect raise(pinning, edit reached) is none and raise(bounds, edit lows) is none
   List<Offset?>.filled_by(known.size, clock => if reached[clock] is none {
     none
   } else {
@@ -155,10 +155,10 @@ fn placed_early(bounds: [Bound], can_place: [Bool], known: [Offset?]) -> List<Of
 }
 
 // Does that with time running forward and backward in turn.
-fn placed_by_sweeps(bounds: [Bound], can_place: [Bool], known: [Offset?]) -> List<Offset?> {
-  early = placed_early(bounds, can_place, known)
-  late = negated(placed_early(mirrored(bounds), can_place, negated(early)))
-  if late == known { late } else { placed_by_sweeps(bounds, can_place, late) }
+fn pinned_by_sweeps(bounds: [Bound], can_pin: [Bool], known: [Offset?]) -> List<Offset?> {
+  early = pinned_early(bounds, can_pin, known)
+  late = negated(pinned_early(mirrored(bounds), can_pin, negated(early)))
+  if late == known { late } else { pinned_by_sweeps(bounds, can_pin, late) }
 }
 
 // The last sweep of `lowest` would hide a search that stopped too soon, so this runs one by itself.
@@ -195,9 +195,9 @@ test "searches agree with sweeps on larger sets of bounds" {
     Guided(bounds, guide).spread([start], edit guided, _ => true)
     expect guided == swept
 
-    can_place = bounds.map(_ => rng.below(2) == 0)
-    filled = fill_in(bounds, can_place, guide, known)
-    for clock, offset in placed_by_sweeps(bounds, can_place, known) {
+    can_pin = bounds.map(_ => rng.below(2) == 0)
+    filled = fill_in(bounds, can_pin, guide, known)
+    for clock, offset in pinned_by_sweeps(bounds, can_pin, known) {
       if offset is not none { expect filled[clock] == offset }
     }
   }
@@ -222,10 +222,10 @@ test "many turns at once agree with one at a time" {
       })
     }
 
-    can_place = List.filled_by(bounds.size, at => at < count - 1)
+    can_pin = List.filled_by(bounds.size, at => at < count - 1)
     var known = List<Offset?>.filled(count, none)
     known[rng.below(count)] = 0
-    expect fill_in(bounds, can_place, solve(bounds, count, none), known)
-      == placed_by_sweeps(bounds, can_place, known).filter_map(each => each)
+    expect fill_in(bounds, can_pin, solve(bounds, count, none), known)
+      == pinned_by_sweeps(bounds, can_pin, known).filter_map(each => each)
   }
 }

@@ -180,8 +180,8 @@ pub fn Allowance.estimate(
     none => @reference.map(stretch => Anchor { clock: startup(lines, stretch) })
   }
 
-  can_place = List.filled_by(all.size, at => all_links.get(at)?.kind != :reboot)
-  exact = bounds.estimate(all, can_place, point_count(trial), anchor, guide)
+  can_pin = List.filled_by(all.size, at => all_links.get(at)?.kind != :reboot)
+  exact = bounds.estimate(all, can_pin, point_count(trial), anchor, guide)
   estimates = exact[..lines.size].map(rounded)
   times = List.filled_by(lines.size, at => lines[at].time + estimates[at].offset)
 

@@ -67,10 +67,10 @@ pub fn estimate(
 
   guide = bounds.solve(strongest, count, reference) catch _ { panic("there were no conflicts") }
 
-  // A reboot places nothing, unless it stands for a message between the same two stretches.
+  // A reboot pins nothing, unless it stands for a message between the same two stretches.
   routes = Set.of(messages.map(each => (lines[each.send].stretch, lines[each.receive].stretch)))
-  can_place = tightest.map(link => routes.has(link.route(lines)))
-  estimates = bounds.estimate(strongest, can_place, count, anchor, guide)
+  can_pin = tightest.map(link => routes.has(link.route(lines)))
+  estimates = bounds.estimate(strongest, can_pin, count, anchor, guide)
   times = lines.map(line => line.time + estimates[line.stretch].offset)
 
   // The chosen offsets meet the bounds too, so they're among those that the logs allow.

@@ -1195,7 +1195,7 @@ test "the largest times don't overflow when they count back from the last" with 
   })
 }
 
-test "a base station that rebooted is placed by its message" with scenarios {
+test "a base station that rebooted is pinned by its message" with scenarios {
   with_tool(() => {
     write_file("base.log", "t=1000 event=send id=job\nt=0 event=boot\nt=500 event=send id=halt\n")
     write_file(
@@ -1222,7 +1222,7 @@ test "a base station that rebooted is placed by its message" with scenarios {
   })
 }
 
-test "a listener that rebooted is placed by its messages, from either stretch" with scenarios {
+test "a listener that rebooted is pinned by its messages, from either stretch" with scenarios {
   with_tool(() => {
     write_file("base.log", "t=1000 event=send id=halt\nt=3601000 event=send id=go\n")
     write_file(

@@ -387,7 +387,7 @@ fn World.judge_merged_log(self, output: Str, reference: Size?, ppm: Int?, zero: 
       @judge_drifting_stretches(lines, origin, most, zero)
     } else {
       for stretch in placed { @judge_stretch(lines, origin, stretch, zero) }
-      @judge_placing(merged, origin, zero)
+      @judge_pinning(merged, origin, zero)
     }
   }
 }
@@ -467,7 +467,7 @@ fn World.delays(self, reference: Size?, ppm: Int) -> List<List<Int?>>? {
 }
 
 // Each merged point's time: halfway between its limits, or else as near as it can be to where its
-// messages would take no time. Those who heard from the placed stretches go as early as they can,
+// messages would take no time. Those who heard from the pinned stretches go as early as they can,
 // then those who sent to them go as late as they can, and so on. Halfway is rounded down to a
 // multiple of `grain`.
 fn World.exact_times(self, delays: [List<Int?>], origin: Size, grain: Int = 1) -> List<Int?> {
@@ -480,17 +480,17 @@ fn World.exact_times(self, delays: [List<Int?>], origin: Size, grain: Int = 1) -
   })
 
   routes = @messages().map(((send, receive)) => (stretches[send], stretches[receive]))
-  var placed = Set.of(all.filter(at => times[at] is not none).map(at => stretches[at]))
+  var pinned = Set.of(all.filter(at => times[at] is not none).map(at => stretches[at]))
   var is_forward = true
-  while placed.size < group.size {
+  while pinned.size < group.size {
     for _ in @stretches {
       for (from, to) in routes {
-        if placed.has(if is_forward { from } else { to }) { placed.extend([from, to]) }
+        if pinned.has(if is_forward { from } else { to }) { pinned.extend([from, to]) }
       }
     }
 
     times = all.map(at => {
-      if times[at] is not none or not placed.has(stretches[at]) { return times[at] }
+      if times[at] is not none or not pinned.has(stretches[at]) { return times[at] }
       if is_forward {
         all.filter_map(from => try times[from] + try delays[from][at]).max()
       } else {
@@ -504,7 +504,7 @@ fn World.exact_times(self, delays: [List<Int?>], origin: Size, grain: Int = 1) -
   times
 }
 
-fn World.judge_placing(self, merged: [Str], reference: Size, zero: Size?) {
+fn World.judge_pinning(self, merged: [Str], reference: Size, zero: Size?) {
   delays = @delays(reference, 0) else panic("logs that no clocks fit were merged")
   times = @exact_times(delays, zero else Size(@rows.size + reference), units_per_ms)
   for line in merged {
