@@ -130,10 +130,7 @@ pub fn conflict(bounds: [Bound], clocks: Size) -> Loop? {
 
   var offsets = List<Offset?>.filled(clocks, 0)
   found = try raise(bounds, edit offsets)
-  if not is_impossible(found.steps.map(at => bounds[at])) {
-    panic("a loop that raises itself gains time")
-  }
-
+  found.check(bounds)
   found
 }
 
@@ -154,13 +151,12 @@ pub fn solve(bounds: [Bound], clocks: Size, start: Size?) -> List<Offset> {
     if offsets[clock] is not none { continue }
 
     offsets[clock] = 0
-    spread = search.spread([clock], edit offsets) catch found {
-      if not is_impossible(found.steps.map(at => bounds[at])) {
-        panic("a loop that raises itself gains time")
-      }
-
+    outcome = search.spread([clock], edit offsets) catch found {
+      found.check(bounds)
       fail found
     }
+
+    spread = outcome else panic("a search with no limit doesn't give up")
 
     // No bound leads here from the clocks of an earlier search, so these can all move back.
     offsets[clock] = -spread.excess
@@ -168,6 +164,16 @@ pub fn solve(bounds: [Bound], clocks: Size, start: Size?) -> List<Offset> {
   }
 
   offsets.map(offset => offset else panic("every clock was searched"))
+}
+
+// Neither sweeps nor searches are proved to find a real loop, so each is checked before it's used.
+fn Loop.check(self, bounds: [Bound]) {
+  claim every at in @steps { at < bounds.size }
+  claim every truth: Clocks { not truth.meets_all(@steps.map(at => bounds[at])) }
+
+  if not is_impossible(@steps.map(at => bounds[at])) {
+    panic("a loop that raises itself gains time")
+  }
 }
 
 // Whether the steps lead from a clock back to itself, and put it after itself.
@@ -285,11 +291,13 @@ fn lowest(bounds: [Bound], guide: [Offset], known: [Offset?]) -> List<Offset?> {
   }
 
   starts = known_clocks(known)
-  var offsets = copy known, search = Search(bounds, known.size, max_steps_per_bound * bounds.size)
-  _ = search.spread(starts, edit offsets) catch _ { panic("the bounds were checked for conflicts") }
+  var offsets = copy known, search = Search(bounds, known.size)
+  spread = search.spread(starts, edit offsets, max_steps_per_bound * bounds.size) catch _ {
+    panic("the bounds were checked for conflicts")
+  }
 
   // A plain search is usually the quicker, but it may raise the same clocks over and over.
-  if search.steps_left <= 0 {
+  if spread is none {
     offsets = known
     Guided { bounds, index: take search.index, guide }.spread(starts, edit offsets, _ => true)
   }

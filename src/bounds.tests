@@ -139,6 +139,13 @@ test "gaps may add up to more than an Int holds" {
   expect estimates_of(bounds, 3, Anchor { clock: 0 }).map(each => each.offset) == [0, gap, 2 * gap]
 }
 
+test "a search that runs out of steps says so" {
+  chain = List.filled_by(3, at => Bound { earlier: at, later: at + 1, gap: 10 })
+  var offsets: List<Offset?> = [0, none, none, none], search = Search(chain, 4)
+  expect search.spread([0], edit offsets, 2) is none
+  expect offsets == [0, 10, 20, none]
+}
+
 // Pins the clocks that the known ones lead to at their lower limits, which sweeps find afresh.
 fn pinned_early(bounds: [Bound], can_pin: [Bool], known: [Offset?]) -> List<Offset?> {
   var pinning = List<Bound>(), reached = copy known, lows = copy known
@@ -183,7 +190,7 @@ test "searches agree with sweeps on larger sets of bounds" {
     expect conflict(bounds, count) is none
     known = List<Offset?>.filled_by(count, clock => if clock == start { 0 } else { none })
     var searched = copy known, swept = copy known, search = Search(bounds, count)
-    _ = search.spread([start], edit searched)
+    expect search.spread([start], edit searched) is not none
     expect raise(bounds, edit swept) is none and searched == swept
 
     guide = solve(bounds, count, Size(rng.below(count)))

@@ -39,17 +39,15 @@ type Search {
   raised_by: List<Size?>,
   progress: List<Progress>,
   is_queued: List<Bool>,
-  steps_left: Int,  // it gives up once it has followed this many more bounds
 }
 
-fn Search.new(bounds: [Bound], clocks: Size, max_steps: Int = Int.max_value()) -> Search {
+fn Search.new(bounds: [Bound], clocks: Size) -> Search {
   Search {
     bounds,
     index: Index(bounds, clocks),
     raised_by: List<Size?>.filled(clocks, none),
     progress: List<Progress>.filled(clocks, :outside),
     is_queued: List.filled(clocks, false),
-    steps_left: max_steps,
   }
 }
 
@@ -68,19 +66,25 @@ spec fn is_forced(bounds: [Bound], before: [Offset?], after: [Offset?]) -> Bool 
 }
 
 // Gives each unknown clock the least offset that chains of bounds from `starts` allow. Any other
-// known clock is left alone. It fails if it finds a Loop.
-fn Search.spread(edit self, starts: [Size], edit offsets: List<Offset?>) -> Spread {
+// known clock is left alone. It fails if it finds a Loop. If it has followed `max_steps` bounds and
+// isn't done, it gives up and returns none, with the offsets raised only part of the way.
+fn Search.spread(
+  edit self,
+  starts: [Size],
+  edit offsets: List<Offset?>,
+  max_steps: Int = Int.max_value(),
+) -> Spread? {
   claim @bounds == old @bounds
   claim is_forced(@bounds, old offsets, offsets)
 
   var queue = Deque<Visit>(), reached = List<Size>(), stack = List<Size>()
-  var excess = Offset(0)
+  var excess = Offset(0), steps_left = max_steps
   for clock in starts {
     @raised_by[clock] = none
     @schedule(Visit { clock }, edit queue)
   }
 
-  while @steps_left > 0 and queue.pop_front() is some(Visit { clock, run }) {
+  while steps_left > 0 and queue.pop_front() is some(Visit { clock, run }) {
     invariant @bounds == old @bounds and is_forced(@bounds, old offsets, offsets)
 
     @is_queued[clock] = false
@@ -90,7 +94,7 @@ fn Search.spread(edit self, starts: [Size], edit offsets: List<Offset?>) -> Spre
     var next = @index.first[clock]
     while next is some(at) {
       next = @index.next[at]
-      @steps_left -= 1
+      steps_left -= 1
       bound = @bounds[at]
       least = (offsets[bound.earlier] else panic("a search starts from known clocks")) + bound.gap
       if offsets[bound.later] is some(offset) {
@@ -115,6 +119,8 @@ fn Search.spread(edit self, starts: [Size], edit offsets: List<Offset?>) -> Spre
       @schedule(Visit { clock: bound.later, run: if is_in_run { run + 1 } else { 0 } }, edit queue)
     }
   }
+
+  if not queue.is_empty() { return none }
 
   for clock in starts { @progress[clock] = :outside }
   for clock in reached { @progress[clock] = :outside }
