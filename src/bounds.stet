@@ -1,7 +1,24 @@
 // Solves bounds on the differences between clocks' offsets. It knows nothing of logs.
+//
+// A caller first runs `solve`, which finds some offsets that meet every bound, or else a Loop.
+// `estimate` takes those offsets as its *guide*. It finds each clock's limits and puts the clock
+// halfway between them, and pinning.stet chooses offsets for the clocks that lack one.
+//
+// All of that is done by raising offsets as far as the bounds force them, in one of three ways:
+// - `sweep` goes through every bound until nothing changes. It's the simplest, but a chain that
+//   zigzags through the list takes a pass for each turn. `conflict` and `finish` use it.
+// - `Search.spread` follows just the bounds of the clocks that rose, and is usually the quickest.
+//   `solve` uses it, and so does `lowest`, which lets it give up.
+// - `Guided.spread` follows each clock's bounds only once, but needs a guide, so it can't find a
+//   Loop. `lowest` uses it once a search has given up, and pinning always does.
+//
+// All three are proved to raise no offset further than it's forced, so the limits are sure. Only
+// `sweep` is proved to leave every bound met, which shows that the limits are tight and the chosen
+// offsets fit. So `lowest` and `fill_in` end with one, by calling `finish`. No proof rests on the
+// guide, on where a clock is pinned, or on how a Loop was found, since `Loop.check` tests each one.
 import graph
 
-part search, guided, pinning, proofs/bounds
+part sweep, search, guided, pinning, proofs/bounds
 
 // Most searches follow each bound once or twice. One that needs this many is better off guided.
 const max_steps_per_bound = 8
@@ -118,7 +135,8 @@ pub fn Loop.miss(self, bounds: [Bound]) -> Offset {
   total
 }
 
-// Returns none if some offsets meet every bound.
+// Returns none if some offsets meet every bound. It agrees with `solve` on whether there's a Loop,
+// but of several it may find another one, since it sweeps. Very long chains make it slow.
 pub fn conflict(bounds: [Bound], clocks: Size) -> Loop? {
   claim if result is some(found) {
     every at in found.steps { at < bounds.size }
@@ -129,7 +147,7 @@ pub fn conflict(bounds: [Bound], clocks: Size) -> Loop? {
   }
 
   var offsets = List<Offset?>.filled(clocks, 0)
-  found = try raise(bounds, edit offsets)
+  found = try sweep(bounds, edit offsets)
   found.check(bounds)
   found
 }
@@ -273,11 +291,6 @@ fn known_clocks(offsets: [Offset?]) -> List<Size> {
   List<Size>.filled_by(offsets.size, clock => clock).filter(clock => offsets[clock] is not none)
 }
 
-// A search isn't proved to leave every bound met, but sweeps are. After a search, one is enough.
-fn finish(bounds: [Bound], edit offsets: List<Offset?>) {
-  if raise(bounds, edit offsets) is not none { panic("the bounds were checked for conflicts") }
-}
-
 // Adds the lower limits that the known offsets put on the others.
 fn lowest(bounds: [Bound], guide: [Offset], known: [Offset?]) -> List<Offset?> {
   claim result.size == known.size
@@ -336,67 +349,6 @@ fn mirrored(bounds: [Bound]) -> List<Bound> {
 }
 
 fn negated(offsets: [Offset?]) -> List<Offset?> { offsets.map(known => known.map(ms => -ms)) }
-
-// Raises each offset as far as the bounds force it up, and no further. An offset that's none is
-// unknown, and stays so unless a chain of bounds leads to it from a known one.
-// It stops early if it finds a Loop.
-//
-// This is the Bellman-Ford algorithm. graph's version takes 32-bit costs, which hold only 24 days.
-fn raise(bounds: [Bound], edit offsets: List<Offset?>) -> Loop? {
-  claim offsets.size == old offsets.size
-  claim every clock in 0..offsets.size {
-    if (old offsets)[clock] is some(given) { offsets[clock] is some(raised) and raised >= given }
-  }
-
-  claim every truth: Clocks {
-    if truth.meets_all(bounds) and truth.is_above(old offsets) { truth.is_above(offsets) }
-  }
-
-  claim if result is none {
-    every bound in bounds { bound.is_met_if_known(offsets) }
-  }
-
-  var raised_by = List<Size?>.filled(offsets.size, none), is_backward = false
-  loop {
-    var has_changed = false
-    for turn in 0..bounds.size {
-      invariant has_changed or every at in 0..bounds.size {
-        if (if is_backward { at >= bounds.size - turn } else { at < turn }) {
-          bounds[at].is_met_if_known(offsets)
-        }
-      }
-
-      // Going each way in turn crosses a long chain of reboots in one sweep, whichever way it runs.
-      at = if is_backward { bounds.size - 1 - turn } else { turn }
-      bound = bounds[at]
-      start = offsets[bound.earlier] else continue
-      if offsets[bound.later] is some(offset) and offset >= start + bound.gap { continue }
-      offsets[bound.later] = start + bound.gap
-      raised_by[bound.later] = at
-      has_changed = true
-    }
-
-    if not has_changed { return none }
-    if find_loop(bounds, raised_by) is some(steps) { return Loop { steps } }
-    is_backward = not is_backward
-  }
-}
-
-// Looks for a clock that was raised, in the end, by itself.
-fn find_loop(bounds: [Bound], raised_by: [Size?]) -> List<Size>? {
-  var reached_from = List<Size?>.filled(raised_by.size, none)
-  for start in 0..raised_by.size {
-    var clock = start
-    while reached_from[clock] is none and raised_by[clock] is some(at) {
-      reached_from[clock] = start
-      clock = bounds[at].earlier
-    }
-
-    if reached_from[clock] == start { return loop_through(bounds, raised_by, clock) }
-  }
-
-  none
-}
 
 fn loop_through(bounds: [Bound], raised_by: [Size?], start: Size) -> List<Size> {
   var steps = List<Size>(), clock = start

@@ -153,7 +153,7 @@ fn pinned_early(bounds: [Bound], can_pin: [Bool], known: [Offset?]) -> List<Offs
     if can_pin[at] { pinning.push(bound) }
   }
 
-  expect raise(pinning, edit reached) is none and raise(bounds, edit lows) is none
+  expect sweep(pinning, edit reached) is none and sweep(bounds, edit lows) is none
   List<Offset?>.filled_by(known.size, clock => if reached[clock] is none {
     none
   } else {
@@ -191,7 +191,7 @@ test "searches agree with sweeps on larger sets of bounds" {
     known = List<Offset?>.filled_by(count, clock => if clock == start { 0 } else { none })
     var searched = copy known, swept = copy known, search = Search(bounds, count)
     expect search.spread([start], edit searched) is not none
-    expect raise(bounds, edit swept) is none and searched == swept
+    expect sweep(bounds, edit swept) is none and searched == swept
 
     guide = solve(bounds, count, Size(rng.below(count)))
     for bound in bounds {

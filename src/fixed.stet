@@ -8,7 +8,8 @@ import ./trial { Line, Trial }
 
 part fixed_rules
 
-// Returns none if some offsets fit all the links.
+// Returns none if some offsets fit all the links. `bounds.solve` would find a loop too, but not
+// always the same one, so using it here would change which contradictions are shown.
 pub fn conflict(trial: Trial, links: [Link]) -> Conflict? {
   claim if result is some(found) {
     are_among(trial.lines, links, found.steps) and no_offsets_fit(trial.lines, found.steps)
@@ -65,6 +66,7 @@ pub fn estimate(
     none => reference.map(clock => Anchor { clock })
   }
 
+  // `conflict` has found no loop, but gives no offsets. So this runs only for the guide.
   guide = bounds.solve(strongest, count, reference) catch _ { panic("there were no conflicts") }
 
   // A reboot pins nothing, unless it stands for a message between the same two stretches.

@@ -87,6 +87,9 @@ fn Layout.take_turns(edit self, turns: [List<Size>]) {
       stride *= 2
     } else {
       if stride == 1 { panic("a turn that starts from the real limits leaves room") }
+
+      // An attempt that's kept brings the real limits with it. Until then there are none, since the
+      // first attempt usually works without them.
       if done == 0 { @update_limits() }
       stride /= 2
       foresight += 1
