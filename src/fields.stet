@@ -8,7 +8,7 @@ pub type Event = boot | send([u8]) | receive([u8]) | other
 
 pub data Fields { time: Uptime, event: Event }
 
-// Why a line is refused. Only the last two depend on another line, so `parse` never gives them.
+// Why a line can't be read.
 pub table Problem | message: Str {
   no_time         | "the line has no t="
   bad_time        | "t= must be a whole number of milliseconds, from 0 to 2^63 - 1"
@@ -17,8 +17,6 @@ pub table Problem | message: Str {
   unclosed_quote  | "a quote isn't closed"
   escaped_quote   | "a backslash escapes a quote, and no space follows the quote that closes the value"
   cr_in_comment   | "the comment goes on after a CR. Lines must end with LF or CR LF"
-  out_of_order    | "t= steps back a little, so the line is out of order. A real reboot needs event=boot"
-  joined_lines    | "t= steps back after this event=boot, so it may be two lines joined"
 }
 
 // A CR ends a word too, so two lines with only that between them are seen to have t= twice.

@@ -148,7 +148,7 @@ fn run(options: Options) {
   chosen = options.zero.map(value => parse_zero(options.logs, value.text()))
   logs = read_logs(options.logs)
   parsed = Trial.read(logs) catch bad {
-    fail Failure.bad_input("{logs[bad.log].name}:{bad.number}: {bad.problem.message}")
+    fail Failure.bad_input("{logs[bad.log].name}:{bad.number}: {bad.problem.message()}")
   }
 
   warn_of_short_logs(logs, parsed)

@@ -63,7 +63,18 @@ spec fn are_startups_whole(lines: [Line]) -> Bool {
   }
 }
 
-pub data BadLine { log: Size, number: Size, problem: fields.Problem }
+pub data BadLine { log: Size, number: Size, problem: Problem }
+
+pub type Problem = unreadable(fields.Problem) | out_of_order | joined_lines
+
+pub fn Problem.message(self) -> Text {
+  match self {
+    :unreadable(reason) => reason.message
+    :out_of_order =>
+      "t= steps back a little, so the line is out of order. A real reboot needs event=boot"
+    :joined_lines => "t= steps back after this event=boot, so it may be two lines joined"
+  }
+}
 
 // Why a log's line is in no stretch.
 pub table NoLine | message: Str {
@@ -146,11 +157,12 @@ pub fn Trial.read(logs: [Log]) -> Trial {
 
       number += 1
       text = raw.strip_suffix("\r") else raw
-      parsed = fields.parse(text) catch problem {
+      parsed = fields.parse(text) catch reason {
         is_last = number == contents.split('\n').count()
         if not is_last or raw.has('\r') {
-          prove is_first_refusal(logs, BadLine { log, number, problem }, number)
-          fail BadLine { log, number, problem }
+          bad = BadLine { log, number, problem: :unreadable(reason) }
+          prove is_first_refusal(logs, bad, number)
+          fail bad
         }
 
         cut_lines.push(CutLine { log, number, text })
@@ -158,18 +170,12 @@ pub fn Trial.read(logs: [Log]) -> Trial {
       }
 
       found = parsed else continue
-      if is_out_of_order(lines.last(), log, found) {
-        prove is_first_refusal(logs, BadLine { log, number, problem: :out_of_order }, number)
-        fail BadLine { log, number, problem: :out_of_order }
-      }
-
-      if lines.last() is some(above) and above.log == log and may_be_joined(above, found) {
-        bad = BadLine { log, number: above.number, problem: :joined_lines }
+      is_startup = starts_stretch(lines.last(), log, number, found) catch bad {
         prove is_first_refusal(logs, bad, number)
         fail bad
       }
 
-      if starts_stretch(lines.last(), log, found) {
+      if is_startup {
         startups += 1
         name = "{source.name}#{startups}"
         stretches.push(Stretch { name, first: lines.size, last: lines.size })
@@ -206,20 +212,24 @@ fn Log.line_count(self) -> Int {
   body.count(byte => byte == '\n') + if body.is_empty() or body.ends_with("\n") { 0 } else { 1 }
 }
 
-// Two threads may log a little out of order, while a reboot takes the time back much further.
-fn is_out_of_order(previous: read Line?, log: Size, next: Fields) -> Bool {
-  line = previous else return false
-  line.log == log and next.event is not :boot and 0 < line.time - next.time <= line.time / 100
-}
+// Whether `next`, which is line `number` of the log, is on a new clock. It fails if `t` steps back
+// in a way that can't be taken for a reboot.
+fn starts_stretch(previous: read Line?, log: Size, number: Size, next: Fields) -> Bool {
+  above = previous else return true
+  if above.log != log or next.event is :boot { return true }
 
-// A cut line that runs into the next startup's has the old clock's time and the new one's event.
-fn may_be_joined(line: Line, next: Fields) -> Bool {
-  line.event is :boot and next.event is not :boot and line.time - next.time > line.time / 100
-}
+  step_back = above.time - next.time
+  if step_back <= 0 { return false }
 
-fn starts_stretch(previous: read Line?, log: Size, next: Fields) -> Bool {
-  line = previous else return true
-  line.log != log or next.time < line.time or next.event is :boot
+  // Two threads may log a little out of order, while a reboot takes the time back much further.
+  if step_back <= above.time / 100 { fail BadLine { log, number, problem: :out_of_order } }
+
+  // A cut line that runs into the next startup's has the old clock's time and the new one's event.
+  if above.event is :boot {
+    fail BadLine { log, number: above.number, problem: :joined_lines }
+  }
+
+  true
 }
 
 // The lines of a log's file, each with any CR that comes before its LF.
@@ -268,10 +278,10 @@ spec fn latest_number(logs: [Log], log: Int, count: Int) -> Int {
 }
 
 // Which line has to be refused once the one with this number is read, and why.
-spec fn refusal_at(logs: [Log], log: Int, number: Int) -> (Int, fields.Problem)? {
+spec fn refusal_at(logs: [Log], log: Int, number: Int) -> (Int, Problem)? {
   text = try text_at(logs, log, number)
   if is_cut_short(logs, log, number) { return none }
-  if fields.parse(text) fails problem { return (number, problem) }
+  if fields.parse(text) fails reason { return (number, :unreadable(reason)) }
 
   found = try fields_at(logs, log, number)
   number_above = latest_number(logs, log, number - 1)

@@ -71,7 +71,7 @@ test "a bad line is named" {
   expect stretches_of(["t=1", "t=1\n\noops\n"]) fails BadLine {
     log: 1,
     number: 3,
-    problem: :no_time,
+    problem: :unreadable(:no_time),
   }
 }
 
