@@ -22,10 +22,17 @@ pub data Alignment {
 
 pub type Estimates = fixed(by_stretch: List<Estimate>) | drifting(Ppm, by_line: List<Estimate>)
 
-pub fn Estimates.of_line(self, trial: Trial, at: Size) -> Estimate {
+pub fn Estimates.items(self) -> [Estimate] {
   match self {
-    :fixed(by_stretch) => by_stretch[trial.lines[at].stretch]
-    :drifting(_, by_line) => by_line[at]
+    :fixed(items) | :drifting(_, items) => items
+  }
+}
+
+// Which of the items is the estimate for the line `at`.
+pub fn Estimates.index_of_line(self, trial: Trial, at: Size) -> Size {
+  match self {
+    :fixed(_) => trial.lines[at].stretch
+    :drifting(_, _) => at
   }
 }
 

@@ -67,15 +67,11 @@ fn range(estimates: [Estimate]) -> Text {
 }
 
 fn add_merged_lines<E>(trial: Trial, alignment: Alignment, names: [Text], add: fn([u8]) fails E) {
+  // Many lines may share an estimate, so each is put into words only once.
+  uncertainties = alignment.estimates.items().map(estimate => limit(estimate.uncertainty()))
   for at in alignment.merged {
-    time = alignment.times[at]
-
-    // Calling `limit` would allocate a text for each line.
-    match alignment.estimates.of_line(trial, at).uncertainty() {
-      some(ms) => add("at={time} uncertainty={ms} ")
-      none => add("at={time} uncertainty=unbounded ")
-    }
-
+    uncertainty = uncertainties[alignment.estimates.index_of_line(trial, at)]
+    add("at={alignment.times[at]} uncertainty={uncertainty} ")
     add(quoted_line(trial, names, at))
   }
 }
