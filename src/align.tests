@@ -1,5 +1,4 @@
-import ./messages
-import ./samples { logs_of }
+import ./samples { with_trial }
 
 fn align_logs(
   texts: [Str],
@@ -7,9 +6,7 @@ fn align_logs(
   ppm: Ppm? = none,
   zero: Size? = none,
 ) -> Alignment {
-  logs = logs_of(texts)
-  trial = Trial.read(logs)
-  align(trial, messages.match_up(trial.lines).messages, reference, ppm, zero)
+  with_trial(texts, (trial, matched) => align(trial, matched, reference, ppm, zero))
 }
 
 fn Alignment.by_stretch(self) -> List<Estimate> {

@@ -1,19 +1,16 @@
-import ./messages
-import ./samples { logs_of }
+import ./samples { with_trial }
 
 fn estimates_of(texts: [Str], ppm: Ppm) -> List<Estimate> {
-  logs = logs_of(texts)
-  trial = Trial.read(logs)
-  matched = messages.match_up(trial.lines).messages
   allowance = Allowance { ppm, reference: 0 }
-  allowance.estimate(trial, matched, allowance.solve(trial, links.all(trial.lines, matched))).0
+  with_trial(texts, (trial, matched) => {
+    allowance.estimate(trial, matched, allowance.solve(trial, links.all(trial.lines, matched))).0
+  })
 }
 
 fn conflict_of(texts: [Str], ppm: Ppm, reference: Size? = 0) -> Conflict? {
-  logs = logs_of(texts)
-  trial = Trial.read(logs)
-  all = links.all(trial.lines, messages.match_up(trial.lines).messages)
-  Allowance { ppm, reference }.conflict(trial, all)
+  with_trial(texts, (trial, matched) => {
+    Allowance { ppm, reference }.conflict(trial, links.all(trial.lines, matched))
+  })
 }
 
 const ping = "t=1000 event=send id=ping\nt=1010 event=recv id=pong"

@@ -1,10 +1,7 @@
-import ./messages
-import ./samples { logs_of }
+import ./samples { with_trial }
 
 fn groups_of(texts: [Str]) -> Groups {
-  logs = logs_of(texts)
-  trial = Trial.read(logs)
-  Groups.of(trial, messages.match_up(trial.lines).messages)
+  with_trial(texts, (trial, matched) => Groups.of(trial, matched))
 }
 
 test "a chain may pass through other stretches, and go against its messages" {

@@ -1,11 +1,9 @@
-import ./messages
-import ./samples { logs_of }
-import ./trial { Trial }
+import ./samples { with_trial }
 
 fn bounds_of(texts: [Str]) -> List<Bound> {
-  logs = logs_of(texts)
-  lines = Trial.read(logs).lines
-  tightest(lines, all(lines, messages.match_up(lines).messages)).map(link => link.bound(lines))
+  with_trial(texts, (trial, matched) => {
+    tightest(trial.lines, all(trial.lines, matched)).map(link => link.bound(trial.lines))
+  })
 }
 
 test "the quickest message in each direction sets the bound" {

@@ -1,15 +1,9 @@
-import ./messages
-import ./samples { logs_of }
-import ./trial { Trial }
+import ./samples { with_trial }
 
 fn order_of(texts: [Str], offsets: [Offset]) -> List<Size> {
-  logs = logs_of(texts)
-  lines = Trial.read(logs).lines
-  by_time(
-    lines,
-    messages.match_up(lines).messages,
-    lines.map(line => line.time + offsets[line.stretch]),
-  )
+  with_trial(texts, (trial, matched) => {
+    by_time(trial.lines, matched, trial.lines.map(line => line.time + offsets[line.stretch]))
+  })
 }
 
 test "lines are ordered by their time plus their offset" {
@@ -51,17 +45,14 @@ test "a circle may pass through a reboot" {
 }
 
 test "the check of a circle refuses links that are missing, made up or don't meet" {
-  logs = logs_of([
-    "t=5 event=recv id=x\nt=5 event=send id=y",
-    "t=5 event=recv id=y\nt=5 event=send id=x",
-  ])
-  lines = Trial.read(logs).lines
-  matched = messages.match_up(lines).messages
+  texts = ["t=5 event=recv id=x\nt=5 event=send id=y", "t=5 event=recv id=y\nt=5 event=send id=x"]
   x = Link { kind: :message, before: 3, after: 0 }
   y = Link { kind: :message, before: 1, after: 2 }
-  expect Circle { links: [x, y] }.is_real(lines, matched)
-  expect not Circle { links: [] }.is_real(lines, matched)
-  expect not Circle { links: [each(x, y)] }.is_real(lines, matched)
-  expect not Circle { links: [x, Link { ..y, kind: :reboot }] }.is_real(lines, matched)
-  expect not Circle { links: [Link { ..x, before: 1 }] }.is_real(lines, matched)
+  with_trial(texts, (trial, matched) => {
+    expect Circle { links: [x, y] }.is_real(trial.lines, matched)
+    expect not Circle { links: [] }.is_real(trial.lines, matched)
+    expect not Circle { links: [each(x, y)] }.is_real(trial.lines, matched)
+    expect not Circle { links: [x, Link { ..y, kind: :reboot }] }.is_real(trial.lines, matched)
+    expect not Circle { links: [Link { ..x, before: 1 }] }.is_real(trial.lines, matched)
+  })
 }
