@@ -1,25 +1,62 @@
 // These tests run the real main on a simulated machine.
 import file_details
 import server/scenarios { CommandResult, run_command, start_command, write_file }
+import ./command/fixtures {
+  amy_log, base_log, bob_log, contradicted, cut_warning, gaining_amy, merged_reply, one_reply,
+  out_of_order, refusal, two_requests, two_rounds, with_tool, write_round_trip,
+}
 
-const base_log: [u8] = embed "../examples/base.log"
-const amy_log: [u8] = embed "../examples/amy.log"
-const bob_log: [u8] = embed "../examples/bob.log"
 const merged_example: [u8] = embed "../examples/merged.txt"
 
-fn with_tool(scene: fn()) {
-  scenarios.run(main, autostart: false, () => {
-    write_file("a", "t=1000 event=send id=ping\nt=1030 event=recv id=pong\n")
-    write_file("b", "t=110 event=recv id=ping\nt=121 event=send id=pong\n")
-    scene()
-  })
+const estop_base = """
+  t=60000 event=send id=job1
+  t=60100 event=recv id=ack1
+  t=75000 event=estop zone=A
+  t=75400 event=all_clear
+
+  """
+
+const bumping_amy = """
+  t=0 event=boot
+  t=20020 event=recv id=job1
+  t=20080 event=send id=ack1
+  t=34700 event=bump
+
+  """
+
+const hasty_amy = "# amy, second run\nt=20020 event=recv id=job1\nt=20170 event=send id=ack1\n"
+
+fn contradicted_with_drift(stdout: Str) -> CommandResult {
+  stderr = "clock-align: the logs contradict each other, so nothing was merged\n"
+  CommandResult { exit_code: 1, stdout, stderr }
 }
 
-fn refusal(message: Str) -> CommandResult {
-  CommandResult { exit_code: 2, stderr: "clock-align: {message}\n" }
+// Ten robots receive `halt` too early. Returns the names of the logs.
+fn write_bad_broadcast(zed_log: Str) -> Text {
+  var base = "", names = "base.log"
+  for robot in 0..10 {
+    base.add("t=1000 event=recv id=hi{robot}\n")
+    names.add(" r{robot}.log")
+    write_file("r{robot}.log", "t=100 event=send id=hi{robot}\nt=200 event=recv id=halt\n")
+  }
+
+  base.add("t=5000 event=send id=halt\nt=6000 event=send id=job\nt=6010 event=recv id=ack\n")
+  write_file("base.log", base)
+  write_file("zed.log", zed_log)
+  "{names} zed.log"
 }
 
-test "the example" with scenarios {
+fn sent_again_warning(count: Str, place: Str) -> Text {
+  "clock-align: warning: {count} sent again, starting at {place}. "
+    + "Receipts are matched to the first send\n"
+}
+
+fn run_with_amy(contents: [u8]) -> CommandResult {
+  write_file("amy.log", contents)
+  run_command("base.log amy.log bob.log")
+}
+
+test "README.md's example prints examples/merged.txt" with scenarios {
   with_tool(() => {
     write_file("base.log", base_log)
     write_file("amy.log", amy_log)
@@ -31,6 +68,7 @@ test "the example" with scenarios {
 
 test "--reference chooses the clock" with scenarios {
   with_tool(() => {
+    write_round_trip()
     expect run_command("a b --reference b#1") == CommandResult {
       stdout: """
         # Stretches. A line's merged time is t + offset, in ms on the clock of b#1.
@@ -50,6 +88,7 @@ test "--reference chooses the clock" with scenarios {
 
 test "a log on its own is unplaced, with a warning of what nobody sent" with scenarios {
   with_tool(() => {
+    write_round_trip()
     expect run_command("a") == CommandResult {
       stdout: """
         # Nothing is merged, since no message joins two stretches.
@@ -66,6 +105,7 @@ test "a log on its own is unplaced, with a warning of what nobody sent" with sce
 
 test "--reference needs a stretch's whole name" with scenarios {
   with_tool(() => {
+    write_round_trip()
     name = each("a", "a#", "#1", "a#01", "a#10", "A#1")
     expect run_command("a b --reference {name}")
       == refusal("--reference: there's no stretch {name}. Write LOG#1, LOG#2 and so on")
@@ -74,6 +114,7 @@ test "--reference needs a stretch's whole name" with scenarios {
 
 test "a comment inside a stretch counts toward its line numbers" with scenarios {
   with_tool(() => {
+    write_round_trip()
     write_file("b", "t=110 event=recv id=ping\n# note\n\nt=121 event=send id=pong\n# end\n")
     output = run_command("a b").stdout
     expect output.contains("\nstretch=b#1 lines=1-4 ")
@@ -88,19 +129,9 @@ test "a name that could be misread is quoted" with scenarios {
   })
 }
 
-fn contradicted(stdout: Str) -> CommandResult {
-  stderr = "clock-align: the logs contradict each other, so nothing was merged. "
-    + "If the clocks drift, try --drift PPM\n"
-  CommandResult { exit_code: 1, stdout, stderr }
-}
-
-fn contradicted_with_drift(stdout: Str) -> CommandResult {
-  stderr = "clock-align: the logs contradict each other, so nothing was merged\n"
-  CommandResult { exit_code: 1, stdout, stderr }
-}
-
 test "a reply that came too soon is shown with its request" with scenarios {
   with_tool(() => {
+    write_round_trip()
     write_file("b", "t=110 event=recv id=ping\nt=150 event=send id=pong\n")
     expect run_command("a b") == contradicted("""
       # Contradiction. No offsets fit all of these, and they miss by 10 ms.
@@ -119,6 +150,7 @@ test "a reply that came too soon is shown with its request" with scenarios {
 
 test "a reboot is shown if it's part of the contradiction" with scenarios {
   with_tool(() => {
+    write_round_trip()
     write_file("b", "t=110 event=recv id=ping\nt=100 event=send id=pong\n")
     expect run_command("a b") == contradicted("""
       # Contradiction. No offsets fit all of these, and they miss by 70 ms.
@@ -154,21 +186,6 @@ test "a message to itself can contradict one log, by its times or by its order" 
   })
 }
 
-// Ten robots receive `halt` too early. Returns the names of the logs.
-fn write_bad_broadcast(zed_log: Str) -> Text {
-  var base = "", names = "base.log"
-  for robot in 0..10 {
-    base.add("t=1000 event=recv id=hi{robot}\n")
-    names.add(" r{robot}.log")
-    write_file("r{robot}.log", "t=100 event=send id=hi{robot}\nt=200 event=recv id=halt\n")
-  }
-
-  base.add("t=5000 event=send id=halt\nt=6000 event=send id=job\nt=6010 event=recv id=ack\n")
-  write_file("base.log", base)
-  write_file("zed.log", zed_log)
-  "{names} zed.log"
-}
-
 test "one bad broadcast doesn't hide another robot's contradiction" with scenarios {
   with_tool(() => {
     names = write_bad_broadcast("t=100 event=recv id=job\nt=900 event=send id=ack\n")
@@ -201,6 +218,7 @@ test "one bad broadcast doesn't hide another robot's contradiction" with scenari
 
 test "bad input is refused, with its place" with scenarios {
   with_tool(() => {
+    write_round_trip()
     write_file("bad", "t=1\nt=x\n")
     write_file("again", "\nt=1 event=send id=ping\n")
     write_file("quiet", "t=1\n")
@@ -221,6 +239,7 @@ test "bad input is refused, with its place" with scenarios {
 
 test "one log isn't merged twice under two names" with scenarios {
   with_tool(() => {
+    write_round_trip()
     write_file("c", "t=5 event=recv id=ping\n")
     file_details.make_symlink("c", "latest")
     file_details.make_hard_link("c", "linked")
@@ -231,6 +250,7 @@ test "one log isn't merged twice under two names" with scenarios {
 
 test "two robots may have written the same lines" with scenarios {
   with_tool(() => {
+    write_round_trip()
     for name in ["c", "d"] { write_file(name, "t=5 event=recv id=ping\n") }
     expect run_command("a b c d").stdout.count("| t=5 event=recv id=ping\n") == 2
   })
@@ -238,6 +258,7 @@ test "two robots may have written the same lines" with scenarios {
 
 test "a line that follows a bare CR isn't lost in the one before it" with scenarios {
   with_tool(() => {
+    write_round_trip()
     write_file("b", "# robot b\rt=110 event=recv id=ping\rt=121 event=send id=pong\r")
     expect run_command("a b")
       == refusal("b:1: the comment goes on after a CR. Lines must end with LF or CR LF")
@@ -246,20 +267,10 @@ test "a line that follows a bare CR isn't lost in the one before it" with scenar
 
 test "a line that follows a bare CR doesn't take the time of the one before it" with scenarios {
   with_tool(() => {
+    write_round_trip()
     write_file("b", "t=110 event=recv id=ping\nt=111 battery=80\rt=121 event=send id=pong\n")
     expect run_command("a b") == refusal("b:2: the line has t=, event= or id= twice")
   })
-}
-
-const two_requests =
-  "t=100000 event=send id=m1\nt=100010 event=recv id=a1\nt=100500 event=send id=m2\n"
-
-const one_reply = "t=60004 event=recv id=m1\nt=60006 event=send id=a1\n"
-
-fn out_of_order(place: Str) -> CommandResult {
-  refusal(
-    "{place}: t= steps back a little, so the line is out of order. A real reboot needs event=boot"
-  )
 }
 
 test "a line that's slightly out of order isn't taken for a reboot" with scenarios {
@@ -296,19 +307,6 @@ test "of several bad lines of any kind, the first is named" with scenarios {
     expect run_command("bob.log cal.log") == out_of_order("bob.log:3")
     expect run_command("cal.log bob.log") == refusal("cal.log:2: the line has no t=")
   })
-}
-
-const merged_reply = """
-  # Merged log
-  at=100000 uncertainty=0 stretch=base.log#1 line=1 | t=100000 event=send id=m1
-  at=100004 uncertainty=4 stretch=amy.log#1 line=1 | t=60004 event=recv id=m1
-  at=100006 uncertainty=4 stretch=amy.log#1 line=2 | t=60006 event=send id=a1
-  at=100010 uncertainty=0 stretch=base.log#1 line=2 | t=100010 event=recv id=a1
-  at=100500 uncertainty=0 stretch=base.log#1 line=3 | t=100500 event=send id=m2
-  """
-
-fn cut_warning(place: Str) -> Text {
-  "clock-align: warning: {place}: the last line is cut short, so it isn't merged\n"
 }
 
 test "a log that's cut short in a quote is still merged" with scenarios {
@@ -376,7 +374,7 @@ test "a backslash before a closing quote doesn't hide a receipt" with scenarios 
   })
 }
 
-test "such a last line is cut short, but other backslashes and boot lines are read" with scenarios {
+test "escapes are read, and a last line that breaks their rule is cut short" with scenarios {
   with_tool(() => {
     amy = [
       "t=500 event=boot",
@@ -422,7 +420,7 @@ test "such a last line is cut short, but other backslashes and boot lines are re
   })
 }
 
-test "any other bad last line still stops the run" with scenarios {
+test "a bad last line stops the run if it has a CR or an LF, or is out of order" with scenarios {
   with_tool(() => {
     write_file("base.log", two_requests)
     ending = each("\n", "\r", "\r\n")
@@ -462,11 +460,6 @@ test "a log with no lines gets a warning, and the others are merged" with scenar
       stderr: "clock-align: warning: cal.log has no lines\n",
     }
   })
-}
-
-fn sent_again_warning(count: Str, place: Str) -> Text {
-  "clock-align: warning: {count} sent again, starting at {place}. "
-    + "Receipts are matched to the first send\n"
 }
 
 test "a counter that wraps is taken for a retry, with a warning" with scenarios {
@@ -540,11 +533,6 @@ test "a damaged log is merged whole, or else the reason is given" (position: u16
   })
 }
 
-fn run_with_amy(contents: [u8]) -> CommandResult {
-  write_file("amy.log", contents)
-  run_command("base.log amy.log bob.log")
-}
-
 // A line can't be read if it's refused even with its LF. No cut leaves one of these out of order.
 test "wherever a log is cut, its last line is believed, or else changes nothing" with scenarios {
   with_tool(() => {
@@ -572,29 +560,12 @@ test "wherever a log is cut, its last line is believed, or else changes nothing"
 
 test "a reader that goes away ends the tool with 141" with scenarios {
   with_tool(() => {
+    write_round_trip()
     process = start_command("a b")
     process.close_output()
     expect process.wait_for_exit(1m) == 141
   })
 }
-
-const two_rounds = """
-  t=100000 event=send id=m1
-  t=100010 event=recv id=a1
-  t=700000 event=send id=m2
-  t=700010 event=recv id=a2
-
-  """
-
-const gaining_amy = """
-  t=60004 event=recv id=m1
-  t=60006 event=send id=a1
-  t=360020 shelf=A4
-  t=660034 event=recv id=m2
-  t=660036 event=send id=a2
-  t=4260036 event=fault
-
-  """
 
 test "with --drift, each line has its own offset and uncertainty" with scenarios {
   with_tool(() => {
@@ -857,6 +828,7 @@ test "a contradiction with --drift may pass through a reboot" with scenarios {
 
 test "--drift is a whole number from 0 to 100000" with scenarios {
   with_tool(() => {
+    write_round_trip()
     for ppm in ["0", "100000"] { expect run_command("--drift {ppm} a b").exit_code == 0 }
     for ppm in ["100001", "-1", "1.5", "1e3", "0x10", "20ppm", "''", "99999999999999999999", ""] {
       outcome = run_command("a b --drift {ppm}")
@@ -908,22 +880,6 @@ test "the largest times don't overflow with the largest drift" with scenarios {
       .ends_with("at=25825441703193372260 uncertainty=unbounded stretch=b#2 line=4 | t={most}\n")
   })
 }
-
-const estop_base = """
-  t=60000 event=send id=job1
-  t=60100 event=recv id=ack1
-  t=75000 event=estop zone=A
-  t=75400 event=all_clear
-
-  """
-
-const bumping_amy = """
-  t=0 event=boot
-  t=20020 event=recv id=job1
-  t=20080 event=send id=ack1
-  t=34700 event=bump
-
-  """
 
 test "--zero counts time from a line" with scenarios {
   with_tool(() => {
@@ -1069,7 +1025,8 @@ test "the log that --zero names may have colons" with scenarios {
 }
 
 // Amy's bump may have come 20 ms either side of where the merged log puts it.
-test "from a robot's line, its own times are exact and the reference's aren't" with scenarios {
+test "with --zero on a robot's line, its times are exact and the reference's aren't"
+    with scenarios {
   with_tool(() => {
     write_file("base.log", estop_base)
     write_file("amy.log", bumping_amy)
@@ -1095,8 +1052,9 @@ test "from a robot's line, its own times are exact and the reference's aren't" w
   })
 }
 
-test "from the line of a robot that only listened, the others are unbounded" with scenarios {
+test "with --zero on a robot that only listened, the others are unbounded" with scenarios {
   with_tool(() => {
+    write_round_trip()
     write_file("-c", "t=5 event=recv id=ping\nt=25 event=bump\n")
     expect run_command("--zero -c:2 -- a b -c") == CommandResult {
       stdout: """
@@ -1121,6 +1079,7 @@ test "from the line of a robot that only listened, the others are unbounded" wit
 
 test "--zero needs a given log's name, a colon and digits" with scenarios {
   with_tool(() => {
+    write_round_trip()
     for value in ["amy.log#1", "a", "1", "a:", "a:+1", "a:-1", "a:1.0", "a:1:", "'a: 1'", "''"] {
       expect run_command("--zero {value} a b")
         == refusal("--zero: write LOG:LINE, with LINE in digits, as in amy.log:57")
@@ -1136,8 +1095,6 @@ test "--zero needs a given log's name, a colon and digits" with scenarios {
     expect run_command("--help").stdout.contains("--zero LOG:LINE")
   })
 }
-
-const hasty_amy = "# amy, second run\nt=20020 event=recv id=job1\nt=20170 event=send id=ack1\n"
 
 test "a line that isn't merged can't be time 0, even if the logs contradict each other"
     with scenarios {
