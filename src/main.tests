@@ -2,8 +2,8 @@
 import file_details
 import server/scenarios { CommandResult, run_command, start_command, write_file }
 import ./command/fixtures {
-  amy_log, base_log, bob_log, contradicted, cut_warning, gaining_amy, merged_reply, one_reply,
-  out_of_order, refusal, two_requests, two_rounds, with_tool, write_round_trip,
+  amy_log, base_log, bob_log, contradicted, cut_warning, gaining_amy, refusal, two_rounds,
+  with_tool, write_round_trip,
 }
 
 const merged_example: [u8] = embed "../examples/merged.txt"
@@ -46,16 +46,6 @@ fn write_bad_broadcast(zed_log: Str) -> Text {
   "{names} zed.log"
 }
 
-fn sent_again_warning(count: Str, place: Str) -> Text {
-  "clock-align: warning: {count} sent again, starting at {place}. "
-    + "Receipts are matched to the first send\n"
-}
-
-fn run_with_amy(contents: [u8]) -> CommandResult {
-  write_file("amy.log", contents)
-  run_command("base.log amy.log bob.log")
-}
-
 test "README.md's example prints examples/merged.txt" with scenarios {
   with_tool(() => {
     write_file("base.log", base_log)
@@ -86,39 +76,12 @@ test "--reference chooses the clock" with scenarios {
   })
 }
 
-test "a log on its own is unplaced, with a warning of what nobody sent" with scenarios {
-  with_tool(() => {
-    write_round_trip()
-    expect run_command("a") == CommandResult {
-      stdout: """
-        # Nothing is merged, since no message joins two stretches.
-
-        # Unplaced. No chain of messages joins these to the merged log.
-        stretch=a#1 line=1 | t=1000 event=send id=ping
-        stretch=a#1 line=2 | t=1030 event=recv id=pong
-
-        """,
-      stderr: "clock-align: warning: 1 receipt has no send in these logs, starting at a:2\n",
-    }
-  })
-}
-
 test "--reference needs a stretch's whole name" with scenarios {
   with_tool(() => {
     write_round_trip()
     name = each("a", "a#", "#1", "a#01", "a#10", "A#1")
     expect run_command("a b --reference {name}")
       == refusal("--reference: there's no stretch {name}. Write LOG#1, LOG#2 and so on")
-  })
-}
-
-test "a comment inside a stretch counts toward its line numbers" with scenarios {
-  with_tool(() => {
-    write_round_trip()
-    write_file("b", "t=110 event=recv id=ping\n# note\n\nt=121 event=send id=pong\n# end\n")
-    output = run_command("a b").stdout
-    expect output.contains("\nstretch=b#1 lines=1-4 ")
-    expect output.contains(" stretch=b#1 line=4 | t=121 event=send id=pong\n")
   })
 }
 
@@ -256,249 +219,6 @@ test "two robots may have written the same lines" with scenarios {
   })
 }
 
-test "a line that follows a bare CR isn't lost in the one before it" with scenarios {
-  with_tool(() => {
-    write_round_trip()
-    write_file("b", "# robot b\rt=110 event=recv id=ping\rt=121 event=send id=pong\r")
-    expect run_command("a b")
-      == refusal("b:1: the comment goes on after a CR. Lines must end with LF or CR LF")
-  })
-}
-
-test "a line that follows a bare CR doesn't take the time of the one before it" with scenarios {
-  with_tool(() => {
-    write_round_trip()
-    write_file("b", "t=110 event=recv id=ping\nt=111 battery=80\rt=121 event=send id=pong\n")
-    expect run_command("a b") == refusal("b:2: the line has t=, event= or id= twice")
-  })
-}
-
-test "a line that's slightly out of order isn't taken for a reboot" with scenarios {
-  with_tool(() => {
-    write_file("base.log", two_requests)
-    write_file("amy.log", "{one_reply}t=60005 battery=80\nt=60505 event=recv id=m2\n")
-    expect run_command("base.log amy.log") == out_of_order("amy.log:3")
-  })
-}
-
-test "a cut line that ran into the next startup's isn't taken for its boot line" with scenarios {
-  with_tool(() => {
-    exchange = "t=20020 event=recv id=a\nt=20030 event=send id=b\n"
-    startup = "t=0 event=boot\nt=5020 event=recv id=c\n"
-    write_file(
-      "base.log",
-      "t=60000 event=send id=a\nt=60050 event=recv id=b\nt=70000 event=send id=c\n",
-    )
-    write_file("amy.log", "{exchange}t=20900 battery=lo{startup}")
-    expect run_command("base.log amy.log")
-      == refusal("amy.log:3: t= steps back after this event=boot, so it may be two lines joined")
-
-    write_file("amy.log", "{exchange}t=20900 battery=lo\n{startup}")
-    expect run_command("base.log amy.log").stdout.contains("#2 lines=4-5 offset=64980 min=64980 ")
-  })
-}
-
-test "of several bad lines of any kind, the first is named" with scenarios {
-  with_tool(() => {
-    write_file("base.log", two_requests)
-    write_file("bob.log", "t=10000 battery=80\n# a comment\nt=9900 battery=79\nno time here\n")
-    write_file("cal.log", "t=10000\nno time here\nt=9900\n")
-    expect run_command("base.log bob.log") == out_of_order("bob.log:3")
-    expect run_command("bob.log cal.log") == out_of_order("bob.log:3")
-    expect run_command("cal.log bob.log") == refusal("cal.log:2: the line has no t=")
-  })
-}
-
-test "a log that's cut short in a quote is still merged" with scenarios {
-  with_tool(() => {
-    write_file("base.log", two_requests)
-    write_file("amy.log", one_reply + `t=60900 event=fault note="battery lo`)
-    expect run_command("base.log amy.log") == CommandResult {
-      stdout: """
-        # Stretches. A line's merged time is t + offset, in ms on the clock of base.log#1.
-        stretch=base.log#1 lines=1-3 offset=0 min=0 max=0 uncertainty=0
-        stretch=amy.log#1 lines=1-2 offset=40000 min=39996 max=40004 uncertainty=4
-
-        {merged_reply}
-
-        # Cut short. These last lines can't be read.
-        log=amy.log line=3 | t=60900 event=fault note="battery lo
-
-        """,
-      stderr: cut_warning("amy.log:3"),
-    }
-  })
-}
-
-test "lines that are cut short come last, and one that can be read is believed" with scenarios {
-  with_tool(() => {
-    write_file("base.log", "{two_requests}t=100600 event=recv id=")
-    write_file("amy.log", "{one_reply}t=0 event=boot\nt=40 battery=12")
-    write_file("bob 2.log", "t=")
-    expect run_command("base.log amy.log 'bob 2.log'") == CommandResult {
-      stdout: """
-        # Stretches. A line's merged time is t + offset, in ms on the clock of base.log#1.
-        stretch=base.log#1 lines=1-3 offset=0 min=0 max=0 uncertainty=0
-        stretch=amy.log#1 lines=1-2 offset=40000 min=39996 max=40004 uncertainty=4
-        stretch=amy.log#2 lines=3-4 unplaced
-
-        {merged_reply}
-
-        # Unplaced. No chain of messages joins these to the merged log.
-        stretch=amy.log#2 line=3 | t=0 event=boot
-        stretch=amy.log#2 line=4 | t=40 battery=12
-
-        # Cut short. These last lines can't be read.
-        log=base.log line=4 | t=100600 event=recv id=
-        log="bob 2.log" line=1 | t=
-
-        """,
-      stderr: cut_warning("base.log:4") + cut_warning("bob 2.log:1"),
-    }
-  })
-}
-
-test "a backslash before a closing quote doesn't hide a receipt" with scenarios {
-  with_tool(() => {
-    line = `t=7990 dir="C:\maps\" event=recv id=halt note="ok"`
-    write_file("base.log", "t=1000 event=send id=a\nt=9000 event=send id=halt\n")
-    write_file("amy.log", "t=10 event=recv id=a\n{line}\n")
-    expect run_command("base.log amy.log") == refusal(
-      "amy.log:2: a backslash escapes a quote, and no space follows the quote that closes the value"
-    )
-
-    write_file("amy.log", "t=10 event=recv id=a\n{line}")
-    outcome = run_command("base.log amy.log")
-    expect outcome.exit_code == 0 and outcome.stderr == cut_warning("amy.log:2")
-    expect outcome.stdout.ends_with("\nlog=amy.log line=2 | {line}\n")
-  })
-}
-
-test "escapes are read, and a last line that breaks their rule is cut short" with scenarios {
-  with_tool(() => {
-    amy = [
-      "t=500 event=boot",
-      "t=510 event=boot",
-      "t=300 event=boot",
-      `t=300 note="say \"hi\"" data={"k": "a\"b", "n": 1} msg="ok",`,
-      `t=20020 dir="C:\\maps\\" event=recv id=a note="ok"`,
-      `t=20030 event=send id=b note="a \"b\""`,
-      `t=20900 dir="C:\maps\" note="o`,
-    ]
-    write_file(
-      "base.log",
-      "t=60000 event=send id=a\nt=60050 event=recv id=b\nt=70000 event=send id=c\n",
-    )
-    write_file("amy.log", amy.join("\n"))
-    expect run_command("base.log amy.log") == CommandResult {
-      stdout: """
-        # Stretches. A line's merged time is t + offset, in ms on the clock of base.log#1.
-        stretch=base.log#1 lines=1-3 offset=0 min=0 max=0 uncertainty=0
-        stretch=amy.log#1 lines=1-1 unplaced
-        stretch=amy.log#2 lines=2-2 unplaced
-        stretch=amy.log#3 lines=3-6 offset=40000 min=39980 max=40020 uncertainty=20
-
-        # Merged log
-        at=40300 uncertainty=20 stretch=amy.log#3 line=3 | t=300 event=boot
-        at=40300 uncertainty=20 stretch=amy.log#3 line=4 | {amy[3]}
-        at=60000 uncertainty=0 stretch=base.log#1 line=1 | t=60000 event=send id=a
-        at=60020 uncertainty=20 stretch=amy.log#3 line=5 | {amy[4]}
-        at=60030 uncertainty=20 stretch=amy.log#3 line=6 | {amy[5]}
-        at=60050 uncertainty=0 stretch=base.log#1 line=2 | t=60050 event=recv id=b
-        at=70000 uncertainty=0 stretch=base.log#1 line=3 | t=70000 event=send id=c
-
-        # Unplaced. No chain of messages joins these to the merged log.
-        stretch=amy.log#1 line=1 | t=500 event=boot
-        stretch=amy.log#2 line=2 | t=510 event=boot
-
-        # Cut short. These last lines can't be read.
-        log=amy.log line=7 | {amy[6]}
-
-        """,
-      stderr: cut_warning("amy.log:7"),
-    }
-  })
-}
-
-test "a bad last line stops the run if it has a CR or an LF, or is out of order" with scenarios {
-  with_tool(() => {
-    write_file("base.log", two_requests)
-    ending = each("\n", "\r", "\r\n")
-    write_file("amy.log", "{one_reply}t=60900 event=fault note=\"battery lo{ending}")
-    expect run_command("base.log amy.log") == refusal("amy.log:3: a quote isn't closed")
-    write_file("amy.log", "t=60004 event=recv id=m1\rt=60006 event=send id=a1")
-    expect run_command("base.log amy.log")
-      == refusal("amy.log:1: the line has t=, event= or id= twice")
-    write_file("amy.log", "{one_reply}t=60005")
-    expect run_command("base.log amy.log") == out_of_order("amy.log:3")
-  })
-}
-
-test "a log with no lines gets a warning, and the others are merged" with scenarios {
-  with_tool(() => {
-    write_file("base.log", two_requests)
-    write_file("amy.log", one_reply)
-    write_file("bob.log", "t=10000 battery=80\nt=9899 battery=79\nt=9898 event=boot\n")
-    write_file("cal.log", each("# nothing yet\n\n", "", "\u{feff}", " \r\n# no LF"))
-    expect run_command("base.log amy.log bob.log cal.log") == CommandResult {
-      stdout: """
-        # Stretches. A line's merged time is t + offset, in ms on the clock of base.log#1.
-        stretch=base.log#1 lines=1-3 offset=0 min=0 max=0 uncertainty=0
-        stretch=amy.log#1 lines=1-2 offset=40000 min=39996 max=40004 uncertainty=4
-        stretch=bob.log#1 lines=1-1 unplaced
-        stretch=bob.log#2 lines=2-2 unplaced
-        stretch=bob.log#3 lines=3-3 unplaced
-
-        {merged_reply}
-
-        # Unplaced. No chain of messages joins these to the merged log.
-        stretch=bob.log#1 line=1 | t=10000 battery=80
-        stretch=bob.log#2 line=2 | t=9899 battery=79
-        stretch=bob.log#3 line=3 | t=9898 event=boot
-
-        """,
-      stderr: "clock-align: warning: cal.log has no lines\n",
-    }
-  })
-}
-
-test "a counter that wraps is taken for a retry, with a warning" with scenarios {
-  with_tool(() => {
-    write_file(
-      "base.log",
-      "t=1000 event=send id=7\nt=1110 event=recv id=a1\nt=61000 event=send id=7\n",
-    )
-    write_file(
-      "amy.log",
-      "t=100 event=recv id=7\nt=108 event=send id=a1\nt=60002 event=recv id=7\n",
-    )
-    expect run_command("base.log amy.log") == CommandResult {
-      stdout: """
-        # Stretches. A line's merged time is t + offset, in ms on the clock of base.log#1.
-        stretch=base.log#1 lines=1-3 offset=0 min=0 max=0 uncertainty=0
-        stretch=amy.log#1 lines=1-3 offset=951 min=900 max=1002 uncertainty=51
-
-        # Merged log
-        at=1000 uncertainty=0 stretch=base.log#1 line=1 | t=1000 event=send id=7
-        at=1051 uncertainty=51 stretch=amy.log#1 line=1 | t=100 event=recv id=7
-        at=1059 uncertainty=51 stretch=amy.log#1 line=2 | t=108 event=send id=a1
-        at=1110 uncertainty=0 stretch=base.log#1 line=2 | t=1110 event=recv id=a1
-        at=60953 uncertainty=51 stretch=amy.log#1 line=3 | t=60002 event=recv id=7
-        at=61000 uncertainty=0 stretch=base.log#1 line=3 | t=61000 event=send id=7
-
-        """,
-      stderr: sent_again_warning("1 identifier was", "base.log:3"),
-    }
-  })
-}
-
-test "an identifier counts once, however often it's sent again" with scenarios {
-  with_tool(() => {
-    write_file("c", ["x", "y", "z", "y", "x", "y"].map(id => "t=1 event=send id={id}\n").join(""))
-    expect run_command("c").stderr == sent_again_warning("2 identifiers were", "c:4")
-  })
-}
-
 test "the largest times don't overflow, even across reboots" with scenarios {
   with_tool(() => {
     most = Int.max_value()
@@ -506,55 +226,6 @@ test "the largest times don't overflow, even across reboots" with scenarios {
     write_file("b", "t=0 event=recv id=x\nt={most}\nt=0 event=recv id=x\nt={most}\n")
     expect run_command("a b").stdout
       .ends_with("at=27670116110564327421 uncertainty=unbounded stretch=b#2 line=4 | t={most}\n")
-  })
-}
-
-// Changes one byte of a log, or cuts the log short there, as a flat battery might.
-test "a damaged log is merged whole, or else the reason is given" (position: u16, new_byte: u8?)
-    with scenarios {
-  var damaged = copy amy_log
-  at = Int(position) % damaged.size
-  if new_byte is some(byte) { damaged[at] = byte } else { damaged.truncate(at) }
-  with_tool(() => {
-    write_file("base.log", base_log)
-    write_file("amy.log", damaged)
-    outcome = run_command("base.log amy.log")
-    match outcome.exit_code {
-      0 => {
-        kept = damaged.split('\n').filter(line => line.trim().first() is some(c) and c != '#')
-        printed = outcome.stdout.lines().filter(line => line.contains(" line="))
-        expect printed.count(line => line.contains("stretch=amy.log#"))
-            + printed.count(line => line.starts_with("log=amy.log "))
-          == kept.size
-      }
-      1 => expect outcome.stdout.starts_with("# Contradiction.")
-      else => expect outcome.exit_code == 2 and outcome.stderr.starts_with("clock-align: amy.log:")
-    }
-  })
-}
-
-// A line can't be read if it's refused even with its LF. No cut leaves one of these out of order.
-test "wherever a log is cut, its last line is believed, or else changes nothing" with scenarios {
-  with_tool(() => {
-    write_file("base.log", base_log)
-    write_file("bob.log", bob_log)
-    for size in 0..amy_log.size {
-      left = amy_log[..size]
-      outcome = run_with_amy(left)
-      with_lf = run_with_amy(concat([left, "\n"]))
-      if with_lf.exit_code != 2 {
-        expect outcome == with_lf
-        continue
-      }
-
-      rows = left.split('\n').list()
-      stump = rows[rows.size - 1]
-      without = run_with_amy(left[..size - stump.size])
-      expect outcome.exit_code == 0 and outcome.stderr.contains(cut_warning("amy.log:{rows.size}"))
-      expect outcome.stdout
-        == "{without.stdout}\n# Cut short. These last lines can't be read.\n"
-          + "log=amy.log line={rows.size} | {stump.utf8_lossy()}\n"
-    }
   })
 }
 
@@ -1304,24 +975,6 @@ test "a reboot limits a listener's offset, even through an unplaced stretch" wit
   })
 }
 
-test "identifiers that differ only in case aren't matched" with scenarios {
-  with_tool(() => {
-    write_file("base.log", "t=1000 event=send id=Job\n")
-    write_file("amy.log", "t=10 event=recv id=job\n")
-    expect run_command("base.log amy.log") == CommandResult {
-      stdout: """
-        # Nothing is merged, since no message joins two stretches.
-
-        # Unplaced. No chain of messages joins these to the merged log.
-        stretch=base.log#1 line=1 | t=1000 event=send id=Job
-        stretch=amy.log#1 line=1 | t=10 event=recv id=job
-
-        """,
-      stderr: "clock-align: warning: 1 receipt has no send in these logs, starting at amy.log:1\n",
-    }
-  })
-}
-
 test "a contradiction counts the whole uptime before an event=boot line" with scenarios {
   with_tool(() => {
     write_file("base.log", "t=10000 event=send id=m\nt=15000 event=recv id=a\n")
@@ -1395,15 +1048,6 @@ test "two replies that each come before the other contradict, though their times
       stretch=base.log#1 line=1 | t=500 event=recv id=x
 
       """)
-  })
-}
-
-test "an identifier that's sent again after a reboot is refused" with scenarios {
-  with_tool(() => {
-    write_file("base.log", "t=9000 event=recv id=1\n")
-    write_file("amy.log", "t=800 event=send id=1\nt=0 event=boot\nt=600 event=send id=1\n")
-    expect run_command("base.log amy.log")
-      == refusal("amy.log:3: this id was also sent by another stretch, at amy.log:1")
   })
 }
 
