@@ -3,153 +3,12 @@
 import random
 import server/scenarios { CommandResult, run_command, write_file }
 import ./main
-
-const robot_count = 3
-
-// Each log starts with lines that aren't printed, but still count toward the line numbers.
-const preambles: List<List<Text>> = [[], ["# t=9 event=boot"], ["", " #"]]
-
-// Last lines that can't be read. Most would change the result if they were believed.
-const stumps: List<Text> = [
-  "t=",
-  "event=boot",
-  "t=0 event=send id=",
-  `t=0 event=boot note="`,
-  `t=0 event=recv id=m0 note="lo`,
-  `t=9000 event=send id=m0 note="lo`,
-]
-
-type Stump = Int where 0 <= it < stumps.size
-type Robot = Int where 0 <= it < robot_count
-type Pause = Int where 0 <= it <= 5
+import ./model/generators {
+  one_way_steps, random_fault, random_step, wandering_steps, without_delay,
+}
+import ./model/world { Pause, Robot, Step, World, preambles, robot_count, stumps }
 
 const ppms = [0, 1, 999, 12_500, 33_333, 50_000, 99_999, 100_000]
-
-type Step =
-  | wait(Pause)
-  | idle  // a long wait
-  | note(Robot)
-  | send(Robot)
-  | receive(Robot, age: Pause)  // one of the last few messages
-  | retry(Robot, age: Pause)    // one of the last few that it has sent since it started up
-  | reuse(Robot, age: Pause)    // it sends one of the last few identifiers, whoever sent that
-  | reboot(Robot, Pause, is_marked: Bool)
-  | wander(Robot, is_fast: Bool)  // ten ms pass, and the clock gains or loses one
-  | jump(Robot, Pause)            // a fault: the clock skips ahead
-  | foresee(Robot)                // a fault: it receives the next message to be sent
-  | slip(Robot, Pause)            // a fault: a line is stamped a little earlier than the one above
-  | cut(Robot, Stump)             // its log will end in the middle of a line
-
-data Row { robot: Robot, number: Int, stretch: Size, time: Int, true_time: Int, text: Text }
-data TrueStretch { robot: Robot, name: Text, start: Int }
-
-data World {
-  now: Int = 0,
-  rows: List<Row> = [],
-  stretches: List<TrueStretch> = [],
-  sends: List<Size> = [],  // the row of each message's first try
-  resends: List<(Size, Size)> = [],  // a message and a row
-  receipts: List<(Size, Size)> = [],  // a message and a row
-  out_of_order: List<Size> = [],  // rows
-  lone_boots: List<Size> = [],  // the rows of boot lines that come just before an unmarked reboot
-  last_stumps: List<Stump?> = List.filled(robot_count, none),  // for each robot
-  clock_starts: List<Int> = [-7, -3, 0],
-  is_honest: Bool = true,
-  is_steady: Bool = true,  // no clock has gained or lost
-}
-
-fn World.write(edit self, robot: Robot, rest: Str, is_startup: Bool = false) {
-  own = @rows.filter(row => row.robot == robot)
-  if is_startup
-      and rest != " event=boot"
-      and @rows.find_last_where(row => row.robot == robot) is some(above)
-      and @rows[above].text.ends_with(" event=boot") {
-    @lone_boots.push(above)
-  }
-
-  if is_startup or own.is_empty() {
-    name = "r{robot}#{@stretches.count(each => each.robot == robot) + 1}"
-    @stretches.push(TrueStretch { robot, name, start: @clock_starts[robot] })
-  }
-
-  stretch = @stretches.find_last_where(each => each.robot == robot) else panic("it has started")
-  time = @now - @clock_starts[robot]
-  number = preambles[robot].size + own.size + 1
-  @rows.push(Row { robot, number, stretch, time, true_time: @now, text: "t={time}{rest}" })
-}
-
-fn World.receive(edit self, robot: Robot, message: Size) {
-  @receipts.push((message, @rows.size))
-  @write(robot, " event=recv id=m{message}")
-}
-
-fn World.send_again(edit self, robot: Robot, message: Size) {
-  @resends.push((message, @rows.size))
-  @write(robot, " event=send id=m{message}")
-}
-
-// A slip of more than a hundredth passes for a reboot.
-fn World.slip(edit self, robot: Robot, ms: Int) {
-  above = @rows.last_where(row => row.robot == robot)?.time else return
-  if ms > above { return }
-
-  is_slight = ms * 100 <= above
-  if is_slight { @out_of_order.push(@rows.size) }
-  @clock_starts[robot] = @now - (above - ms)
-  @is_honest = false
-  @write(robot, " note=late", not is_slight)
-}
-
-fn World.act(edit self, step: Step) {
-  match step {
-    :wait(pause) => @now += pause
-    :idle => @now += 100
-    :note(robot) => @write(robot, " note=hello")
-    :send(robot) => {
-      @write(robot, " event=send id=m{@sends.size}")
-      @sends.push(@rows.size - 1)
-    }
-    :receive(robot, age) => if not @sends.is_empty() {
-      @receive(robot, @sends.size - 1 - age % @sends.size)
-    }
-    :retry(robot, age) => {
-      current = @stretches.find_last_where(each => each.robot == robot)
-      own = List<Size>
-        .filled_by(@sends.size, message => message)
-        .filter(message => @rows[@sends[message]].stretch == current)
-      if not own.is_empty() { @send_again(robot, own[own.size - 1 - age % own.size]) }
-    }
-    :reuse(robot, age) => if not @sends.is_empty() {
-      @send_again(robot, @sends.size - 1 - age % @sends.size)
-    }
-    :reboot(robot, pause, is_marked) => {
-      steps_back = @rows.last_where(row => row.robot == robot) is some(last) and pause < last.time
-      @clock_starts[robot] = @now
-      @now += pause
-      @write(robot, if is_marked or not steps_back { " event=boot" } else { "" }, true)
-    }
-    :jump(robot, pause) => {
-      @clock_starts[robot] -= pause
-      @is_steady = false
-    }
-    :wander(robot, is_fast) => {
-      @now += 10
-      @clock_starts[robot] += if is_fast { -1 } else { 1 }
-      @is_steady = false
-    }
-    :foresee(robot) => {
-      @receive(robot, @sends.size)
-      @is_honest = false
-    }
-    :slip(robot, pause) => @slip(robot, pause + 1)
-    :cut(robot, stump) => @last_stumps[robot] = stump
-  }
-}
-
-// The rows of each send and its receipt.
-fn World.messages(self) -> List<(Size, Size)> {
-  @receipts.filter_map(((message, row)) => @sends.get(message).map(send => (send, row)))
-}
 
 // The rows of each two sends of one identifier by different stretches, in either order.
 fn World.clashes(self) -> List<(Size, Size)> {
@@ -231,13 +90,6 @@ fn World.group(self, stretch: Size) -> Set<Size> {
   }
 
   group
-}
-
-// The row that a printed line quotes.
-fn World.row_of(self, line: Str) -> Size {
-  @rows.find_where(
-    row => line.ends_with("stretch={@stretches[row.stretch].name} line={row.number} | {row.text}")
-  ) else panic("no log has the line {line}")
 }
 
 fn value_of(line: Str, key: Str) -> Int? {
@@ -616,8 +468,6 @@ fn expect_refusal(outcome: CommandResult, reason: Str) {
   expect outcome.stderr.ends_with("clock-align: {reason}\n")
 }
 
-fn World.place(self, row: Size) -> Text { "r{@rows[row].robot}:{@rows[row].number}" }
-
 type Verdict =
   | merged
   | loops(Int)
@@ -627,13 +477,6 @@ type Verdict =
   | reused_id
   | out_of_order
   | joined_lines
-
-// The lines of the robot's file.
-fn World.log(self, robot: Robot) -> List<Text> {
-  var lines = preambles[robot] + @rows.filter(row => row.robot == robot).map(row => row.text)
-  if @last_stumps[robot] is some(stump) { lines.push(stumps[stump]) }
-  lines
-}
 
 fn World.cut_section(self) -> Text {
   var rows = ""
@@ -820,17 +663,6 @@ test "the output with --drift agrees with the model" (steps: List<Step>, choice:
   scenarios.run(main.main, autostart: false, () => { _ = try_trial(steps, choice, ppm) })
 }
 
-// The first robot's clock is steady, so the truth can often be compared with what's printed.
-fn wandering_steps(edit rng: random.Rng, count: Size) -> List<Step> {
-  List<Step>.filled_by(count, _ => {
-    if rng.below(5) == 0 {
-      :wander(Robot(1 + rng.below(2)), rng.below(4) > 0)
-    } else {
-      random_step(edit rng)
-    }
-  })
-}
-
 test "trials whose clocks wander agree with the model" with scenarios {
   set_time_limit(120s)
   scenarios.run(main.main, autostart: false, () => {
@@ -942,51 +774,4 @@ test "one-way messages that took no time are shown so, however long the reboots 
 
     expect judged > 1000
   })
-}
-
-// The first robot only sends, or else only listens.
-fn one_way_steps(edit rng: random.Rng) -> List<Step> {
-  is_outward = rng.below(2) == 0
-  var steps = List<Step>()
-  for _ in 0..12 {
-    other = Robot(1 + rng.below(2))
-    (from, to) = if is_outward { (Robot(0), other) } else { (other, Robot(0)) }
-    steps += [:send(from), :receive(to, 0), :idle]
-    if rng.below(2) == 0 { steps.push(:reboot(Robot(rng.below(robot_count)), 0, true)) }
-  }
-
-  steps
-}
-
-fn without_delay(step: Step) -> Step? {
-  match step {
-    :wait(_) | :wander(_, _) | :jump(_, _) => none
-    :reboot(robot, _, is_marked) => :reboot(robot, 0, is_marked)
-    else => step
-  }
-}
-
-fn random_fault(edit rng: random.Rng) -> Step? {
-  robot = Robot(rng.below(robot_count))
-  match rng.below(12) {
-    0 => :jump(robot, Pause(rng.below(6)))
-    1 => :foresee(robot)
-    else => none
-  }
-}
-
-fn random_step(edit rng: random.Rng) -> Step {
-  robot = Robot(rng.below(robot_count))
-  pause = Pause(rng.below(6))
-  match rng.below(100) {
-    0 => :jump(robot, pause)
-    1 => :foresee(robot)
-    2..=11 => :reboot(robot, pause, rng.below(2) == 0)
-    12..=29 => :wait(pause)
-    30..=54 => :send(robot)
-    55..=62 => :retry(robot, pause / 3)
-    63 if pause < 2 => :reuse(robot, pause)
-    64 => :cut(robot, pause)
-    else => :receive(robot, pause / 3)
-  }
 }
