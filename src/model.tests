@@ -6,91 +6,10 @@ import ./main
 import ./model/generators {
   one_way_steps, random_fault, random_step, wandering_steps, without_delay,
 }
+import ./model/slow { units_per_ms }
 import ./model/world { Pause, Robot, Step, World, preambles, robot_count, stumps }
 
 const ppms = [0, 1, 999, 12_500, 33_333, 50_000, 99_999, 100_000]
-
-// The rows of each two sends of one identifier by different stretches, in either order.
-fn World.clashes(self) -> List<(Size, Size)> {
-  tries = List.filled_by(@sends.size, message => (Size(message), @sends[message])) + @resends
-  tries.flat_map(((message, row)) => {
-    tries
-      .filter(((same, other)) => same == message and @rows[other].stretch != @rows[row].stretch)
-      .map(((_, other)) => (row, other))
-  })
-}
-
-// gaps[a][b] is the least that b can have started after a, by the Floyd-Warshall algorithm.
-fn World.gaps(self, messages: [(Size, Size)]) -> List<List<Int?>> {
-  count = @stretches.size
-  var gaps = List.filled(count, List<Int?>.filled(count, none))
-  for a in 0..count { gaps[a][a] = 0 }
-  for (send, receive) in messages {
-    widen(
-      edit gaps[@rows[send].stretch][@rows[receive].stretch],
-      @rows[send].time - @rows[receive].time,
-    )
-  }
-
-  for row in @rows {
-    for later in row.stretch + 1..count {
-      if @stretches[later].robot == row.robot { widen(edit gaps[row.stretch][later], row.time) }
-    }
-  }
-
-  for via in 0..count {
-    for a in 0..count {
-      for b in 0..count {
-        if gaps[a][via] is some(first) and gaps[via][b] is some(second) {
-          widen(edit gaps[a][b], first + second)
-        }
-      }
-    }
-  }
-
-  gaps
-}
-
-fn widen(edit gap: Int?, least: Int) { gap = max(gap else least, least) }
-
-fn World.do_times_fit(self, messages: [(Size, Size)]) -> Bool {
-  for a, gaps in @gaps(messages) {
-    if gaps[a] != 0 { return false }
-  }
-
-  true
-}
-
-fn World.is_contradictory(self, messages: [(Size, Size)]) -> Bool {
-  not @do_times_fit(messages) or @has_circle(messages)
-}
-
-fn World.has_circle(self, messages: [(Size, Size)]) -> Bool {
-  // Takes any row that waits for no other, until there's none.
-  var left = List<Size>.filled_by(@rows.size, at => at)
-  while left.find_where(at => not left.any(other => @is_cause(messages, other, at))) is some(free) {
-    _ = left.remove(free)
-  }
-
-  not left.is_empty()
-}
-
-fn World.is_cause(self, messages: [(Size, Size)], a: Size, b: Size) -> Bool {
-  (a < b and @rows[a].robot == @rows[b].robot) or messages.has((a, b))
-}
-
-// The stretches that chains of messages join to this one, and itself.
-fn World.group(self, stretch: Size) -> Set<Size> {
-  var group = Set.of([stretch])
-  for _ in @stretches {
-    for (send, receive) in @messages() {
-      ends = [@rows[send].stretch, @rows[receive].stretch]
-      if ends.any(end => group.has(end)) { group.extend(ends) }
-    }
-  }
-
-  group
-}
 
 fn value_of(line: Str, key: Str) -> Int? {
   (try line.words().filter_map(word => word.strip_prefix("{key}=")).first()).to_int()
@@ -186,23 +105,15 @@ fn World.judge_contradictions(
 
     // Each contradiction has to stand without the messages that aren't shown, and share none.
     shown = steps.filter(step => step.is_message).map(step => (step.before, step.after))
-    expect @is_contradictory(shown)
+    expect slow.is_contradictory(self, shown)
     for (send, _) in shown { expect sends.add(send) }
   }
 
   if is_of_order { :circle } else { :loops(blocks.size - 1) }
 }
 
-fn World.in_log_order(self) -> List<Size> {
-  List<Size>.filled_by(@stretches.size, at => at).sorted_by(at => @stretches[at].robot)
-}
-
-fn World.reference(self, wanted: Size?) -> Size? {
-  wanted else @in_log_order().filter(at => @group(at).size > 1).min_by(at => -@group(at).size)
-}
-
 fn World.judge_merged_log(self, output: Str, reference: Size?, ppm: Int?, zero: Size?) {
-  placed = if reference is some(at) { @group(at) } else { Set<Size>() }
+  placed = if reference is some(at) { slow.group_of(self, at) } else { Set<Size>() }
 
   var lines = output.lines()
   if zero is some(at) {
@@ -222,13 +133,13 @@ fn World.judge_merged_log(self, output: Str, reference: Size?, ppm: Int?, zero: 
   expect merged.map(line => value_of(line, "at") else panic("no time")).is_sorted()
   messages = @messages()
   for position, row in order {
-    expect not order[position..].any(later => @is_cause(messages, later, row))
+    expect not order[position..].any(later => slow.is_cause(self, messages, later, row))
   }
 
   if reference is some(origin) {
     others = if ppm is some(most) { " The others may drift by {most} ppm." } else { "" }
     expect lines[0].ends_with(" on the clock of {@stretches[origin].name}.{others}")
-    for position, stretch in @in_log_order() {
+    for position, stretch in slow.in_log_order(self) {
       numbers = @rows.filter(row => row.stretch == stretch).map(row => row.number)
       start = "stretch={@stretches[stretch].name} lines={numbers[0]}-{numbers[numbers.size - 1]} "
       expect lines[position + 1].strip_prefix(start) is some(rest)
@@ -244,18 +155,13 @@ fn World.judge_merged_log(self, output: Str, reference: Size?, ppm: Int?, zero: 
   }
 }
 
-// When the row `zero` was really written, or else when the reference started.
-fn World.true_zero(self, reference: Size, zero: Size?) -> Int {
-  if zero is some(at) { @rows[at].true_time } else { @stretches[reference].start }
-}
-
 fn World.judge_stretch(self, lines: [Str], reference: Size, stretch: Size, zero: Size?) {
   name = @stretches[stretch].name
   summary =
     lines.first_where(line => line.starts_with("stretch={name} lines=")) else panic("no {name}")
   offset = value_of(summary, "offset") else panic("no offset")
-  gaps = @gaps(@messages())
-  (origin, uptime) = @points()[zero else (@rows.size + reference)]
+  gaps = slow.gaps(self, @messages())
+  (origin, uptime) = slow.points(self)[zero else (@rows.size + reference)]
   low = gaps[origin][stretch].map(gap => gap - uptime)
   high = gaps[stretch][origin].map(gap => -gap - uptime)
   uncertainty = if low is some(a) and high is some(b) { max(offset - a, b - offset) } else { none }
@@ -264,7 +170,7 @@ fn World.judge_stretch(self, lines: [Str], reference: Size, stretch: Size, zero:
   expect (low else offset) <= offset <= (high else offset)
   if low is some(a) and high is some(b) { expect (b - offset) - (offset - a) is 0 | 1 }
 
-  truth = @stretches[stretch].start - @true_zero(reference, zero)
+  truth = @stretches[stretch].start - slow.true_zero(self, reference, zero)
   if @is_honest and @is_steady { expect (low else truth) <= truth <= (high else truth) }
 
   for line in lines.filter(line => line.starts_with("at=") and line.contains("={name} ")) {
@@ -273,121 +179,22 @@ fn World.judge_stretch(self, lines: [Str], reference: Size, stretch: Size, zero:
   }
 }
 
-// With drift, the model counts half-millionths of a ms, so that halfway points are whole numbers.
-const units_per_ms = 2_000_000
-
-// The stretch and the `t` of each row, and then of each startup.
-fn World.points(self) -> List<(Size, Int)> {
-  @rows.map(row => (row.stretch, row.time)) + List.filled_by(@stretches.size, at => (Size(at), 0))
-}
-
-// How far the offset may change between two points of one stretch.
-fn leeway(a: (Size, Int), b: (Size, Int), reference: Size?, ppm: Int) -> Int {
-  if a.0 == reference { 0 } else { (a.1 - b.1).abs() * ppm * units_per_ms / 1_000_000 }
-}
-
-// delays[a][b] is the least merged time from point a to point b. It returns none if no clocks fit.
-fn World.delays(self, reference: Size?, ppm: Int) -> List<List<Int?>>? {
-  points = @points()
-  var delays = points.map(a => points.map(b => {
-    if a.0 == b.0 {
-      some((b.1 - a.1) * units_per_ms - leeway(a, b, reference, ppm))
-    } else {
-      none
-    }
-  }))
-
-  for (send, receive) in @messages() { widen(edit delays[send][receive], 0) }
-  for at, row in @rows {
-    for later in row.stretch + 1..@stretches.size {
-      if @stretches[later].robot == row.robot { widen(edit delays[at][@rows.size + later], 0) }
-    }
-  }
-
-  for via in 0..points.size {
-    for a in 0..points.size {
-      first = delays[a][via] else continue
-      for b in 0..points.size {
-        if delays[via][b] is some(second) { widen(edit delays[a][b], first + second) }
-      }
-
-      if delays[a][a] != 0 { return none }
-    }
-  }
-
-  delays
-}
-
-// Each merged point's time: halfway between its limits, or else as near as it can be to where its
-// messages would take no time. Those who heard from the pinned stretches go as early as they can,
-// then those who sent to them go as late as they can, and so on. Halfway is rounded down to a
-// multiple of `grain`.
-fn World.exact_times(self, delays: [List<Int?>], origin: Size, grain: Int = 1) -> List<Int?> {
-  stretches = @points().map(point => point.0)
-  all = List<Size>.filled_by(stretches.size, at => at)
-  group = @group(stretches[origin])
-  var times = List<Int?>.filled_by(all.size, at => {
-    if not group.has(stretches[at]) { return none }
-    (try delays[origin][at] - try delays[at][origin]).floor_div(2 * grain) * grain
-  })
-
-  routes = @messages().map(((send, receive)) => (stretches[send], stretches[receive]))
-  var pinned = Set.of(all.filter(at => times[at] is not none).map(at => stretches[at]))
-  var is_forward = true
-  while pinned.size < group.size {
-    for _ in @stretches {
-      for (from, to) in routes {
-        if pinned.has(if is_forward { from } else { to }) { pinned.extend([from, to]) }
-      }
-    }
-
-    times = all.map(at => {
-      if times[at] is not none or not pinned.has(stretches[at]) { return times[at] }
-      if is_forward {
-        all.filter_map(from => try times[from] + try delays[from][at]).max()
-      } else {
-        all.filter_map(to => try times[to] - try delays[at][to]).min()
-      }
-    })
-
-    is_forward = not is_forward
-  }
-
-  times
-}
-
 fn World.judge_pinning(self, merged: [Str], reference: Size, zero: Size?) {
-  delays = @delays(reference, 0) else panic("logs that no clocks fit were merged")
-  times = @exact_times(delays, zero else Size(@rows.size + reference), units_per_ms)
+  delays = slow.delays(self, reference, 0) else panic("logs that no clocks fit were merged")
+  times = slow.exact_times(self, delays, zero else Size(@rows.size + reference), units_per_ms)
   for line in merged {
     expect value_of(line, "at").map(ms => ms * units_per_ms) == times[@row_of(line)]
   }
 }
 
-// Whether what really happened is among the things that this drift allows.
-fn World.keeps_to(self, reference: Size?, ppm: Int) -> Bool {
-  points = @points()
-  offsets = @rows.map(row => row.true_time - row.time) + @stretches.map(each => each.start)
-  for a in 0..points.size {
-    for b in 0..a {
-      change = (offsets[a] - offsets[b]).abs() * units_per_ms
-      if points[a].0 == points[b].0 and change > leeway(points[a], points[b], reference, ppm) {
-        return false
-      }
-    }
-  }
-
-  @is_honest
-}
-
 fn limit_text(ms: Int?) -> Text { ms.map(known => "{known}") else "unbounded" }
 
 fn World.judge_drifting_stretches(self, lines: [Str], reference: Size, ppm: Int, zero: Size?) {
-  delays = @delays(reference, ppm) else panic("logs that no clocks fit were merged")
+  delays = slow.delays(self, reference, ppm) else panic("logs that no clocks fit were merged")
   origin = zero else Size(@rows.size + reference)
-  times = @exact_times(delays, origin)
-  is_truth_allowed = @keeps_to(reference, ppm)
-  for stretch in @group(reference) {
+  times = slow.exact_times(self, delays, origin)
+  is_truth_allowed = slow.keeps_to(self, reference, ppm)
+  for stretch in slow.group_of(self, reference) {
     name = @stretches[stretch].name
     var offsets = List<Int>(), lows = List<Int?>(), highs = List<Int?>(), errors = List<Int?>()
     for line in lines.filter(line => line.starts_with("at=") and line.contains("={name} ")) {
@@ -407,7 +214,7 @@ fn World.judge_drifting_stretches(self, lines: [Str], reference: Size, ppm: Int,
 
       expect line.starts_with("at={at} uncertainty={limit_text(error)} ")
       if is_truth_allowed and error is some(most) {
-        expect (row.true_time - @true_zero(reference, zero) - at).abs() <= most
+        expect (row.true_time - slow.true_zero(self, reference, zero) - at).abs() <= most
       }
 
       offsets.push(at - row.time)
@@ -430,14 +237,15 @@ fn World.judge_drifting_stretches(self, lines: [Str], reference: Size, ppm: Int,
 
 // Each step ends in the stretch where the next starts, and a trip round them ends before it began.
 fn World.judge_drifting_loop(self, first_line: Str, steps: [Evidence], reference: Size?, ppm: Int) {
-  points = @points()
+  points = slow.points(self)
   var miss = 0
   for at, step in steps {
     expect step.words.size == 3 and step.words[1] == "A"
     arrival = if step.is_message { points[step.after] } else { (@rows[step.after].stretch, 0) }
     departure = points[steps[(at + 1) % steps.size].before]
     expect arrival.0 == departure.0
-    miss += (departure.1 - arrival.1) * units_per_ms - leeway(arrival, departure, reference, ppm)
+    miss += (departure.1 - arrival.1) * units_per_ms
+      - slow.leeway(arrival, departure, reference, ppm)
   }
 
   expect steps.find_min_by(step => (@rows[step.before].robot, step.before)) == 0
@@ -449,9 +257,9 @@ fn World.judge_drifting_loop(self, first_line: Str, steps: [Evidence], reference
 
 // Judges the last line of a contradiction, and returns what's above it.
 fn World.judge_least_drift(self, output: Str, reference: Size?) -> Text {
-  has_circle = @has_circle(@messages())
+  has_circle = slow.has_circle(self, @messages())
   if output.strip_suffix("# No drift up to 100000 fits these logs.\n") is some(rest) {
-    expect has_circle or @delays(reference, 100_000) is none
+    expect has_circle or slow.delays(self, reference, 100_000) is none
     return rest
   }
 
@@ -459,7 +267,8 @@ fn World.judge_least_drift(self, output: Str, reference: Size?) -> Text {
     else panic("it doesn't say what drift would fit")
   least = whole_number(ending.strip_suffix(".\n") else panic("that isn't the last line"))
   expect least <= 100_000 and not has_circle
-  expect @delays(reference, least) is not none and @delays(reference, least - 1) is none
+  expect slow.delays(self, reference, least) is not none
+    and slow.delays(self, reference, least - 1) is none
   rest
 }
 
@@ -537,7 +346,7 @@ fn World.judge(
   }
 
   // The clash that's named is the first to be complete, as the logs are read in turn.
-  first_clash = @clashes()
+  first_clash = slow.clashes(self)
     .filter(((a, b)) => (@rows[a].robot, a) < (@rows[b].robot, b))
     .min_by(((a, b)) => (@rows[b].robot, b, @rows[a].robot, a))
   if first_clash is some((a, b)) {
@@ -545,26 +354,26 @@ fn World.judge(
     return :reused_id
   }
 
-  if wanted is some(stretch) and @group(stretch).size == 1 {
+  if wanted is some(stretch) and slow.group_of(self, stretch).size == 1 {
     name = @stretches[stretch].name
     expect_refusal(outcome, "--reference: {name} exchanged no message with another stretch")
     return :lone_reference
   }
 
-  reference = @reference(wanted)
+  reference = slow.reference_of(self, wanted)
   if zero is some(row)
-      and not (reference is some(first) and @group(first).has(@rows[row].stretch)) {
+      and not (reference is some(first) and slow.group_of(self, first).has(@rows[row].stretch)) {
     expect_refusal(outcome, "--zero: {@place(row)} is unplaced, so it has no merged time")
     return :unplaced_zero
   }
 
   do_times_fit = match ppm {
-    none => @do_times_fit(@messages())
-    some(most) => @delays(reference, most) is not none
+    none => slow.do_times_fit(self, @messages())
+    some(most) => slow.delays(self, reference, most) is not none
   }
 
-  if not do_times_fit or @has_circle(@messages()) {
-    expect outcome.exit_code == 1 and not @keeps_to(reference, ppm else 0)
+  if not do_times_fit or slow.has_circle(self, @messages()) {
+    expect outcome.exit_code == 1 and not slow.keeps_to(self, reference, ppm else 0)
     expect outcome.stderr.starts_with(@warnings())
     expect outcome.stderr.contains("--drift") == (ppm is none)
     shown = if ppm is none { outcome.stdout } else { @judge_least_drift(outcome.stdout, reference) }
