@@ -2,26 +2,24 @@
 """Checks that --zero adds little to the time of the built program, $PROGRAM, on queued messages."""
 import os
 import random
-import subprocess
+
+from program import run, write_logs
 
 
-def align(logs, options):
+def timed(logs, options):
     """Returns the output, and the seconds of CPU time, which a busy machine changes least."""
     start = os.times().children_user
-    command = [os.environ["PROGRAM"], "--drift", "50", *options, *logs]
-    done = subprocess.run(command, capture_output=True, timeout=30)
+    done = run(["--drift", "50", *options, *logs], timeout=30)
     assert done.returncode == 0, done.stderr
     return done.stdout, os.times().children_user - start
 
 
 def check(logs, zeros):
-    for name, lines in logs.items():
-        with open(name, "w") as file:
-            file.write("\n".join(lines))
-    _, usual = align(logs, [])
+    write_logs(logs)
+    _, usual = timed(logs, [])
     for name, number in zeros:
-        output, seconds = align(logs, ["--zero", f"{name}:{number}"])
-        assert f"\nat=0 uncertainty=0 stretch={name}#1 line={number} ".encode() in output
+        output, seconds = timed(logs, ["--zero", f"{name}:{number}"])
+        assert f"\nat=0 uncertainty=0 stretch={name}#1 line={number} " in output
         assert seconds < 2 * usual + 1, f"{seconds:.1f} s from {name}:{number}, and {usual:.1f} s without"
 
 
