@@ -214,6 +214,13 @@ pub fn align(
   merged = by_time.filter(at => is_placed[lines[at].stretch])
   unplaced =
     List<Size>.filled_by(lines.size, at => at).filter(at => not is_placed[lines[at].stretch])
+
+  // This step only makes the proof quicker.
+  prove every at, line in lines {
+    merged.count_of(at) == (if is_placed[line.stretch] { 1 } else { 0 })
+      and unplaced.count_of(at) == (if is_placed[line.stretch] { 0 } else { 1 })
+  }
+
   Alignment { reference, zero, estimates, times, is_placed, merged, unplaced }
 }
 
