@@ -47,8 +47,8 @@ These are the ones that neither SPEC.md nor README.md gives.
 
 ### Refusals and warnings
 - Only the first fault is named. They're looked for in this order: `--zero`'s form and its LOG, the
-  files, each log's lines in turn, an identifier that two stretches send, `--reference`, and `--zero`'s
-  line. The exception is that a line in no stretch is named before a reference that exchanged no message.
+  files, each log's lines in turn, an identifier that two stretches send, a `--reference` that names no
+  stretch, a `--zero` in no stretch, a `--reference` that's alone, and a `--zero` that's unplaced.
 - A run that a bad line stops has no warnings.
 - A receipt that no log sends bounds nothing, and gets a warning. A send that nobody received gets none.
 - A warning's first line is the first in the order of the logs, and not of time.
