@@ -79,6 +79,8 @@ pub fn estimate(
   spec offsets = estimates.map(each => each.offset)
   spec chosen = Clocks { offsets: offsets.map(offset => offset + 0) }
   prove chosen.meets_all(strongest)
+
+  // Any such offsets put each line no earlier than its causes.
   proof order.possible_offsets_keep_causes(lines, messages, times, chosen)
 
   (estimates, times)

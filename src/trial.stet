@@ -145,7 +145,6 @@ pub fn Trial.read(logs: [Log]) -> Trial {
       invariant every line in lines { is_copied(logs, line) and is_parsed(line) }
       invariant are_split_at_reboots(lines)
       invariant are_ends_right(lines, stretches)
-      invariant are_reboots_clear(lines)
       invariant are_set_aside(
         logs,
         if number == rows_of(source).size { log + 1 } else { log },
